@@ -1,0 +1,1 @@
+{"headloss": "C-M", "flow_exponent": 2, "diameter_exponent": 5.333, "roughness_exponent": 2}
