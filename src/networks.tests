@@ -2,7 +2,7 @@
 import vectors { vec2 }
 import ./equipment { Device, Pump, Tank, Tap, Valve }
 import ./network { Network, Node, Pipe, PlacedDevice, PlacedTank, PlacedTap, Stretch }
-import ./resistance { Dimensions }
+import ./resistance { Dimensions, Formula }
 
 // With few nodes, generated networks often have loops and parallel runs.
 pub type SmallNode = Int where 0 <= it <= 9
@@ -52,4 +52,11 @@ pub fn network_of(parts: [Part]) -> Network {
 
 fn between(from: Size, to: Size, device: Device) -> PlacedDevice {
   PlacedDevice { from, to, diameter_mm: 50.0, device }
+}
+
+pub const hazen_williams = Formula {
+  headloss: "H-W",
+  flow_exponent: 1.852,
+  diameter_exponent: 4.871,
+  roughness_exponent: -1.852,
 }

@@ -1,0 +1,181 @@
+// Decides which dead ends to trim and which pipes to combine, least harmful step first.
+import ./network { Network, Pipe, Stretch }
+import ./resistance { Dimensions, Formula }
+import ./skeleton { Skeleton }
+
+pub data Goal { trim_m: F64, max_junctions: Size? = none }
+
+pub table Omission | text: Str {
+  dead_end         | "trimmed dead end"
+  idle_loop        | "loop with no flow"
+}
+
+pub data Omitted { stretch: Stretch, reason: Omission }
+pub data Model { network: Network, omitted: List<Omitted> }
+pub data TooManyJunctions { fewest: Size, allowed: Size }
+
+// The kinds of step, in the order that they're tried. The first two are always taken. The last
+// changes flows along a chain, so it's taken only while the model is too large.
+type Action = trim | join_chain | join_chain_moving_taps
+
+// Every step merges `node` into its neighbor `into`.
+data Step { action: Action, cost: F64, node: Size, into: Size }
+
+data NodeState {
+  pipe_to: Map<Size, Size> = Map(),  // By neighbor. Parallel pipes are combined as they're added.
+  has_taps: Bool = false,
+  liters_per_day: Int = 0,
+  is_tank: Bool = false,
+  // The longest dead end that was trimmed here, so that a long one can't go bit by bit.
+  trimmed_m: F64 = 0.0,
+}
+
+type Simplifier {
+  skeleton: Skeleton,
+  formula: Formula,
+  goal: Goal,
+  combined: List<Pipe>,
+  nodes: List<NodeState>,
+  omitted: List<Omitted> = [],
+}
+
+pub fn simplify(original: Network, formula: Formula, goal: Goal) -> Model {
+  var simplifier = Simplifier(original, formula, goal)
+  simplifier.take_steps()
+  reduced = simplifier.skeleton.network(simplifier.combined)
+  fewest = reduced.junctions().size
+  if goal.max_junctions is some(allowed) and fewest > allowed {
+    fail TooManyJunctions { fewest, allowed }
+  }
+
+  Model { network: reduced, omitted: simplifier.omitted }
+}
+
+fn Simplifier.new(original: Network, formula: Formula, goal: Goal) -> Simplifier {
+  var nodes = List.filled(original.nodes.size, NodeState {})
+  for placed in original.tanks { nodes[placed.node].is_tank = true }
+  for placed in original.taps {
+    nodes[placed.node].has_taps = true
+    nodes[placed.node].liters_per_day += placed.tap.liters_per_day
+  }
+
+  var simplifier = Simplifier {
+    skeleton: Skeleton(original),
+    formula,
+    goal,
+    combined: original.pipes,
+    nodes,
+  }
+
+  for pipe in 0..original.pipes.size { simplifier.attach(pipe) }
+  simplifier
+}
+
+fn Simplifier.take_steps(edit self) {
+  var junction_count: Int = @skeleton.network(@combined).junctions().size
+  var queue = Heap<Step>()
+  for node in 0..@nodes.size {
+    if @step_at(node) is some(step) { queue.push(step, is_sooner) }
+  }
+
+  while queue.pop(is_sooner) is some(step) {
+    // A node is queued again whenever it changes, so an outdated step can be dropped.
+    if @step_at(step.node) != step { continue }
+    is_too_large = @goal.max_junctions is some(allowed) and junction_count > allowed
+    if step.action is :join_chain_moving_taps and not is_too_large { break }
+
+    neighbors = @nodes[step.node].pipe_to.keys()
+    @take_step(step)
+    junction_count -= if @is_bare(step.into) { 2 } else { 1 }
+    for neighbor in neighbors {
+      if @step_at(neighbor) is some(next) { queue.push(next, is_sooner) }
+    }
+  }
+}
+
+fn is_sooner(a: Step, b: Step) -> Bool {
+  (Int(a.action), a.cost, a.node) < (Int(b.action), b.cost, b.node)
+}
+
+// The step that would remove this node, if there is one.
+fn Simplifier.step_at(self, node: Size) -> Step? {
+  state = @nodes[node]
+  if @skeleton.fixed_nodes.has(node) or state.pipe_to.size > 2 { return none }
+
+  // The simulator can't draw demand from a tank's own node.
+  choices = state.pipe_to.keys().filter(other => not (state.has_taps and @nodes[other].is_tank))
+  into = try choices.min_by(neighbor => @length_between(node, neighbor))
+  distance = @length_between(node, into)
+  if state.pipe_to.size == 1 {
+    depth = state.trimmed_m + distance
+    if depth <= @goal.trim_m { Step { action: :trim, cost: depth, node, into } } else { none }
+  } else if state.has_taps {
+    // The extra liter keeps taps that have no demand in order of distance.
+    cost = distance * (F64(state.liters_per_day) + 1.0)
+    Step { action: :join_chain_moving_taps, cost, node, into }
+  } else {
+    Step { action: :join_chain, cost: distance, node, into }
+  }
+}
+
+fn Simplifier.take_step(edit self, step: Step) {
+  shrunk = @detach(step.node, step.into)
+  @skeleton.contract(shrunk, step.node)
+  if @nodes[step.node].has_taps { @nodes[step.into].has_taps = true }
+  @nodes[step.into].liters_per_day += @nodes[step.node].liters_per_day
+
+  if @nodes[step.node].pipe_to.keys() is [onward] {
+    kept = @detach(step.node, onward)
+    @absorb(kept, shrunk, @formula.in_series(@dimensions(kept), @dimensions(shrunk)))
+    @attach(kept)
+  } else {
+    @nodes[step.into].trimmed_m = max(@nodes[step.into].trimmed_m, step.cost)
+    @omit(shrunk, :dead_end)
+  }
+}
+
+// Records a pipe at both of its ends, unless it's a loop or runs beside another.
+fn Simplifier.attach(edit self, pipe: Size) {
+  (from, to) = @skeleton.ends(pipe)
+  if @skeleton.remove_if_loop(pipe) {
+    @omit(pipe, :idle_loop)
+  } else if @nodes[from].pipe_to.get(to) is some(kept) {
+    @skeleton.remove_twin(pipe, kept)
+    @absorb(kept, pipe, @formula.in_parallel(@dimensions(kept), @dimensions(pipe)))
+  } else {
+    @nodes[from].pipe_to[to] = pipe
+    @nodes[to].pipe_to[from] = pipe
+  }
+}
+
+// Forgets the pipe between two neighbors, and returns it.
+fn Simplifier.detach(edit self, a: Size, b: Size) -> Size {
+  _ = @nodes[b].pipe_to.swap_remove(a)
+  @nodes[a].pipe_to.swap_remove(b) else panic("the nodes are neighbors")
+}
+
+fn Simplifier.absorb(edit self, kept: Size, removed: Size, dimensions: Dimensions) {
+  var stretches = replace(edit @combined[removed].stretches, [])
+  edit pipe = @combined[kept]
+  pipe.dimensions = dimensions
+
+  // Always moving the shorter list keeps a long chain from taking quadratic time.
+  if stretches.size > pipe.stretches.size { swap(edit stretches, edit pipe.stretches) }
+  pipe.stretches.append(stretches)
+}
+
+fn Simplifier.omit(edit self, pipe: Size, reason: Omission) {
+  for stretch in @combined[pipe].stretches { @omitted.push(Omitted { stretch, reason }) }
+}
+
+fn Simplifier.dimensions(self, pipe: Size) -> Dimensions { @combined[pipe].dimensions }
+
+fn Simplifier.length_between(self, a: Size, b: Size) -> F64 {
+  @dimensions(@nodes[a].pipe_to.get(b) else panic("the nodes are neighbors")).length_m
+}
+
+// Whether nothing is left at a node, as when a stray scrap of pipe has been trimmed away.
+fn Simplifier.is_bare(self, node: Size) -> Bool {
+  state = @nodes[node]
+  state.pipe_to.is_empty() and not state.has_taps and not @skeleton.fixed_nodes.has(node)
+}
