@@ -1,4 +1,5 @@
-import ./networks { Part, hazen_williams, network_of }
+import ./networks { Meters, Part, SmallNode, hazen_williams, network_of }
+import ./supply
 
 fn model_of(parts: [Part], max_junctions: Size? = none) -> Model {
   simplify(network_of(parts), hazen_williams, Goal { trim_m: 10.0, max_junctions })
@@ -62,4 +63,126 @@ test "a tap between two tanks keeps its junction" {
     [:tank(0), :tank(2), :pipe(0, 1, 5), :pipe(1, 2, 5), :tap(1, 9)],
     0,
   ) fails TooManyJunctions { fewest: 1, .. }
+}
+
+// Mostly pipes and taps, since a network that's full of valves can't be simplified. The tree hangs
+// each node from an earlier one, by a pipe that may be short enough to trim.
+data Sample {
+  tree: [(SmallNode, ShortMeters)?; 9],
+  more_pipes: [(SmallNode, SmallNode, Meters)?; 4],
+  taps: [(SmallNode, u16)?; 5],
+  tank: SmallNode,
+  others: [Part?; 3],
+}
+
+type ShortMeters = Int where 1 <= it <= 15
+
+fn Sample.parts(self) -> List<Part> {
+  var parts: List<Part> = [:tank(@tank)]
+  for at, branch in @tree {
+    if branch is some((parent, meters)) { parts.push(:pipe(parent % (at + 1), at + 1, meters)) }
+  }
+
+  for pipe in @more_pipes {
+    if pipe is some((from, to, meters)) { parts.push(:pipe(from, to, meters)) }
+  }
+
+  for tap in @taps {
+    if tap is some((node, liters)) { parts.push(:tap(node, liters)) }
+  }
+
+  parts + @others.filter_map(part => part)
+}
+
+// The model with no limit, and then under each tighter limit that can be met.
+fn models_of(parts: [Part]) -> List<Model> {
+  var models: List<Model> = [model_of(parts)]
+  for limit in reverse 0..models[0].network.junctions().size {
+    model = model_of(parts, limit) catch _ { break }
+    models.push(model)
+  }
+
+  models
+}
+
+// The nodes that plain pipes lead to from `start`.
+fn zone_of(whole: Network, start: Size) -> Set<Size> {
+  var zone = Set.of([start])
+  for _ in whole.nodes {
+    for pipe in whole.pipes {
+      if zone.has(pipe.from) or zone.has(pipe.to) { zone.extend([pipe.from, pipe.to]) }
+    }
+  }
+
+  zone
+}
+
+fn is_supplied(whole: Network, node: Size) -> Bool { supply.of_nodes(whole)[node] is :supplied }
+
+test "taps keep their demand, their supply and their side of every valve" (sample: Sample) {
+  before = network_of(sample.parts())
+  for model in models_of(sample.parts()) {
+    after = model.network
+    expect after.tanks == before.tanks and after.devices == before.devices
+    expect after.junctions().values().sum() == before.taps.sum(placed => placed.tap.liters_per_day)
+    for at, placed in before.taps {
+      moved_to = after.taps[at].node
+      expect zone_of(before, placed.node).has(moved_to)
+      expect is_supplied(after, moved_to) == is_supplied(before, placed.node)
+      expect after.tanks.all(tank => tank.node != moved_to)
+    }
+  }
+}
+
+test "every old pipe is accounted for once" (sample: Sample) {
+  old_ids = network_of(sample.parts()).pipes.map(pipe => pipe.stretches[0].line_id)
+  for model in models_of(sample.parts()) {
+    stretches =
+      model.network.pipes.flat_map(pipe => pipe.stretches) + model.omitted.map(gone => gone.stretch)
+    expect stretches.map(stretch => stretch.line_id).sorted() == old_ids.sorted()
+  }
+}
+
+// When head loss is proportional to flow, a network is a circuit of resistors, and any node can be
+// eliminated exactly by the star-mesh transform. This returns the conductances that are left
+// between the nodes that are kept.
+fn conductances(whole: Network, kept: [Size]) -> List<List<F64>> {
+  count = whole.nodes.size
+  var between = List.filled(count, List.filled(count, 0.0))
+  for pipe in whole.pipes {
+    if pipe.from == pipe.to { continue }
+    conductance = (pipe.dimensions.diameter_mm / 50.0).powi(4) / pipe.dimensions.length_m
+    between[pipe.from][pipe.to] += conductance
+    between[pipe.to][pipe.from] += conductance
+  }
+
+  for node in 0..count {
+    if kept.has(node) { continue }
+    star = replace(edit between[node], List.filled(count, 0.0))
+    for a in 0..count {
+      between[a][node] = 0.0
+      for b in 0..count {
+        if a != b and star[a] > 0.0 { between[a][b] += star[a] * star[b] / star.sum() }
+      }
+    }
+  }
+
+  between
+}
+
+test "the model conducts water as the whole network does" (sample: Sample) {
+  laminar = Formula {
+    headloss: "D-W",
+    flow_exponent: 1.0,
+    diameter_exponent: 4.0,
+    roughness_exponent: 0.0,
+  }
+
+  before = network_of(sample.parts())
+  after = simplify(before, laminar, Goal { trim_m: 10.0 }).network
+  kept = after.junctions().keys() + after.tanks.map(placed => placed.node)
+  expected = conductances(before, kept)
+  for a, row in conductances(after, kept) {
+    for b, conductance in row { expect (conductance - expected[a][b]).abs() < 1e-9 }
+  }
 }
