@@ -1,0 +1,35 @@
+import ./polyline { Vertex }
+
+type Coordinate = Int where 0 <= it <= 20
+type Corner = (Coordinate, Coordinate)
+
+fn position_of(corner: Corner) -> Vec2<F64> { vec2(F64(corner.0), F64(corner.1)) }
+
+fn line_of(corners: [Corner]) -> Polyline? {
+  Polyline.of(corners.map(corner => Vertex { position: position_of(corner) }))
+}
+
+test "a bend is one pass, and a line that comes back makes another" {
+  index = LineIndex([try line_of([(0, 0), (4, 0), (8, 0), (8, 1), (0, 1)])])
+  passes = index.passes_near(vec2(4.0, 0.25), 1.0)
+  expect passes.map(pass => (pass.spot.station, pass.gap_m)) == [(4.0, 0.25), (13.0, 0.75)]
+}
+
+test "finds what walking along every line finds" (drawn: List<[Corner; 3]>, center: Corner) {
+  lines = drawn.filter_map(corners => line_of(corners))
+  position = position_of(center)
+  passes = LineIndex(lines).passes_near(position, 3.0)
+  for pass in passes {
+    distance = (lines[pass.spot.line].at(pass.spot.station).position - position).length()
+    expect pass.gap_m <= 3.0 and (distance - pass.gap_m).abs() < 1e-9
+  }
+
+  for line, shape in lines {
+    for step in 0..=50 {
+      distance = (shape.at(shape.length() * F64(step) / 50.0).position - position).length()
+      if distance < 2.999 {
+        expect passes.any(pass => pass.spot.line == line and pass.gap_m <= distance + 1e-9)
+      }
+    }
+  }
+}

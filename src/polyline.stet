@@ -1,0 +1,53 @@
+// The shape of one mapped line, in meters. A station is a distance along it from its start.
+import vectors { Vec2 }
+
+// Things that are this close were drawn at the same place, allowing for rounded coordinates.
+pub const touching_m = 0.01
+
+pub data Vertex { position: Vec2<F64>, elevation_m: F64? = none }
+
+pub type Polyline { pub readonly vertices: List<Vertex>, pub readonly stations: List<F64> }
+  where vertices.size >= 2 and stations.size == vertices.size
+
+// Repeated vertices are dropped. Returns none if the line is too short to have two separate ends.
+pub fn Polyline.of(drawn: [Vertex]) -> Polyline? {
+  var vertices: List<Vertex> = [try drawn.first()], stations: List<F64> = [0.0], length = 0.0
+  for vertex in drawn {
+    station = length + (vertex.position - vertices[vertices.size - 1].position).length()
+    if station == length { continue }
+    vertices.push(vertex)
+    stations.push(station)
+    length = station
+  }
+
+  if length > touching_m { Polyline { vertices, stations } } else { none }
+}
+
+pub fn Polyline.length(self) -> F64 { @stations[@stations.size - 1] }
+
+// The elevation is known at a vertex that has one, and between two that do.
+pub fn Polyline.at(self, station: F64) -> Vertex {
+  segment = @segment_at(station)
+  (from, to) = (@vertices[segment], @vertices[segment + 1])
+  share = (station - @stations[segment]) / (@stations[segment + 1] - @stations[segment])
+  if share <= 0.0 { return from }
+  if share >= 1.0 { return to }
+  Vertex {
+    position: from.position.mix(to.position, share),
+    elevation_m: interpolate(from.elevation_m, to.elevation_m, share),
+  }
+}
+
+// The direction in which the line was drawn, as a unit vector.
+pub fn Polyline.heading(self, station: F64) -> Vec2<F64> {
+  segment = @segment_at(station)
+  (@vertices[segment + 1].position - @vertices[segment].position).normalize_or_zero()
+}
+
+fn Polyline.segment_at(self, station: F64) -> Int {
+  @stations[1..@stations.size - 1].partition_point(start => start <= station)
+}
+
+fn interpolate(from: F64?, to: F64?, share: F64) -> F64? {
+  (try from) * (1.0 - share) + (try to) * share
+}
