@@ -1,0 +1,156 @@
+// Decides where the mapped lines are connected, mending near misses.
+import vectors { Vec2 }
+import ./joints { Joints }
+import ./line_index { LineIndex, Pass, Spot }
+import ./polyline { touching_m }
+import ./survey { Survey }
+
+// A gap isn't closed if the pipes already lead round it within this many snap distances. That would
+// only make a tiny loop, which could bypass a valve.
+const detour_limit = 4.0
+
+pub table Outcome | text: Str {
+  ends_joined     | "ends joined"
+  branch_joined   | "branch joined"
+}
+
+// Something that an engineer may want to check against the ground.
+pub data Finding { outcome: Outcome, position: Vec2<F64>, features: List<Text>, gap_m: F64? }
+
+pub data Repaired { joints: Joints, findings: List<Finding> }
+
+// A line that an end could be joined to.
+data Candidate { end: Spot, target: Pass }
+
+type Repairer {
+  survey: read Survey,
+  index: read LineIndex,
+  snap_m: F64,
+  joints: Joints,
+  // For each end that leads to a tap or a tank, the distance to it.
+  terminals: Map<EndKey, F64> = Map(),
+  findings: List<Finding> = [],
+}
+
+data EndKey { line: Size, is_start: Bool }
+
+fn key_of(end: Spot) -> EndKey { EndKey { line: end.line, is_start: end.station == 0.0 } }
+
+pub fn repair(survey: Survey, index: LineIndex, snap_m: F64) -> Repaired {
+  joints = Joints(survey.lines.map(line => line.shape.length()))
+  var repairer = Repairer { survey, index, snap_m, joints }
+  repairer.find_terminals()
+  repairer.join_ends()
+  Repaired { joints: repairer.joints, findings: repairer.findings }
+}
+
+fn Repairer.find_terminals(edit self) {
+  for point in @survey.points {
+    if point.item is not :tap(_) | :tank(_) { continue }
+    seat = @passes_near(point.position).first() else continue
+    end = @end_near(seat, point.position) else continue
+    distance = (@position(end) - point.position).length()
+    edit nearest = @terminals.get_or_insert(key_of(end), distance)
+    nearest = min(nearest, distance)
+  }
+}
+
+fn Repairer.join_ends(edit self) {
+  var candidates = List<Candidate>()
+  for end in @all_ends() {
+    for target in @passes_near(@position(end)) { candidates.push(Candidate { end, target }) }
+  }
+
+  candidates.sort_by(candidate => candidate.target.gap_m)
+
+  // First connect what was drawn touching. Ends that this settles aren't near misses.
+  for candidate in candidates {
+    if candidate.target.gap_m <= touching_m { @connect(candidate.end, @landing(candidate)) }
+  }
+
+  // Then each loose end goes to the nearest line, unless its own tap or tank is nearer.
+  candidates.retain(candidate => @is_loose(candidate.end))
+  for candidate in candidates {
+    is_finished = @terminals.get(key_of(candidate.end)) is some(distance)
+      and distance + touching_m < candidate.target.gap_m
+    if @is_loose(candidate.end) and not is_finished { @connect(candidate.end, @landing(candidate)) }
+  }
+
+  // Where four or more ends missed each other, that may only have paired them off.
+  missed = Set.of(
+    candidates
+      .filter(candidate => not @is_loose(candidate.end))
+      .map(candidate => key_of(candidate.end))
+  )
+  for candidate in candidates {
+    other = @end_near(candidate.target, @position(candidate.end)) else continue
+    if missed.has(key_of(candidate.end)) and missed.has(key_of(other)) {
+      @connect(candidate.end, other)
+    }
+  }
+}
+
+// Where on the target line an end is joined. That's the nearest spot, unless two ends have slid
+// past each other. Those are joined end to end, so that a valve between them isn't left on a stub.
+fn Repairer.landing(self, candidate: Candidate) -> Spot {
+  target = candidate.target
+  other = @end_near(target, @position(candidate.end)) else return target.spot
+  if not @is_loose(other) or @terminals.has(key_of(other)) { return target.spot }
+  is_mutual = @passes_near(@position(other)).first_where(pass => not @is_joined(other, pass.spot))
+      is some(back)
+    and back.spot.line == candidate.end.line
+    and (back.gap_m <= touching_m) == (target.gap_m <= touching_m)
+  if is_mutual { other } else { target.spot }
+}
+
+fn Repairer.connect(edit self, end: Spot, target: Spot) {
+  if @is_joined(end, target) or not @joints.join(end, target) { return }
+  if not @is_end(target) {
+    @note(:branch_joined, end, target)
+  } else if @gap(end, target) > touching_m {
+    @note(:ends_joined, end, target)
+  }
+}
+
+fn Repairer.note(edit self, outcome: Outcome, a: Spot, b: Spot) {
+  features = [a, b].map(spot => "pipe {@survey.lines[spot.line].id}")
+  @findings.push(Finding { outcome, position: @position(a), features, gap_m: @gap(a, b) })
+}
+
+fn Repairer.is_joined(self, a: Spot, b: Spot) -> Bool {
+  @joints.is_within(a, b, detour_limit * @snap_m)
+}
+
+fn Repairer.is_loose(self, end: Spot) -> Bool { @joints.at(end).is_loose_end() }
+
+fn Repairer.is_end(self, spot: Spot) -> Bool {
+  @ends_of(spot.line).any(end => (end.station - spot.station).abs() <= touching_m)
+}
+
+// The end at which a pass stops, if that's within reach of the position.
+fn Repairer.end_near(self, pass: Pass, position: Vec2<F64>) -> Spot? {
+  end = try @ends_of(pass.spot.line)
+    .min_by(each_end => (each_end.station - pass.spot.station).abs())
+  is_same_pass = (end.station - pass.spot.station).abs() <= detour_limit * @snap_m
+  if is_same_pass and (@position(end) - position).length() <= @snap_m { end } else { none }
+}
+
+fn Repairer.ends_of(self, line: Size) -> List<Spot> {
+  [Spot { line, station: 0.0 }, Spot { line, station: @survey.lines[line].shape.length() }]
+}
+
+fn Repairer.all_ends(self) -> List<Spot> {
+  var ends = List<Spot>()
+  for line in 0..@survey.lines.size { ends.append(@ends_of(line)) }
+  ends
+}
+
+fn Repairer.passes_near(self, position: Vec2<F64>) -> List<Pass> {
+  @index.passes_near(position, @snap_m)
+}
+
+fn Repairer.position(self, spot: Spot) -> Vec2<F64> {
+  @survey.lines[spot.line].shape.at(spot.station).position
+}
+
+fn Repairer.gap(self, a: Spot, b: Spot) -> F64 { (@position(a) - @position(b)).length() }

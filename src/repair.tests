@@ -1,0 +1,86 @@
+import ./drawings { survey_of }
+
+fn repaired(sketch: Str) -> Repaired {
+  survey = survey_of(sketch)
+  repair(survey, LineIndex(survey.lines.map(line => line.shape)), 1.0)
+}
+
+fn findings_in(sketch: Str) -> Text {
+  repaired(sketch).findings
+    .map(found => "{found.outcome} {found.features.join(" ")}".replace("pipe ", ""))
+    .join(", ")
+}
+
+// Whether the first line is connected to the last, by any route.
+fn is_connected(sketch: Str) -> Bool {
+  joints = repaired(sketch).joints
+  joints.is_within(
+    Spot { line: 0, station: 0.0 },
+    Spot { line: joints.marks.size - 1, station: 0.0 },
+    1e9,
+  )
+}
+
+test "ends are joined up to the snap distance, and only a gap is reported" {
+  expect is_connected("pipe a 0,0 50,0; pipe b 50,0 90,0")
+  expect findings_in("pipe a 0,0 50,0; pipe b 50,0 90,0") == ""
+  expect findings_in("pipe a 0,0 50,0; pipe b 51,0 90,0") == "ends_joined a b"
+  expect not is_connected("pipe a 0,0 50,0; pipe b 51.01,0 90,0")
+}
+
+test "a branch is joined whether it falls short, touches or overshoots" {
+  expect findings_in("pipe a 0,0 90,0; pipe b 40,30 40,{each("0.6", "0", "-0.6")}")
+    == "branch_joined b a"
+}
+
+test "ends that have slid past each other are joined once, end to end" {
+  other = each("49.7,0 90,0", "49.8,0.2 90,0", "49.8,-0.2 49.8,40")
+  expect repaired("pipe a 0,0 50,0; pipe b {other}").findings.map(found => found.outcome)
+    == [:ends_joined]
+}
+
+test "a line can be joined to itself" {
+  expect findings_in("pipe a 0,0 20,0 20,20 0,20 0,0.5") == "ends_joined a a"
+  expect findings_in("pipe a 0,0 20,0 20,20 10,20 10,0.5") == "branch_joined a a"
+}
+
+test "four ends that all miss become one joint" {
+  expect is_connected(
+    "pipe a -9,0 -0.3,0.2; pipe b 0,9 -0.2,0.3; pipe c 9,0 0.3,-0.2; pipe d 0,-9 0.2,-0.3"
+  )
+}
+
+test "pieces shorter than the snap distance aren't short-circuited" {
+  expect findings_in("pipe a 0,0 9,0; pipe b 9,0 9.3,0; pipe c 9.3,0 9.6,0") == ""
+  expect findings_in("pipe a 0,0 9,0; pipe b 5,0 5,0.4") == "branch_joined b a"
+}
+
+test "lines that merely cross aren't joined, even at a shared vertex" {
+  expect not is_connected("pipe a -9,0 9,0; pipe b 0,-9 0,9")
+  expect not is_connected("pipe a -9,0 0,0 9,0; pipe b 0,-9 0,0 0,9")
+}
+
+test "nothing but a fitting joins a crossing" {
+  third = each(
+    "pipe c 0,0 9,9",
+    "pipe c 0.1,0.3 9,9; pipe d -0.3,-0.1 -9,-9",
+    "tap c 0,0",
+    "tank c 0,0",
+    "valve c 0,0",
+  )
+  expect not is_connected("pipe a -9,0 9,0; {third}; pipe b 0,-9 0,9")
+}
+
+test "a pipe that's drawn in two pieces isn't joined to one that it passes" {
+  expect not is_connected("pipe a -9,0 0.3,0; pipe b 0.3,0 9,0; pipe c 0,-9 0,9")
+}
+
+test "two branches that are drawn from the same spot on a main are both joined" {
+  expect is_connected("pipe a -9,0 0,0; pipe b 0,0 9,0; pipe main 0,-9 0,9")
+  expect is_connected("pipe main 0,-9 0,9; pipe a -9,0 0,0; pipe b 0,0 9,0")
+}
+
+test "a pipe that ends at its tap isn't joined to one that runs by" {
+  expect not is_connected("pipe a 0,9 0,0.6; tap t 0,0.6; pipe b -9,0 9,0")
+  expect is_connected("pipe a 0,9 0,0.6; tap t 0,0; pipe b -9,0 9,0")
+}
