@@ -3,7 +3,7 @@ import vectors { Vec2 }
 import ./joints { Joints }
 import ./line_index { LineIndex, Pass, Spot }
 import ./polyline { touching_m }
-import ./survey { Survey }
+import ./survey { Point, Survey }
 
 // A gap isn't closed if the pipes already lead round it within this many snap distances. That would
 // only make a tiny loop, which could bypass a valve.
@@ -12,6 +12,7 @@ const detour_limit = 4.0
 pub table Outcome | text: Str {
   ends_joined     | "ends joined"
   branch_joined   | "branch joined"
+  joined_at_point | "joined at a mapped point"
 }
 
 // Something that an engineer may want to check against the ground.
@@ -41,6 +42,7 @@ pub fn repair(survey: Survey, index: LineIndex, snap_m: F64) -> Repaired {
   var repairer = Repairer { survey, index, snap_m, joints }
   repairer.find_terminals()
   repairer.join_ends()
+  for point in survey.points { repairer.join_at(point) }
   Repaired { joints: repairer.joints, findings: repairer.findings }
 }
 
@@ -112,8 +114,29 @@ fn Repairer.connect(edit self, end: Spot, target: Spot) {
   }
 }
 
-fn Repairer.note(edit self, outcome: Outcome, a: Spot, b: Spot) {
-  features = [a, b].map(spot => "pipe {@survey.lines[spot.line].id}")
+// A point sits on the nearest line, and some kinds join other lines in their reach to it there.
+fn Repairer.join_at(edit self, point: Point) {
+  passes = @passes_near(point.position)
+  seat = (passes.first() else return).spot
+  for pass in passes[1..] {
+    if @is_joined(seat, pass.spot) { continue }
+    did_join = match point.item {
+      :fitting(_) => {
+        @joints.join_by_fitting(pass.spot, seat)
+        true
+      }
+      :tank(_) => @end_near(pass, point.position) is some(end) and @joints.join(end, seat)
+      // The mapper may have stopped short of a valve or a pump on both sides.
+      :device(_, _) => @is_loose(seat) and @joints.join(pass.spot, seat)
+      :tap(_) => false
+    }
+
+    if did_join { @note(:joined_at_point, seat, pass.spot, [point.label()]) }
+  }
+}
+
+fn Repairer.note(edit self, outcome: Outcome, a: Spot, b: Spot, points: [Text] = []) {
+  features = [a, b].map(spot => "pipe {@survey.lines[spot.line].id}") + points
   @findings.push(Finding { outcome, position: @position(a), features, gap_m: @gap(a, b) })
 }
 

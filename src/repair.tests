@@ -84,3 +84,16 @@ test "a pipe that ends at its tap isn't joined to one that runs by" {
   expect not is_connected("pipe a 0,9 0,0.6; tap t 0,0.6; pipe b -9,0 9,0")
   expect is_connected("pipe a 0,9 0,0.6; tap t 0,0; pipe b -9,0 9,0")
 }
+
+test "a fitting joins a crossing that's within its reach" {
+  crossing = "pipe a -9,0 9,0; pipe b 0,-9 0,9"
+  expect findings_in("{crossing}; fitting f 0.4,0.2") == "joined_at_point a b fitting f"
+  expect not is_connected("{crossing}; fitting f 1.5,0")
+  expect findings_in("pipe a -9,0 9,0 0,9 0,-9; fitting f 0,0") == "joined_at_point a a fitting f"
+}
+
+test "a tank or a valve bridges ends that stop short of it on both sides" {
+  ends = "pipe a -9,0 -0.8,0; pipe b 0.9,0 9,0"
+  expect not is_connected(ends)
+  expect is_connected("{ends}; {each("tank", "valve", "pump", "fitting")} p 0,0")
+}
