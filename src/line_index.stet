@@ -56,6 +56,19 @@ pub fn LineIndex.passes_near(self, position: Vec2<F64>, reach_m: F64) -> List<Pa
   passes.sorted_by(pass => pass.gap_m)
 }
 
+// The pairs of spots where a line meets another, or itself. One that's at a vertex may be repeated.
+pub fn LineIndex.intersections(self) -> List<(Spot, Spot)> {
+  var found = List<(Spot, Spot)>()
+  for segment in @segments {
+    for other in @segments_in(segment.bounds()) {
+      is_later = (other.line, other.from_station) > (segment.line, segment.to_station)
+      if is_later and segment.intersection(other) is some(spots) { found.push(spots) }
+    }
+  }
+
+  found.sorted_by(((a, b)) => (a.line, b.line, a.station))
+}
+
 fn arrange(edit segments: [Segment], edit bounds: [Bounds]) {
   var whole = (segments.first() else return).bounds()
   for segment in segments { whole = whole.including(segment.bounds()) }
@@ -88,6 +101,15 @@ fn Segment.closest_to(self, position: Vec2<F64>) -> Pass {
   run = @to - @from
   share = ((position - @from).dot(run) / run.length_squared()).clamp(0.0, 1.0)
   Pass { spot: @spot_at(share), gap_m: (@from.mix(@to, share) - position).length() }
+}
+
+fn Segment.intersection(self, other: Segment) -> (Spot, Spot)? {
+  (run, other_run, offset) = (@to - @from, other.to - other.from, other.from - @from)
+  turn = run.cross(other_run)
+  if turn == 0.0 { return none }
+  (share, other_share) = (offset.cross(other_run) / turn, offset.cross(run) / turn)
+  if not (0.0 <= share <= 1.0 and 0.0 <= other_share <= 1.0) { return none }
+  (@spot_at(share), other.spot_at(other_share))
 }
 
 fn Segment.spot_at(self, share: F64) -> Spot {

@@ -9,10 +9,12 @@ import ./survey { Point, Survey }
 // only make a tiny loop, which could bypass a valve.
 const detour_limit = 4.0
 
-pub table Outcome | text: Str {
-  ends_joined     | "ends joined"
-  branch_joined   | "branch joined"
-  joined_at_point | "joined at a mapped point"
+pub table Outcome     | text: Str {
+  ends_joined         | "ends joined"
+  branch_joined       | "branch joined"
+  joined_at_point     | "joined at a mapped point"
+  end_left_apart      | "nearby end not joined"
+  crossing_left_apart | "crossing not joined"
 }
 
 // Something that an engineer may want to check against the ground.
@@ -43,6 +45,9 @@ pub fn repair(survey: Survey, index: LineIndex, snap_m: F64) -> Repaired {
   repairer.find_terminals()
   repairer.join_ends()
   for point in survey.points { repairer.join_at(point) }
+
+  repairer.note_ends_left_apart()
+  repairer.note_crossings()
   Repaired { joints: repairer.joints, findings: repairer.findings }
 }
 
@@ -133,6 +138,21 @@ fn Repairer.join_at(edit self, point: Point) {
 
     if did_join { @note(:joined_at_point, seat, pass.spot, [point.label()]) }
   }
+}
+
+fn Repairer.note_ends_left_apart(edit self) {
+  for end in @all_ends() {
+    for pass in @passes_near(@position(end)) {
+      was_noted = @is_end(pass.spot) and pass.spot.line < end.line
+      if not was_noted and not @is_joined(end, pass.spot) { @note(:end_left_apart, end, pass.spot) }
+    }
+  }
+}
+
+fn Repairer.note_crossings(edit self) {
+  var crossings = @index.intersections().filter(((a, b)) => not @is_joined(a, b))
+  crossings.dedup_by(((a, b)) => (a.line, b.line, a.station.round_to(2)))
+  for (a, b) in crossings { @note(:crossing_left_apart, a, b) }
 }
 
 fn Repairer.note(edit self, outcome: Outcome, a: Spot, b: Spot, points: [Text] = []) {

@@ -97,3 +97,8 @@ test "a tank or a valve bridges ends that stop short of it on both sides" {
   expect not is_connected(ends)
   expect is_connected("{ends}; {each("tank", "valve", "pump", "fitting")} p 0,0")
 }
+
+test "what's left apart is reported once, so that it can be checked" {
+  expect findings_in("pipe a -9,0 0,0 9,0; pipe b 0,-9 0,0 0,9") == "crossing_left_apart a b"
+  expect findings_in("pipe a 0,9 0,0.6; tap t 0,0.6; pipe b -9,0 9,0") == "end_left_apart a b"
+}
