@@ -1,0 +1,111 @@
+// Finds the place of each mapped point on the lines. Where the map doesn't say what a valve shuts
+// off, it's refused, since a guess could put demand on the wrong side.
+import ./joints { Joints, Mark }
+import ./line_index { LineIndex, Pass }
+import ./polyline { touching_m }
+import ./survey { InvalidMap, Point, Survey }
+
+pub data Seat { line: Size, mark: Mark }
+
+// A point that has no pipe within reach has no seat.
+pub data Seated { point: Point, seat: Seat? }
+
+pub fn seat_points(
+  survey: Survey,
+  index: LineIndex,
+  edit joints: Joints,
+  snap_m: F64,
+) -> List<Seated> {
+  var seated = List<Seated>(), problems = List<Text>()
+  for point in survey.points {
+    var passes = index.passes_near(point.position, snap_m)
+    if point.item is :device(_, some(line_id)) {
+      passes.retain(pass => survey.lines[pass.spot.line].id == line_id)
+      if passes.is_empty() {
+        problems.push("{point.label()} has no pipe {line_id} within reach")
+      }
+    }
+
+    if device_problem(point, passes, joints, snap_m) is some(problem) {
+      problems.push("{point.label()} {problem.text}")
+    }
+
+    seat: Seat? = if passes.first() is some(nearest) {
+      Seat { line: nearest.spot.line, mark: joints.mark(nearest.spot) }
+    } else {
+      none
+    }
+
+    seated.push(Seated { point, seat })
+  }
+
+  problems.append(unclear_sides(survey, joints, seated))
+  if not problems.is_empty() { fail InvalidMap { problems } }
+  seated
+}
+
+table DeviceProblem | text: Str {
+  which_pipe        | "could be in more than one pipe. Move it along one, or set its `pipe`"
+  which_side        | "is exactly at a branch. Move it along the pipe that it's in"
+  which_way         | "is between pipes that are drawn in opposite directions. Set its `pipe`"
+}
+
+fn device_problem(point: Point, passes: [Pass], joints: Joints, snap_m: F64) -> DeviceProblem? {
+  :device(device, _) = point.item else return none
+  nearest = try passes.first()
+  tied = passes.filter(pass => pass.gap_m <= nearest.gap_m + touching_m)
+  if tied.size > 2 { return :which_pipe }
+
+  // Two pipes that are joined end to end, and to nothing else, are as good as one.
+  if tied is [a, b] {
+    end = try joints.marks[a.spot.line].min_by(mark => (mark.station - a.spot.station).abs())
+    joint = joints.all[end.joint]
+    is_one_run = joint.ends.size == 2
+      and joint.sides.is_empty()
+      and joints.is_within(a.spot, b.spot, 2.0 * snap_m)
+    if not is_one_run { return :which_pipe }
+    if device.mechanism is :pump(_) and joint.ends.count(spot => spot.station == 0.0) != 1 {
+      return :which_way
+    }
+  }
+
+  here = joints.at(nearest.spot)
+  is_mid_pipe = here.sides.any(side => side.line == nearest.spot.line)
+  if is_mid_pipe and here.ends.size + here.sides.size > 1 { :which_side } else { none }
+}
+
+// Complains of each tap and tank that shares a joint with a valve or a pump, unless it's plainly on
+// the joint's side.
+fn unclear_sides(survey: Survey, joints: Joints, seated: [Seated]) -> List<Text> {
+  var devices_at = Map<Size, List<(Point, Seat)>>(), problems = List<Text>()
+  for entry in seated {
+    if entry.point.item is :device(_, _) and entry.seat is some(seat) {
+      devices_at.get_or_insert(seat.mark.joint, []).push((entry.point, seat))
+    }
+  }
+
+  for entry in seated {
+    if entry.point.item is not :tap(_) | :tank(_) { continue }
+    joint = (entry.seat else continue).mark.joint
+    devices = devices_at.get(joint) else continue
+    for (device, seat) in devices {
+      if is_beyond(survey, joints, entry.point, device, seat) { continue }
+      problems.push(
+        "{entry.point.label()} could be on either side of {device.label()}. Move one along the pipe"
+      )
+    }
+  }
+
+  problems
+}
+
+// Whether a device at a pipe's end is between the pipe and this point. If nothing else is joined
+// there, that's what is meant even when the two are drawn at the same place.
+fn is_beyond(survey: Survey, joints: Joints, point: Point, device: Point, seat: Seat) -> Bool {
+  shape = survey.lines[seat.line].shape
+  station = seat.mark.station
+  if 0.0 < station < shape.length() { return false }
+  ahead = (point.position - device.position).dot(shape.heading(station))
+  outward = if station == 0.0 { -ahead } else { ahead }
+  outward > if joints.all[seat.mark.joint].is_loose_end() { -touching_m } else { touching_m }
+}

@@ -1,0 +1,50 @@
+import ./drawings { survey_of }
+import ./repair { repair }
+
+// Each point's line and station, or else the problems.
+fn seats_in(sketch: Str) -> Text {
+  survey = survey_of(sketch)
+  index = LineIndex(survey.lines.map(line => line.shape))
+  var joints = repair(survey, index, 1.0).joints
+  seated = seat_points(survey, index, edit joints, 1.0) catch e { return e.problems.join("; ") }
+  seated
+    .map(entry => match entry.seat {
+      some(seat) => "{survey.lines[seat.line].id} {seat.mark.station.round_to(2)}"
+      none => "none"
+    })
+    .join(", ")
+}
+
+const tee = "pipe main 0,0 20,0; pipe branch 10,0 10,9"
+
+test "a point sits on the nearest line within reach" {
+  expect seats_in("{tee}; tap s 4,0.9; valve v 10,0.3; tap t 4,1.1") == "main 4, branch 0.3, none"
+}
+
+test "a valve on a tee or a crossing has to say which pipe it's in" {
+  expect seats_in("{tee}; valve v 10,0").starts_with("valve v could be in more than one pipe")
+  expect seats_in("{tee}; valve v 10,0 branch") == "branch 0"
+  expect seats_in("{tee}; valve v 10,0 main").starts_with("valve v is exactly at a branch")
+  expect seats_in("{tee}; valve v 3,0 branch") == "valve v has no pipe branch within reach"
+
+  crossing = "pipe a -9,0 9,0; pipe b 0,-9 0,9"
+  expect seats_in("{crossing}; valve v 0,0").starts_with("valve v could be in more than one pipe")
+  expect seats_in("{crossing}; valve v 0,0 b") == "b 9"
+}
+
+test "a device can be between two pipes, but a pump needs a direction" {
+  expect seats_in("pipe a 0,0 9,0; pipe b 9,0 20,0; pump p 9,0") == "a 9"
+  opposed = "pipe a 0,0 9,0; pipe b 20,0 9,0"
+  expect seats_in("{opposed}; valve v 9,0") == "a 9"
+  expect seats_in("{opposed}; pump p 9,0").contains("opposite directions")
+  expect seats_in("{opposed}; pump p 9,0 b") == "b 11"
+}
+
+test "a tap has to be plainly on one side of a valve" {
+  unclear = "tap t could be on either side of valve v"
+  expect seats_in("pipe a 0,0 9,0; valve v 5,0; tap t 5,0.5").starts_with(unclear)
+  expect seats_in("pipe a 0,0 9,0; pipe b 9,0 20,0; valve v 9,0; tap t 9,0").starts_with(unclear)
+  expect seats_in("pipe a 0,0 9,0; valve v 9.5,0; tap t 9.2,0").starts_with(unclear)
+  expect seats_in("pipe a 0,0 9,0; valve v 9,0; tap t 9,0") == "a 9, a 9"
+  expect seats_in("pipe a 0,0 9,0; pipe b 9.9,0 20,0; valve v 9.1,0; tap t 9.3,0") == "a 9, a 9"
+}
