@@ -21,6 +21,8 @@ pub type Joints {
   pub readonly all: List<Joint>,
 }
 
+pub fn Joint.spot_count(self) -> Int { @ends.size + @sides.size }
+
 pub fn Joint.is_loose_end(self) -> Bool { @ends.size == 1 and @sides.is_empty() }
 
 // Starts with each end of each line by itself.

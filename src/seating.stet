@@ -40,6 +40,7 @@ pub fn seat_points(
   }
 
   problems.append(unclear_sides(survey, joints, seated))
+  problems.append(devices_on_stubs(joints, seated, snap_m))
   if not problems.is_empty() { fail InvalidMap { problems } }
   seated
 }
@@ -58,8 +59,7 @@ fn device_problem(point: Point, passes: [Pass], joints: Joints, snap_m: F64) -> 
 
   // Two pipes that are joined end to end, and to nothing else, are as good as one.
   if tied is [a, b] {
-    end = try joints.marks[a.spot.line].min_by(mark => (mark.station - a.spot.station).abs())
-    joint = joints.all[end.joint]
+    joint = joints.all[nearer_end(joints.marks[a.spot.line], a.spot.station).joint]
     is_one_run = joint.ends.size == 2
       and joint.sides.is_empty()
       and joints.is_within(a.spot, b.spot, 2.0 * snap_m)
@@ -71,7 +71,7 @@ fn device_problem(point: Point, passes: [Pass], joints: Joints, snap_m: F64) -> 
 
   here = joints.at(nearest.spot)
   is_mid_pipe = here.sides.any(side => side.line == nearest.spot.line)
-  if is_mid_pipe and here.ends.size + here.sides.size > 1 { :which_side } else { none }
+  if is_mid_pipe and here.spot_count() > 1 { :which_side } else { none }
 }
 
 // Complains of each tap and tank that shares a joint with a valve or a pump, unless it's plainly on
@@ -108,4 +108,44 @@ fn is_beyond(survey: Survey, joints: Joints, point: Point, device: Point, seat: 
   ahead = (point.position - device.position).dot(shape.heading(station))
   outward = if station == 0.0 { -ahead } else { ahead }
   outward > if joints.all[seat.mark.joint].is_loose_end() { -touching_m } else { touching_m }
+}
+
+// Complains of each valve and pump that's on an empty stub just past a branch. It may be a washout,
+// or it may belong between the two pipes, one of which was drawn a little too long.
+fn devices_on_stubs(joints: Joints, seated: [Seated], snap_m: F64) -> List<Text> {
+  served_joints = Set.of(seated.filter_map(entry => {
+    if entry.point.item is :tap(_) | :tank(_) { entry.seat?.mark.joint } else { none }
+  }))
+
+  var problems = List<Text>()
+  for entry in seated {
+    if entry.point.item is not :device(_, none) { continue }
+    seat = entry.seat else continue
+    stub = stub_near(joints, seat, snap_m)
+    if stub.has(seat.mark) and not stub.any(mark => served_joints.has(mark.joint)) {
+      problems.push(
+        "{entry.point.label()} is on a stub just past a branch. Move it, or set its `pipe`"
+      )
+    }
+  }
+
+  problems
+}
+
+// The marks from the nearer end of a seat's line up to a branch, if that end is loose and the
+// branch is within reach of it.
+fn stub_near(joints: Joints, seat: Seat, snap_m: F64) -> List<Mark> {
+  marks = joints.marks[seat.line]
+  end = nearer_end(marks, seat.mark.station)
+  if not joints.all[end.joint].is_loose_end() { return [] }
+  nearby = marks
+    .filter(mark => (mark.station - end.station).abs() <= snap_m)
+    .sorted_by(mark => (mark.station - end.station).abs())
+  branch = nearby.find_where(mark => joints.all[mark.joint].spot_count() > 1) else return []
+  copy nearby[..branch]
+}
+
+fn nearer_end(marks: [Mark], station: F64) -> Mark {
+  last = marks[marks.size - 1]
+  if station <= last.station / 2.0 { marks[0] } else { last }
 }

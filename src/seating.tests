@@ -48,3 +48,10 @@ test "a tap has to be plainly on one side of a valve" {
   expect seats_in("pipe a 0,0 9,0; valve v 9,0; tap t 9,0") == "a 9, a 9"
   expect seats_in("pipe a 0,0 9,0; pipe b 9.9,0 20,0; valve v 9.1,0; tap t 9.3,0") == "a 9, a 9"
 }
+
+test "a valve on an empty stub past a branch has to be confirmed" {
+  corner = "pipe a -20,0 0,0; pipe b -0.02,0 0,20"
+  expect seats_in("{corner}; valve v 0,0").starts_with("valve v is on a stub")
+  expect seats_in("{corner}; valve v 0,0 a") == "a 20"
+  expect seats_in("{corner}; valve v 0,0; tap t 0,0") == "a 20, a 20"
+}

@@ -1,0 +1,81 @@
+import ./drawings { survey_of }
+import ./supply
+
+fn network_from(sketch: Str) -> Network { assemble(survey_of(sketch), 1.0).network }
+
+// The taps that have water when this device is closed.
+fn supplied_taps(sketch: Str, closed: Str = "") -> Text {
+  var built = network_from(sketch)
+  for edit link in built.devices { link.device.is_closed = link.device.id == closed }
+  supplies = supply.of_nodes(built)
+  built.taps
+    .filter(placed => supplies[placed.node] is :supplied)
+    .map(placed => placed.tap.id)
+    .join(" ")
+}
+
+test "a line is split at branches and taps" {
+  built = network_from("pipe a 0,0 90,0; pipe b 30,0.5 30,20.5; tap t 70,0.2")
+  expect built.pipes
+      .flat_map(pipe => pipe.stretches)
+      .map(part => "{part.line_id} {part.from_m}-{part.to_m}")
+    == ["a 0-30", "a 30-70", "a 70-90", "b 0-20"]
+}
+
+test "a valve just past a tee shuts off only its branch" {
+  sketch = "tank k 0,0; pipe a 0,0 20,0; pipe b 10,{each("0", "0.3", "0.5")} 10,9; valve v 10,0.3; "
+    + "tap tee 10,0; tap far 20,0; tap near 10,0.6"
+  expect supplied_taps(sketch) == "tee far near"
+  expect supplied_taps(sketch, closed: "v") == "tee far"
+}
+
+type Jitter = Int where -30 <= it <= 30
+
+fn near_origin(jitter: (Jitter, Jitter)) -> Text {
+  "{F64(jitter.0) / 100.0},{F64(jitter.1) / 100.0}"
+}
+
+fn has_touching_lines(survey: Survey) -> Bool {
+  index = LineIndex(survey.lines.map(line => line.shape))
+  vertices = survey.lines.flat_map(line => line.shape.vertices)
+  vertices.any(vertex => index.passes_near(vertex.position, 0.01).size > 1)
+}
+
+test "however two ends miss at a valve, it shuts off what's beyond" (
+  a: (Jitter, Jitter),
+  b: (Jitter, Jitter),
+  valve: (Jitter, Jitter),
+  is_corner: Bool,
+) {
+  far = if is_corner { "0,20" } else { "20,0" }
+  sketch = "tank k -20,0; pipe a -20,0 {near_origin(a)}; pipe b {near_origin(b)} {far}; "
+    + "valve v {near_origin(valve)}; tap t {far}"
+  with_valve_open = supplied_taps(sketch) catch _ {
+    // An end that's drawn on the other pipe's side makes a tee, where the valve may be unclear.
+    expect has_touching_lines(survey_of(sketch))
+    return
+  }
+
+  expect with_valve_open == "t"
+  expect supplied_taps(sketch, closed: "v") == ""
+}
+
+test "devices at one place are in series, at either end of a line or in the middle" {
+  x = each(0, 5, 9)
+  sketch = "tank k 0,0; pipe a 0,0 9,0; pump p {x},0; valve v {x},0; tap t 9,0"
+  expect supplied_taps(sketch) == "t"
+  expect supplied_taps(sketch, closed: each("p", "v")) == ""
+  expect supplied_taps(sketch.replace("pump", "reversed_pump")) == ""
+}
+
+test "a tank never shares its node" {
+  sketch = "pipe a 0,0 9,0; tank j 0,0; tank k 0,0; tank l 9,0; tap t 9,0"
+  built = network_from(sketch)
+  expect Set.of(built.tanks.map(placed => placed.node) + [built.taps[0].node]).size == 4
+  expect supplied_taps(sketch) == "t"
+}
+
+test "points that are far from any pipe are kept" {
+  built = network_from("pipe a 0,0 9,0; tank k 0,5; valve v 3,5; pump p 6,5; tap t 9,5")
+  expect (built.tanks.size, built.devices.size, built.taps.size) == (1, 2, 1)
+}
