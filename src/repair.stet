@@ -15,6 +15,7 @@ pub table Outcome     | text: Str {
   joined_at_point     | "joined at a mapped point"
   end_left_apart      | "nearby end not joined"
   crossing_left_apart | "crossing not joined"
+  stray_point         | "no pipe within reach"
 }
 
 // Something that an engineer may want to check against the ground.
@@ -122,7 +123,18 @@ fn Repairer.connect(edit self, end: Spot, target: Spot) {
 // A point sits on the nearest line, and some kinds join other lines in their reach to it there.
 fn Repairer.join_at(edit self, point: Point) {
   passes = @passes_near(point.position)
-  seat = (passes.first() else return).spot
+  if passes.is_empty() {
+    @findings.push(Finding {
+      outcome: :stray_point,
+      position: point.position,
+      features: [point.label()],
+      gap_m: none,
+    })
+
+    return
+  }
+
+  seat = passes[0].spot
   for pass in passes[1..] {
     if @is_joined(seat, pass.spot) { continue }
     did_join = match point.item {

@@ -102,3 +102,7 @@ test "what's left apart is reported once, so that it can be checked" {
   expect findings_in("pipe a -9,0 0,0 9,0; pipe b 0,-9 0,0 0,9") == "crossing_left_apart a b"
   expect findings_in("pipe a 0,9 0,0.6; tap t 0,0.6; pipe b -9,0 9,0") == "end_left_apart a b"
 }
+
+test "a point that's on no pipe is reported" {
+  expect findings_in("pipe a 0,0 9,0; valve v 5,2") == "stray_point valve v"
+}
