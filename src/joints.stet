@@ -82,18 +82,16 @@ pub fn Joints.is_within(self, from: Spot, to: Spot, limit_m: F64) -> Bool {
 
 fn Joints.merge(edit self, a: Spot, b: Spot, is_fitting: Bool) -> Bool {
   (emptied, kept) = (@mark(a).joint, @mark(b).joint)
-  (first, second) = (@all[kept], @all[emptied])
-  if kept == emptied { return false }
-  if not (is_fitting or first.sides.is_empty() or second.sides.is_empty()) { return false }
+  is_crossing = not @all[kept].sides.is_empty() and not @all[emptied].sides.is_empty()
+  if kept == emptied or (is_crossing and not is_fitting) { return false }
 
-  for spot in second.ends + second.sides { @marks[spot.line][@count_before(spot)].joint = kept }
-  @all[kept] = Joint {
-    ends: first.ends + second.ends,
-    sides: first.sides + second.sides,
-    has_fitting: is_fitting or first.has_fitting or second.has_fitting,
-  }
+  moved = replace(edit @all[emptied], Joint {})
+  for spot in moved.ends + moved.sides { @marks[spot.line][@count_before(spot)].joint = kept }
 
-  @all[emptied] = Joint {}
+  edit joint = @all[kept]
+  if is_fitting or moved.has_fitting { joint.has_fitting = true }
+  joint.ends.extend(moved.ends)
+  joint.sides.extend(moved.sides)
   true
 }
 
