@@ -1,5 +1,6 @@
 // The whole job, from a checked map to the text of the files. It uses no ports.
 import ./assemble { assemble }
+import ./elevation
 import ./epanet
 import ./names { Names }
 import ./network { Network }
@@ -13,7 +14,8 @@ pub data OutputFile { name: Text, contents: Text }
 pub data Output { files: List<OutputFile>, summary: List<Text> }
 
 pub fn convert(survey: Survey, formula: Formula, snap_m: F64, goal: Goal) -> Output {
-  full = assemble(survey, snap_m)
+  var full = assemble(survey, snap_m)
+  elevation.estimate_missing(edit full.network)
   model = simplify(full.network, formula, goal)
   names = Names.of(model.network)
   unsupplied = reports.unsupplied_taps(full.network, survey.frame)
@@ -51,6 +53,11 @@ fn warnings(reduced: Network) -> List<Text> {
     lines.push(
       "Warning: no tank is connected to {junction_count(cut_off)}, so the simulator may refuse the model"
     )
+  }
+
+  unknown = reduced.junctions().count((node, _) => reduced.nodes[node].elevation_m is none)
+  if unknown > 0 {
+    lines.push("Warning: the elevation of {junction_count(unknown)} is unknown, and written as 0")
   }
 
   lines

@@ -41,8 +41,9 @@ fn comment(id: Str) -> Text { ";{id.first_bytes(max_comment_bytes)}" }
 fn junction_rows(network: Network, names: Names) -> List<Text> {
   network.junctions().map((node, liters) => {
     demand = CubicMeters.units(liters).text()
+    note = if network.nodes[node].is_elevation_estimated { " ;elevation estimated" } else { "" }
     match network.nodes[node].elevation_m {
-      some(meters) => "{names.node(node)} {meters.to_fixed(3)} {demand}"
+      some(meters) => "{names.node(node)} {meters.to_fixed(3)} {demand}{note}"
       none => "{names.node(node)} 0 {demand} ;elevation unknown"
     }
   })

@@ -25,6 +25,11 @@ test "the example camp" with scenarios {
       """
     expect run_command(usual) == CommandResult { stdout }
     expect read_file("out/unsupplied-taps.csv") is some(table) and table.contains("\nnew-1,4000,")
+    expect read_file("out/model.inp") is some(model)
+      and model.contains(" 597.000 3.000 ;elevation estimated")
+
+    write_file("camp", camp.replace(`"elevation_m": 589`, `"elevation_m": null`))
+    expect run_command(usual).stdout.contains("the elevation of 2 junctions is unknown")
   })
 }
 

@@ -3,7 +3,11 @@ import vectors { Vec2 }
 import ./equipment { Device, Tank, Tap }
 import ./resistance { Dimensions }
 
-pub data Node { position: Vec2<F64>, elevation_m: F64? = none }
+pub data Node {
+  position: Vec2<F64>,
+  elevation_m: F64? = none,
+  is_elevation_estimated: Bool = false,
+}
 
 // A part of a mapped line, measured from the line's start.
 pub data Stretch { line_id: Text, from_m: F64, to_m: F64 }
