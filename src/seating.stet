@@ -138,9 +138,9 @@ fn stub_near(joints: Joints, seat: Seat, snap_m: F64) -> List<Mark> {
   marks = joints.marks[seat.line]
   end = nearer_end(marks, seat.mark.station)
   if not joints.all[end.joint].is_loose_end() { return [] }
-  nearby = marks
-    .filter(mark => (mark.station - end.station).abs() <= snap_m)
-    .sorted_by(mark => (mark.station - end.station).abs())
+  first = marks.partition_point(mark => mark.station < end.station - snap_m)
+  last = marks.partition_point(mark => mark.station <= end.station + snap_m)
+  nearby = marks[first..last].sorted_by(mark => (mark.station - end.station).abs())
   branch = nearby.find_where(mark => joints.all[mark.joint].spot_count() > 1) else return []
   copy nearby[..branch]
 }

@@ -114,7 +114,9 @@ fn Simplifier.step_at(self, node: Size) -> Step? {
     cost = distance * (F64(state.liters_per_day) + 1.0)
     Step { action: :join_chain_moving_taps, cost, node, into }
   } else {
-    Step { action: :join_chain, cost: distance, node, into }
+    // Joining the shortest pairs first keeps the skeleton's trails of merged nodes short.
+    cost = state.pipe_to.values().sum(pipe => @dimensions(pipe).length_m)
+    Step { action: :join_chain, cost, node, into }
   }
 }
 
