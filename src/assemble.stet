@@ -5,6 +5,7 @@ import ./line_index { LineIndex }
 import ./network { Network, Node, Pipe, PlacedDevice, PlacedTank, PlacedTap, Stretch }
 import ./repair { Finding, repair }
 import ./resistance { Dimensions }
+import ./rules
 import ./seating { Seat, Seated, seat_points }
 import ./survey { Line, Survey }
 
@@ -28,6 +29,8 @@ type Layout {
 }
 
 pub fn assemble(survey: Survey, snap_m: F64) -> Assembled {
+  claim if succeeds { rules.has_equipment_of(result.network, survey.points) }
+
   index = LineIndex(survey.lines.map(line => line.shape))
   var repaired = repair(survey, index, snap_m)
   seated = seat_points(survey, index, edit repaired.joints, snap_m)
@@ -35,11 +38,18 @@ pub fn assemble(survey: Survey, snap_m: F64) -> Assembled {
 }
 
 fn build(lines: [Line], joints: Joints, seated: [Seated]) -> Network {
+  claim rules.has_equipment_of(result, seated.map(entry => entry.point))
+
   tap_seats =
     seated.filter_map(entry => if entry.point.item is :tap(_) { entry.seat } else { none })
   var layout = Layout { lines, occupied_joints: Set.of(tap_seats.map(seat => seat.mark.joint)) }
   var tanks = List<PlacedTank>(), taps = List<PlacedTap>(), devices = List<PlacedDevice>()
-  for entry in seated {
+  spec points = seated.map(entry => entry.point)
+  for at, entry in seated {
+    invariant identical(tanks.map(placed => placed.tank), points[..at].filter_map(rules.tank_at))
+    invariant identical(taps.map(placed => placed.tap), points[..at].filter_map(rules.tap_at))
+    invariant identical(devices.map(link => link.device), points[..at].filter_map(rules.device_at))
+
     match entry.point.item {
       :tank(tank) => tanks.push(PlacedTank { node: layout.place_tank(entry), tank })
       :tap(tap) => taps.push(PlacedTap { node: layout.place(entry), tap })

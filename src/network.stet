@@ -31,6 +31,8 @@ pub data Network {
 // The model's junctions, each with its demand in liters a day. A junction is a node that something
 // is attached to and that isn't a tank.
 pub fn Network.junctions(self) -> Map<Size, Int> {
+  claim result.values().sum() == @taps.sum(placed => placed.tap.liters_per_day)
+
   tank_nodes = Set.of(@tanks.map(placed => placed.node))
   links = @pipes.map(pipe => [pipe.from, pipe.to]) + @devices.map(link => [link.from, link.to])
   var demands = Map<Size, Int>()

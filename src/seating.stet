@@ -16,6 +16,8 @@ pub fn seat_points(
   edit joints: Joints,
   snap_m: F64,
 ) -> List<Seated> {
+  claim if succeeds { identical(result.map(entry => entry.point), survey.points) }
+
   var seated = List<Seated>(), problems = List<Text>()
   for point in survey.points {
     var passes = index.passes_near(point.position, snap_m)

@@ -40,6 +40,18 @@ type Simplifier {
 }
 
 pub fn simplify(original: Network, formula: Formula, goal: Goal) -> Model {
+  claim if succeeds {
+    identical(result.network.tanks, original.tanks)
+      and identical(result.network.devices, original.devices)
+      and result.network.taps.map(placed => placed.tap) == original.taps.map(placed => placed.tap)
+  }
+
+  // Only a limit can make it fail, and a model that's returned is within the limit.
+  claim if goal.max_junctions is none { succeeds }
+  claim if succeeds and goal.max_junctions is some(limit) {
+    result.network.junctions().size <= limit
+  }
+
   var simplifier = Simplifier(original, formula, goal)
   simplifier.take_steps()
   reduced = simplifier.skeleton.network(simplifier.combined)
