@@ -21,3 +21,24 @@ pub spec fn tap_at(point: Point) -> Tap? {
 pub spec fn device_at(point: Point) -> Device? {
   if point.item is :device(device, _) { device } else { none }
 }
+
+pub spec fn is_device_side(network: Network, node: Size) -> Bool {
+  any link in network.devices { link.from == node or link.to == node }
+}
+
+// Someone who follows plain pipes, and stops at any valve or pump, can't leave this set of nodes.
+pub spec fn is_enclosed(network: Network, zone: Set<Size>) -> Bool {
+  every pipe in network.pipes {
+    (zone.has(pipe.to) or not zone.has(pipe.from) or is_device_side(network, pipe.from))
+      and (zone.has(pipe.from) or not zone.has(pipe.to) or is_device_side(network, pipe.to))
+  }
+}
+
+// No tap has left any enclosed zone that it was in.
+pub spec fn taps_pass_no_device(before: Network, after: Network) -> Bool {
+  after.taps.size == before.taps.size and every zone: Set<Size> {
+    every at, placed in before.taps {
+      if is_enclosed(before, zone) and zone.has(placed.node) { zone.has(after.taps[at].node) }
+    }
+  }
+}

@@ -1,6 +1,7 @@
 // Decides which dead ends to trim and which pipes to combine, least harmful step first.
 import ./network { Network, Pipe, Stretch }
 import ./resistance { Dimensions, Formula }
+import ./rules
 import ./skeleton { Skeleton }
 
 pub data Goal { trim_m: F64, max_junctions: Size? = none }
@@ -45,6 +46,8 @@ pub fn simplify(original: Network, formula: Formula, goal: Goal) -> Model {
       and identical(result.network.devices, original.devices)
       and result.network.taps.map(placed => placed.tap) == original.taps.map(placed => placed.tap)
   }
+
+  claim if succeeds { rules.taps_pass_no_device(original, result.network) }
 
   // Only a limit can make it fail, and a model that's returned is within the limit.
   claim if goal.max_junctions is none { succeeds }

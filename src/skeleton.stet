@@ -2,6 +2,7 @@
 // ends are one node, or a pipe that adds no connection is taken out. Which steps to take is
 // decided elsewhere, so a mistake there can't break the rules about taps and valves.
 import ./network { Network, Pipe, PlacedTap }
+import ./rules
 
 // Pipes and nodes are named by their positions in `original`.
 pub type Skeleton {
@@ -9,6 +10,35 @@ pub type Skeleton {
   pub readonly is_live: List<Bool>,     // For each pipe, whether it's still in the model.
   pub readonly fixed_nodes: Set<Size>,  // Tanks, and both sides of each valve and pump.
   merged_into: List<Size>,              // A node that hasn't been merged points to itself.
+  homes: ProofOnly<List<Size>>,         // Where following `merged_into` ends.
+}
+  claim @homes.size == @merged_into.size
+  claim every node, next in @merged_into {
+    home_in(@homes, next) == @homes[node] and (next != node or @homes[node] == node)
+  }
+  claim every node in @homes { home_in(@homes, node) == node }
+  claim every node in @homes { node >= @merged_into.size or @merged_into[node] == node }
+  // Tanks, valves and pumps stay where they are.
+  claim every placed in @original.tanks { @fixed_nodes.has(placed.node) }
+  claim every link in @original.devices {
+    @fixed_nodes.has(link.from) and @fixed_nodes.has(link.to)
+  }
+  claim every node, home in @homes {
+    if @fixed_nodes.has(node) { home == node }
+  }
+  // A node stays in its zone, and enters no other unless it's merged into a fixed node.
+  claim every zone: Set<Size> {
+    if rules.is_enclosed(@original, zone) { respects(@homes, @fixed_nodes, zone) }
+  }
+
+spec fn home_in(homes: [Size], node: Size) -> Size {
+  if node < homes.size { homes[node] } else { node }
+}
+
+spec fn respects(homes: [Size], fixed_nodes: Set<Size>, zone: Set<Size>) -> Bool {
+  every node, home in homes {
+    if zone.has(node) { zone.has(home) } else { fixed_nodes.has(home) or not zone.has(home) }
+  }
 }
 
 pub fn Skeleton.new(original: Network) -> Skeleton {
@@ -19,18 +49,27 @@ pub fn Skeleton.new(original: Network) -> Skeleton {
     fixed_nodes.add(link.to)
   }
 
+  merged_into = List.filled_by(original.nodes.size, node => Size(node))
   Skeleton {
     original,
     is_live: List.filled(original.pipes.size, true),
     fixed_nodes,
-    merged_into: List.filled_by(original.nodes.size, node => Size(node)),
+    homes: proof_only(merged_into),
+    merged_into,
   }
 }
 
 // The node that an original node is now a part of.
 pub fn Skeleton.home(self, node: Size) -> Size {
+  claim result == home_in(@homes, node)
+
   var at = node
-  while @merged_into[at] != at { at = @merged_into[at] }
+  while @merged_into[at] != at {
+    invariant home_in(@homes, at) == home_in(@homes, node)
+
+    at = @merged_into[at]
+  }
+
   at
 }
 
@@ -49,7 +88,9 @@ pub fn Skeleton.other_end(self, pipe: Size, node: Size) -> Size {
 pub fn Skeleton.contract(edit self, pipe: Size, node: Size) {
   require not @fixed_nodes.has(node)
 
-  @merged_into[node] = @other_end(pipe, node)
+  into = @other_end(pipe, node)
+  @merged_into[node] = into
+  @homes = proof_only(@homes.map(home => if home == node { into } else { home }))
   @is_live[pipe] = false
 }
 
