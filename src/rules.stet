@@ -42,3 +42,37 @@ pub spec fn taps_pass_no_device(before: Network, after: Network) -> Bool {
     }
   }
 }
+
+pub spec fn is_same_pair(a: Size, b: Size, c: Size, d: Size) -> Bool {
+  (a == c and b == d) or (a == d and b == c)
+}
+
+pub spec fn has_pipe(network: Network, a: Size, b: Size) -> Bool {
+  any pipe in network.pipes { is_same_pair(pipe.from, pipe.to, a, b) }
+}
+
+// Water goes either way through a pipe or an open valve, and forward through a running pump.
+pub spec fn can_flow(network: Network, from: Size, to: Size) -> Bool {
+  from == to or has_pipe(network, from, to) or any link in network.devices {
+    not link.device.is_closed
+      and is_same_pair(link.from, link.to, from, to)
+      and (link.from == from or link.device.mechanism is :valve(_))
+  }
+}
+
+pub spec fn is_supply_route(network: Network, route: [Size], node: Size) -> Bool {
+  route.size > 0
+    and route[route.size - 1] == node
+    and (any placed in network.tanks { placed.node == route[0] })
+    and every at in 1..route.size { can_flow(network, route[at - 1], route[at]) }
+}
+
+pub spec fn has_source(network: Network, node: Size) -> Bool {
+  any route: List<Size> { is_supply_route(network, route, node) }
+}
+
+pub spec fn taps_keep_their_sources(before: Network, after: Network) -> Bool {
+  after.taps.size == before.taps.size and every at, placed in before.taps {
+    if has_source(before, placed.node) { has_source(after, after.taps[at].node) }
+  }
+}

@@ -30,6 +30,24 @@ pub type Skeleton {
   claim every zone: Set<Size> {
     if rules.is_enclosed(@original, zone) { respects(@homes, @fixed_nodes, zone) }
   }
+  // The ends of every original pipe are now one node, or still have a pipe between them.
+  claim @is_live.size == @original.pipes.size
+  claim every pipe in @original.pipes {
+    are_linked(
+      @original.pipes,
+      @is_live,
+      @homes,
+      home_in(@homes, pipe.from),
+      home_in(@homes, pipe.to),
+    )
+  }
+
+spec fn are_linked(pipes: [Pipe], is_live: [Bool], homes: [Size], a: Size, b: Size) -> Bool {
+  a == b or any at, pipe in pipes {
+    is_live.get(at) == true
+      and rules.is_same_pair(home_in(homes, pipe.from), home_in(homes, pipe.to), a, b)
+  }
+}
 
 spec fn home_in(homes: [Size], node: Size) -> Size {
   if node < homes.size { homes[node] } else { node }
@@ -112,13 +130,63 @@ pub fn Skeleton.remove_if_loop(edit self, pipe: Size) -> Bool {
 
 // The network that's left. `combined` has the dimensions and stretches that each pipe now has.
 pub fn Skeleton.network(self, combined: [Pipe]) -> Network {
+  claim rules.taps_keep_their_sources(@original, result)
+
   var pipes = List<Pipe>()
   for pipe, is_live in @is_live {
+    invariant every done in 0..pipe {
+      if @is_live[done] {
+        any kept in pipes {
+          kept.from == home_in(@homes, @original.pipes[done].from)
+            and kept.to == home_in(@homes, @original.pipes[done].to)
+        }
+      }
+    }
+
     if not is_live { continue }
     (from, to) = @ends(pipe)
     pipes.push(Pipe { ..combined[pipe], from, to })
   }
 
   taps = @original.taps.map(placed => PlacedTap { ..placed, node: @home(placed.node) })
-  Network { ..@original, pipes, taps }
+  reduced = Network { ..@original, pipes, taps }
+  prove is_image(@original, reduced, @homes)
+  prove every node: Size {
+    if rules.has_source(@original, node) { rules.has_source(reduced, home_in(@homes, node)) }
+  } by {
+    source_survives(@original, reduced, @homes, node)
+  }
+
+  reduced
+}
+
+// Sending each node to its home takes every tank and link of `before` to one of `after`, or shrinks
+// it away.
+spec fn is_image(before: Network, after: Network, homes: [Size]) -> Bool {
+  identical(before.tanks, after.tanks)
+    and identical(before.devices, after.devices)
+    and (every placed in before.tanks { home_in(homes, placed.node) == placed.node })
+    and (every link in before.devices {
+      home_in(homes, link.from) == link.from and home_in(homes, link.to) == link.to
+    })
+    and every pipe in before.pipes {
+      home_in(homes, pipe.from) == home_in(homes, pipe.to)
+        or rules.has_pipe(after, home_in(homes, pipe.from), home_in(homes, pipe.to))
+    }
+}
+
+proof fn source_survives(before: Network, after: Network, homes: [Size], node: Size) {
+  require is_image(before, after, homes)
+  claim if rules.has_source(before, node) { rules.has_source(after, home_in(homes, node)) }
+
+  prove every route: List<Size> {
+    if rules.is_supply_route(before, route, node) { rules.has_source(after, home_in(homes, node)) }
+  } by {
+    // The same route serves, with each of its nodes sent home.
+    prove rules.is_supply_route(
+      after,
+      route.map(stop => home_in(homes, stop)),
+      home_in(homes, node),
+    )
+  }
 }
