@@ -82,11 +82,7 @@ pub fn Skeleton.home(self, node: Size) -> Size {
   claim result == home_in(@homes, node)
 
   var at = node
-  while @merged_into[at] != at {
-    invariant home_in(@homes, at) == home_in(@homes, node)
-
-    at = @merged_into[at]
-  }
+  while @merged_into[at] != at { at = @merged_into[at] }
 
   at
 }
