@@ -73,3 +73,13 @@ test "whatever ends near a crossing, water gets across only by a fitting" (misse
   expect dry_tap_count(sketch) == 1
   expect dry_tap_count("{sketch}; fitting f 0,0") == 0
 }
+
+test "four ends that meet roughly are all joined, even if two overlap or touch" {
+  ends = each(
+    ["-0.19,0.1", "-0.04,-0.2", "0.34,0.18", "-0.04,0.09"],
+    ["0.3,0.3", "0,0", "0.2,0.35", "0,0"],
+  )
+  east_west = "pipe a {ends[0]} 20,0; pipe c {ends[2]} -20,0; tank k 20,0"
+  expect dry_tap_count("{east_west}; pipe b {ends[1]} 0,20; pipe d {ends[3]} 0,-20; tap t 0,20")
+    == 0
+}

@@ -71,28 +71,47 @@ fn Repairer.join_ends(edit self) {
 
   candidates.sort_by(candidate => candidate.target.gap_m)
 
-  // First connect what was drawn touching. Ends that this settles aren't near misses.
-  for candidate in candidates {
-    if candidate.target.gap_m <= touching_m { @connect(candidate.end, @landing(candidate)) }
-  }
+  @join_touching(candidates)
 
-  // Then each loose end goes to the nearest line, unless its own tap or tank is nearer.
+  // An end that was drawn touching another line isn't a near miss.
   candidates.retain(candidate => @is_loose(candidate.end))
+  @join_nearest(candidates)
+  @join_clusters(candidates)
+}
+
+fn Repairer.join_touching(edit self, candidates: [Candidate]) {
+  for candidate in candidates {
+    if candidate.target.gap_m > touching_m { continue }
+    landing = @landing(candidate)
+    if (landing.station - candidate.target.spot.station).abs() <= touching_m {
+      @connect(candidate.end, landing)
+    }
+  }
+}
+
+// Each loose end goes to the nearest line, unless its own tap or tank is nearer.
+fn Repairer.join_nearest(edit self, candidates: [Candidate]) {
   for candidate in candidates {
     is_finished = @terminals.get(key_of(candidate.end)) is some(distance)
       and distance + touching_m < candidate.target.gap_m
     if @is_loose(candidate.end) and not is_finished { @connect(candidate.end, @landing(candidate)) }
   }
+}
 
-  // Where four or more ends missed each other, that may only have paired them off.
-  missed = Set.of(
-    candidates
-      .filter(candidate => not @is_loose(candidate.end))
-      .map(candidate => key_of(candidate.end))
-  )
+// Where four or more ends are close together, joining each to its nearest may only have paired them
+// off. This joins the pairs, except that two which were both drawn exactly stay apart.
+fn Repairer.join_clusters(edit self, candidates: [Candidate]) {
+  var missed = Set<EndKey>()
   for candidate in candidates {
+    if not @is_loose(candidate.end) { missed.add(key_of(candidate.end)) }
+  }
+
+  for candidate in candidates {
+    if not missed.has(key_of(candidate.end)) { continue }
     other = @end_near(candidate.target, @position(candidate.end)) else continue
-    if missed.has(key_of(candidate.end)) and missed.has(key_of(other)) {
+    joint = @joints.at(candidate.end)
+    is_only_misses = joint.sides.is_empty() and joint.ends.all(end => missed.has(key_of(end)))
+    if (is_only_misses and not @is_loose(other)) or missed.has(key_of(other)) {
       @connect(candidate.end, other)
     }
   }
