@@ -1,5 +1,17 @@
 # Notes
 
+## Open questions
+- **Which formats?** The spec names none. The map is GeoJSON, the model is an EPANET input file, and
+  the formula is a power law whose exponents come from a file.
+- **Should parts with no tank stay in the model?** They do, because leaving them out would lose
+  demand and valves. But the simulator may refuse the model until the map is mended, and the summary
+  warns of that.
+- **Is a pipe that's drawn in two pieces, which meet on another line, a crossing or two branches?**
+  Ends that touch the other line are branches, as are ends that are nearer to it than to each other.
+  Otherwise they're one pipe passing by, which needs a fitting to be joined. repairs.csv lists both.
+- **Does a tap behind a closed valve have a source?** It's listed as unsupplied, with that reason.
+  Only a tank is a source, so a borehole has to be mapped as one.
+
 ## Rules that must always hold
 1. The model's total daily demand is the map's, to the liter.
 2. Every tank, pump and valve on the map is in the model.
@@ -9,3 +21,38 @@
 6. A combined pipe loses as much head as the pipes that it replaces, and every meter of every old
    pipe can be traced to a new pipe or to a reason for leaving it out.
 7. A model with more junctions than the simulator allows is never written.
+
+## Other rules that a user would notice
+Repairing:
+- Things within 1 cm of each other count as touching. A line that short is refused.
+- A loose end joins the nearest line within the snap distance, whether it falls short or overshoots.
+  It stays loose if its own tap or tank is nearer than that line.
+- Two loose ends that are each nearest to the other's line are joined end to end.
+- A gap isn't closed if the pipes already lead round it within four snap distances.
+- A closed gap adds nothing to a pipe's length.
+- A point sits on the nearest line. A tap or a tank that's equally near two takes the first one read.
+- A tank joins the ends within its reach. A valve or a pump at a loose end joins it to the next line
+  within its own reach.
+- A map is refused if it's unclear which pipe a valve or a pump is in, which way a pump faces, or
+  which side of one a tap, a tank or a branch is on. All such places are listed at once.
+- A valve and a tap or a tank may share a pipe's loose end. The valve is then on the pipe's side.
+- Longitudes and latitudes are flattened around the start of the first pipe. A pipe that goes over
+  100 km from there is refused, since its length would be wrong.
+
+Simplifying:
+- A dead end is measured from its farthest tip, so a long one isn't trimmed away piece by piece.
+- A chain's equivalent has the total length, and a parallel run's has the longer length. Each has the
+  roughness of the longer part, and whatever diameter gives the same resistance.
+- To meet a limit, the taps that would move the fewest liter-meters go first, to the nearer neighbor.
+  That changes the flows along their chain. Branching junctions and long dead ends always stay.
+- A pipe that returns to its own junction with nothing on it carries no flow, and is left out.
+
+The model:
+- A junction with no mapped elevation takes the nearest one along the pipes, or 0 if there's none.
+  Both cases are marked in model.inp.
+- A tank that shares its place with a tap or another tank is connected by an added 0.1 m pipe.
+- A valve is a throttle control valve with its pipe's diameter, or 100 mm if it's on no pipe.
+- Tanks, valves and pumps keep their ids as names where EPANET allows. Otherwise they're numbered,
+  with the id in a comment.
+- The parts of a MultiLineString with several are the pipes `ID/1`, `ID/2` and so on.
+- In the tables, an id that a spreadsheet would run as a formula has a `'` before it.
