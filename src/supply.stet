@@ -31,6 +31,8 @@ pub fn of_nodes(network: Network) -> List<Supply> {
 
   sources = network.tanks.map(placed => Int(placed.node))
   all_links = graph_of(network, open_ways + blocked_ways)
+
+  // allow(slow-guard): it looks at each tank once, which costs less than the search.
   is_connected = all_links.reached(sources)
   has_water = graph_of(network, open_ways).reached(sources)
   List.filled_by(network.nodes.size, node => {
