@@ -60,7 +60,7 @@ Darcy-Weisbach can only be approximated in this form, with a fixed friction fact
 | repairs.csv | Each gap that was closed, and each crossing, nearby end and point that was left apart. |
 
 ## How far to trust it
-These are **proved** for every map, from when it has been read until the model is written as text.
+These are **proved** for every map, of the two stages that build the network and simplify it.
 They cover runs that finish: each simplifying step checks that it's allowed, and stops the program
 if it isn't. src/rules.stet defines the terms.
 - Every tank, pump, valve and tap is in the model, with its properties.
@@ -76,5 +76,6 @@ These are **only tested**:
 - That combined pipes lose the same head, that every old pipe is traced, and that the list of
   unsupplied taps is right.
 - Which simplifying steps are chosen, and so whether a limit can be met.
-- Reading and writing the files. test/large_camp.py checks the files for a map of 62,500 lines, which
+- Reading the files, converting coordinates, estimating elevations, passing the network from stage to
+  stage, and writing the files. test/large_camp.py checks the files for a map of 62,500 lines, which
   takes about a second to convert. No test loads a model into EPANET itself.
