@@ -4,6 +4,7 @@ import ./frame { Frame }
 import ./names { Names }
 import ./network { Network, Stretch }
 import ./repair { Finding }
+import ./rules
 import ./simplify { Model }
 import ./supply
 
@@ -16,6 +17,8 @@ pub fn Table.to_csv(self) -> Text {
   for row in @rows { writer.write_row(row) }
   writer.take_text()
 }
+
+pub spec fn Table.first_column(self) -> [Text] { @rows.filter_map(row => row.first()) }
 
 data Fate { stretch: Stretch, new_pipe: Text = "", how: Text }
 
@@ -53,9 +56,13 @@ pub fn tap_map(reduced: Network, names: Names) -> Table {
 
 // This takes the full network, where a tap is still in its mapped place and has all of its pipes.
 pub fn unsupplied_taps(full: Network, frame: Frame) -> Table {
+  claim result.first_column() == rules.dry_taps(full)
+
   supplies = supply.of_nodes(full)
   var table = Table { header: ["tap", "liters_per_day", "reason", "x", "y"], rows: [] }
-  for placed in full.taps {
+  for at, placed in full.taps {
+    invariant table.first_column() == rules.dry_taps_among(full, full.taps[..at])
+
     if supplies[placed.node] is :supplied { continue }
     cells: List<Text> = [
       placed.tap.id,

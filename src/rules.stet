@@ -1,6 +1,6 @@
 // The terms in which the rules are claimed. None of this runs.
 import ./equipment { Device, Tank, Tap }
-import ./network { Network }
+import ./network { Network, PlacedTap }
 import ./survey { Point }
 
 // The network has exactly the map's tanks, valves, pumps and taps, with their properties.
@@ -60,19 +60,75 @@ pub spec fn can_flow(network: Network, from: Size, to: Size) -> Bool {
   }
 }
 
-pub spec fn is_supply_route(network: Network, route: [Size], node: Size) -> Bool {
-  route.size > 0
-    and route[route.size - 1] == node
-    and (any placed in network.tanks { placed.node == route[0] })
-    and every at in 1..route.size { can_flow(network, route[at - 1], route[at]) }
+pub spec fn is_tank(network: Network, node: Size) -> Bool {
+  any placed in network.tanks { placed.node == node }
 }
 
+pub spec fn is_supply_route(network: Network, route: Route, node: Size) -> Bool {
+  stops = route.stops
+  stops.size > 0
+    and stops[stops.size - 1] == node
+    and is_tank(network, stops[0])
+    and every at in 1..stops.size { can_flow(network, stops[at - 1], stops[at]) }
+}
+
+pub spec data Route { stops: List<Size> }
+
 pub spec fn has_source(network: Network, node: Size) -> Bool {
-  any route: List<Size> { is_supply_route(network, route, node) }
+  any route: Route { is_supply_route(network, route, node) }
+}
+
+// The ids of the taps that have no source, in order.
+pub spec fn dry_taps(network: Network) -> [Text] { dry_taps_among(network, network.taps) }
+
+pub spec fn dry_taps_among(network: Network, taps: [PlacedTap]) -> [Text] {
+  taps.filter(placed => not has_source(network, placed.node)).map(placed => placed.tap.id)
 }
 
 pub spec fn taps_keep_their_sources(before: Network, after: Network) -> Bool {
   after.taps.size == before.taps.size and every at, placed in before.taps {
     if has_source(before, placed.node) { has_source(after, after.taps[at].node) }
+  }
+}
+
+// Water that has a source gives one to wherever it can flow.
+pub proof fn source_spreads(network: Network, from: Size, to: Size) {
+  claim if has_source(network, from) and can_flow(network, from, to) { has_source(network, to) }
+
+  prove every route: Route {
+    if is_supply_route(network, route, from) and can_flow(network, from, to) {
+      has_source(network, to)
+    }
+  } by {
+    prove is_supply_route(network, Route { stops: route.stops + [to] }, to)
+  }
+}
+
+pub proof fn tank_has_source(network: Network, node: Size) {
+  claim if is_tank(network, node) { has_source(network, node) }
+
+  prove if is_tank(network, node) { is_supply_route(network, Route { stops: [node] }, node) }
+}
+
+// What's true at each tank, and is carried along wherever water flows, is true of every node that
+// has a source.
+pub proof fn follows_water(network: Network, is_wet: fn(Size) -> Bool) {
+  require every placed in network.tanks { is_wet(placed.node) }
+  require every from: Size {
+    every to: Size {
+      if is_wet(from) and can_flow(network, from, to) { is_wet(to) }
+    }
+  }
+
+  claim every node: Size {
+    if has_source(network, node) { is_wet(node) }
+  }
+
+  prove every node: Size {
+    every route: Route {
+      if is_supply_route(network, route, node) { is_wet(node) }
+    }
+  } by {
+    prove every at in 0..route.stops.size { is_wet(route.stops[at]) }
   }
 }

@@ -175,13 +175,13 @@ proof fn source_survives(before: Network, after: Network, homes: [Size], node: S
   require is_image(before, after, homes)
   claim if rules.has_source(before, node) { rules.has_source(after, home_in(homes, node)) }
 
-  prove every route: List<Size> {
+  prove every route: rules.Route {
     if rules.is_supply_route(before, route, node) { rules.has_source(after, home_in(homes, node)) }
   } by {
     // The same route serves, with each of its nodes sent home.
     prove rules.is_supply_route(
       after,
-      route.map(stop => home_in(homes, stop)),
+      rules.Route { stops: route.stops.map(stop => home_in(homes, stop)) },
       home_in(homes, node),
     )
   }
