@@ -43,6 +43,18 @@ pub spec fn taps_pass_no_device(before: Network, after: Network) -> Bool {
   }
 }
 
+// No pipe leads into or out of this set of nodes, though a valve or a pump may.
+pub spec fn is_sealed(network: Network, zone: Set<Size>) -> Bool {
+  every pipe in network.pipes { zone.has(pipe.from) == zone.has(pipe.to) }
+}
+
+// No new pipe joins parts that were apart, or leads round a valve or a pump.
+pub spec fn joins_nothing_new(before: Network, after: Network) -> Bool {
+  every zone: Set<Size> {
+    if is_sealed(before, zone) { is_sealed(after, zone) }
+  }
+}
+
 pub spec fn is_same_pair(a: Size, b: Size, c: Size, d: Size) -> Bool {
   (a == c and b == d) or (a == d and b == c)
 }
@@ -85,9 +97,10 @@ pub spec fn dry_taps_among(network: Network, taps: [PlacedTap]) -> [Text] {
   taps.filter(placed => not has_source(network, placed.node)).map(placed => placed.tap.id)
 }
 
-pub spec fn taps_keep_their_sources(before: Network, after: Network) -> Bool {
+// No tap has lost its source, or gained one.
+pub spec fn taps_keep_their_supply(before: Network, after: Network) -> Bool {
   after.taps.size == before.taps.size and every at, placed in before.taps {
-    if has_source(before, placed.node) { has_source(after, after.taps[at].node) }
+    has_source(before, placed.node) == has_source(after, after.taps[at].node)
   }
 }
 
@@ -130,5 +143,14 @@ pub proof fn follows_water(network: Network, is_wet: fn(Size) -> Bool) {
     }
   } by {
     prove every at in 0..route.stops.size { is_wet(route.stops[at]) }
+  }
+}
+
+pub proof fn pipes_share_sources(network: Network) {
+  claim every pipe in network.pipes {
+    has_source(network, pipe.from) == has_source(network, pipe.to)
+  } by {
+    source_spreads(network, pipe.from, pipe.to)
+    source_spreads(network, pipe.to, pipe.from)
   }
 }

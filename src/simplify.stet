@@ -48,7 +48,8 @@ pub fn simplify(original: Network, formula: Formula, goal: Goal) -> Model {
   }
 
   claim if succeeds { rules.taps_pass_no_device(original, result.network) }
-  claim if succeeds { rules.taps_keep_their_sources(original, result.network) }
+  claim if succeeds { rules.taps_keep_their_supply(original, result.network) }
+  claim if succeeds { rules.joins_nothing_new(original, result.network) }
 
   // Only a limit can make it fail, and a model that's returned is within the limit.
   claim if goal.max_junctions is none { succeeds }

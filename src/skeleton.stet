@@ -30,6 +30,15 @@ pub type Skeleton {
   claim every zone: Set<Size> {
     if rules.is_enclosed(@original, zone) { respects(@homes, @fixed_nodes, zone) }
   }
+  // Only nodes that pipes connected are merged.
+  claim every zone: Set<Size> {
+    if rules.is_sealed(@original, zone) {
+      every node, home in @homes { zone.has(node) == zone.has(home) }
+    }
+  }
+  claim every node, home in @homes {
+    rules.has_source(@original, node) == rules.has_source(@original, home)
+  }
   // The ends of every original pipe are now one node, or still have a pipe between them.
   claim @is_live.size == @original.pipes.size
   claim every pipe in @original.pipes {
@@ -103,6 +112,7 @@ pub fn Skeleton.contract(edit self, pipe: Size, node: Size) {
   require not @fixed_nodes.has(node)
 
   into = @other_end(pipe, node)
+  proof rules.pipes_share_sources(@original)
   @merged_into[node] = into
   @homes = proof_only(@homes.map(home => if home == node { into } else { home }))
   @is_live[pipe] = false
@@ -126,7 +136,8 @@ pub fn Skeleton.remove_if_loop(edit self, pipe: Size) -> Bool {
 
 // The network that's left. `combined` has the dimensions and stretches that each pipe now has.
 pub fn Skeleton.network(self, combined: [Pipe]) -> Network {
-  claim rules.taps_keep_their_sources(@original, result)
+  claim rules.taps_keep_their_supply(@original, result)
+  claim rules.joins_nothing_new(@original, result)
 
   var pipes = List<Pipe>()
   for pipe, is_live in @is_live {
@@ -136,6 +147,12 @@ pub fn Skeleton.network(self, combined: [Pipe]) -> Network {
           kept.from == home_in(@homes, @original.pipes[done].from)
             and kept.to == home_in(@homes, @original.pipes[done].to)
         }
+      }
+    }
+
+    invariant every kept in pipes {
+      any source in @original.pipes {
+        kept.from == home_in(@homes, source.from) and kept.to == home_in(@homes, source.to)
       }
     }
 
@@ -152,6 +169,14 @@ pub fn Skeleton.network(self, combined: [Pipe]) -> Network {
   } by {
     source_survives(@original, reduced, @homes, node)
   }
+
+  // Nothing has a source that it didn't have before.
+  proof rules.pipes_share_sources(@original)
+  prove every pipe in reduced.pipes {
+    rules.has_source(@original, pipe.from) == rules.has_source(@original, pipe.to)
+  }
+
+  proof no_source_is_gained(@original, reduced)
 
   reduced
 }
@@ -185,4 +210,31 @@ proof fn source_survives(before: Network, after: Network, homes: [Size], node: S
       home_in(homes, node),
     )
   }
+}
+
+proof fn no_source_is_gained(before: Network, after: Network) {
+  require identical(before.tanks, after.tanks), identical(before.devices, after.devices)
+  require every pipe in after.pipes {
+    rules.has_source(before, pipe.from) == rules.has_source(before, pipe.to)
+  }
+
+  claim every node: Size {
+    if rules.has_source(after, node) { rules.has_source(before, node) }
+  }
+
+  prove every placed in after.tanks { rules.has_source(before, placed.node) } by {
+    rules.tank_has_source(before, placed.node)
+  }
+
+  prove every from: Size {
+    every to: Size {
+      if rules.has_source(before, from) and rules.can_flow(after, from, to) {
+        rules.has_source(before, to)
+      }
+    }
+  } by {
+    rules.source_spreads(before, from, to)
+  }
+
+  rules.follows_water(after, node => rules.has_source(before, node))
 }
