@@ -2,6 +2,7 @@
 import vectors { Vec2 }
 import ./equipment { Device, Tank, Tap }
 import ./resistance { Dimensions }
+import ./rules
 
 pub data Node {
   position: Vec2<F64>,
@@ -32,18 +33,43 @@ pub data Network {
 // is attached to and that isn't a tank.
 pub fn Network.junctions(self) -> Map<Size, Int> {
   claim result.values().sum() == @taps.sum(placed => placed.tap.liters_per_day)
+  claim every node: Size { result.has(node) == rules.is_junction(self, node) }
 
-  tank_nodes = Set.of(@tanks.map(placed => placed.node))
-  links = @pipes.map(pipe => [pipe.from, pipe.to]) + @devices.map(link => [link.from, link.to])
-  var demands = Map<Size, Int>()
-  for ends in links {
-    for node in ends {
-      if not tank_nodes.has(node) and not demands.has(node) { demands[node] = 0 }
+  var demands = @linked_nodes()
+  for at, placed in @taps {
+    invariant demands.values().sum() == @taps[..at].sum(done => done.tap.liters_per_day)
+    invariant every node: Size {
+      demands.has(node)
+        == (rules.is_linked(self, node) or any done in @taps[..at] { done.node == node })
     }
+
+    demands.get_or_insert(placed.node, 0) += placed.tap.liters_per_day
   }
 
-  for placed in @taps {
-    demands.get_or_insert(placed.node, 0) += placed.tap.liters_per_day
+  demands
+}
+
+// The nodes, other than tanks, that a pipe or a device ends at. Each has no demand yet.
+fn Network.linked_nodes(self) -> Map<Size, Int> {
+  claim result.values().sum() == 0
+  claim every node: Size { result.has(node) == rules.is_linked(self, node) }
+
+  tank_nodes = Set.of(@tanks.map(placed => placed.node))
+  prove every node: Size { tank_nodes.has(node) == rules.is_tank(self, node) }
+  links = @pipes.map(pipe => (pipe.from, pipe.to)) + @devices.map(link => (link.from, link.to))
+  prove every at, pipe in @pipes { links[at] == (pipe.from, pipe.to) }
+  prove every at, link in @devices { links[@pipes.size + at] == (link.from, link.to) }
+  var demands = Map<Size, Int>()
+  for at, ends in links {
+    invariant demands.values().sum() == 0
+    invariant every node: Size {
+      demands.has(node)
+        == (not tank_nodes.has(node)
+          and any done in 0..at { links[done].0 == node or links[done].1 == node })
+    }
+
+    if not tank_nodes.has(ends.0) { _ = demands.get_or_insert(ends.0, 0) }
+    if not tank_nodes.has(ends.1) { _ = demands.get_or_insert(ends.1, 0) }
   }
 
   demands

@@ -10,6 +10,13 @@ pub spec fn has_equipment_of(network: Network, points: [Point]) -> Bool {
     and identical(network.taps.map(placed => placed.tap), points.filter_map(tap_at))
 }
 
+// Tanks, valves and pumps are where they were, and taps differ only in where they are.
+pub spec fn has_same_equipment(before: Network, after: Network) -> Bool {
+  identical(after.tanks, before.tanks)
+    and identical(after.devices, before.devices)
+    and identical(after.taps.map(placed => placed.tap), before.taps.map(placed => placed.tap))
+}
+
 pub spec fn tank_at(point: Point) -> Tank? {
   if point.item is :tank(tank) { tank } else { none }
 }
@@ -24,6 +31,18 @@ pub spec fn device_at(point: Point) -> Device? {
 
 pub spec fn is_device_side(network: Network, node: Size) -> Bool {
   any link in network.devices { link.from == node or link.to == node }
+}
+
+pub spec fn is_pipe_end(network: Network, node: Size) -> Bool {
+  any pipe in network.pipes { pipe.from == node or pipe.to == node }
+}
+
+pub spec fn is_linked(network: Network, node: Size) -> Bool {
+  not is_tank(network, node) and (is_pipe_end(network, node) or is_device_side(network, node))
+}
+
+pub spec fn is_junction(network: Network, node: Size) -> Bool {
+  is_linked(network, node) or any placed in network.taps { placed.node == node }
 }
 
 // Someone who follows plain pipes, and stops at any valve or pump, can't leave this set of nodes.

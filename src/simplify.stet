@@ -24,9 +24,7 @@ data Step { action: Action, cost: F64, node: Size, into: Size }
 
 data NodeState {
   pipe_to: Map<Size, Size> = Map(),  // By neighbor. Parallel pipes are combined as they're added.
-  has_taps: Bool = false,
   liters_per_day: Int = 0,
-  is_tank: Bool = false,
   // The longest dead end that was trimmed here, so that a long one can't go bit by bit.
   trimmed_m: F64 = 0.0,
 }
@@ -41,12 +39,7 @@ type Simplifier {
 }
 
 pub fn simplify(original: Network, formula: Formula, goal: Goal) -> Model {
-  claim if succeeds {
-    identical(result.network.tanks, original.tanks)
-      and identical(result.network.devices, original.devices)
-      and result.network.taps.map(placed => placed.tap) == original.taps.map(placed => placed.tap)
-  }
-
+  claim if succeeds { rules.has_same_equipment(original, result.network) }
   claim if succeeds { rules.taps_pass_no_device(original, result.network) }
   claim if succeeds { rules.taps_keep_their_supply(original, result.network) }
   claim if succeeds { rules.joins_nothing_new(original, result.network) }
@@ -57,10 +50,23 @@ pub fn simplify(original: Network, formula: Formula, goal: Goal) -> Model {
     result.network.junctions().size <= limit
   }
 
+  // It never adds a junction, so a limit that the network already meets is never refused.
+  claim if original.junctions() returns mapped {
+    if succeeds {
+      result.network.junctions().size <= mapped.size
+    } else {
+      goal.max_junctions is some(limit) and mapped.size > limit
+    }
+  }
+
   var simplifier = Simplifier(original, formula, goal)
   simplifier.take_steps()
   reduced = simplifier.skeleton.network(simplifier.combined)
   fewest = reduced.junctions().size
+  prove if original.junctions() returns mapped { fewest <= mapped.size } by {
+    fewer_keys(reduced.junctions(), original.junctions())
+  }
+
   if goal.max_junctions is some(allowed) and fewest > allowed {
     fail TooManyJunctions { fewest, allowed }
   }
@@ -69,10 +75,10 @@ pub fn simplify(original: Network, formula: Formula, goal: Goal) -> Model {
 }
 
 fn Simplifier.new(original: Network, formula: Formula, goal: Goal) -> Simplifier {
+  claim identical(result.skeleton.original, original)
+
   var nodes = List.filled(original.nodes.size, NodeState {})
-  for placed in original.tanks { nodes[placed.node].is_tank = true }
   for placed in original.taps {
-    nodes[placed.node].has_taps = true
     nodes[placed.node].liters_per_day += placed.tap.liters_per_day
   }
 
@@ -89,6 +95,8 @@ fn Simplifier.new(original: Network, formula: Formula, goal: Goal) -> Simplifier
 }
 
 fn Simplifier.take_steps(edit self) {
+  claim identical(@skeleton.original, old @skeleton.original)
+
   var junction_count: Int = @skeleton.network(@combined).junctions().size
   var queue = Heap<Step>()
   for node in 0..@nodes.size {
@@ -117,16 +125,15 @@ fn is_sooner(a: Step, b: Step) -> Bool {
 // The step that would remove this node, if there is one.
 fn Simplifier.step_at(self, node: Size) -> Step? {
   state = @nodes[node]
-  if @skeleton.fixed_nodes.has(node) or state.pipe_to.size > 2 { return none }
+  if state.pipe_to.size > 2 { return none }
 
-  // The simulator can't draw demand from a tank's own node.
-  choices = state.pipe_to.keys().filter(other => not (state.has_taps and @nodes[other].is_tank))
+  choices = state.pipe_to.keys().filter(other => @skeleton.can_merge(node, other))
   into = try choices.min_by(neighbor => @length_between(node, neighbor))
   distance = @length_between(node, into)
   if state.pipe_to.size == 1 {
     depth = state.trimmed_m + distance
     if depth <= @goal.trim_m { Step { action: :trim, cost: depth, node, into } } else { none }
-  } else if state.has_taps {
+  } else if @skeleton.has_taps[node] {
     // The extra liter keeps taps that have no demand in order of distance.
     cost = distance * (F64(state.liters_per_day) + 1.0)
     Step { action: :join_chain_moving_taps, cost, node, into }
@@ -140,7 +147,6 @@ fn Simplifier.step_at(self, node: Size) -> Step? {
 fn Simplifier.take_step(edit self, step: Step) {
   shrunk = @detach(step.node, step.into)
   @skeleton.contract(shrunk, step.node)
-  if @nodes[step.node].has_taps { @nodes[step.into].has_taps = true }
   @nodes[step.into].liters_per_day += @nodes[step.node].liters_per_day
 
   if @nodes[step.node].pipe_to.keys() is [onward] {
@@ -195,6 +201,14 @@ fn Simplifier.length_between(self, a: Size, b: Size) -> F64 {
 
 // Whether nothing is left at a node, as when a stray scrap of pipe has been trimmed away.
 fn Simplifier.is_bare(self, node: Size) -> Bool {
-  state = @nodes[node]
-  state.pipe_to.is_empty() and not state.has_taps and not @skeleton.fixed_nodes.has(node)
+  @nodes[node].pipe_to.is_empty()
+    and not @skeleton.has_taps[node]
+    and not @skeleton.fixed_nodes.has(node)
+}
+
+proof fn fewer_keys(some_of: Map<Size, Int>, all_of: Map<Size, Int>) {
+  require every node: Size { all_of.has(node) or not some_of.has(node) }
+  claim some_of.size <= all_of.size
+
+  pigeonhole(some_of.entry_list(), entry => entry.key, all_of.entry_list().map(entry => entry.key))
 }

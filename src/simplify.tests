@@ -1,8 +1,12 @@
 import ./networks { Meters, Part, SmallNode, hazen_williams, network_of }
 import ./supply
 
-fn model_of(parts: [Part], max_junctions: Size? = none) -> Model {
-  simplify(network_of(parts), hazen_williams, Goal { trim_m: 10.0, max_junctions })
+fn model_of(
+  parts: [Part],
+  max_junctions: Size? = none,
+  formula: Formula = hazen_williams,
+) -> Model {
+  simplify(network_of(parts), formula, Goal { trim_m: 10.0, max_junctions })
 }
 
 // Each pipe as its two ends and its length.
@@ -95,10 +99,10 @@ fn Sample.parts(self) -> List<Part> {
 }
 
 // The model with no limit, and then under each tighter limit that can be met.
-fn models_of(parts: [Part]) -> List<Model> {
-  var models: List<Model> = [model_of(parts)]
+fn models_of(parts: [Part], formula: Formula = hazen_williams) -> List<Model> {
+  var models: List<Model> = [model_of(parts, none, formula)]
   for limit in reverse 0..models[0].network.junctions().size {
-    model = model_of(parts, limit) catch _ { break }
+    model = model_of(parts, limit, formula) catch _ { break }
     models.push(model)
   }
 
@@ -132,6 +136,34 @@ test "taps keep their demand, their supply and their side of every valve" (sampl
       expect after.tanks.all(tank => tank.node != moved_to)
     }
   }
+}
+
+// Whether a junction is in the middle of a chain, with a neighbor that could take its taps.
+fn is_removable(whole: Network, node: Size) -> Bool {
+  ends = whole.pipes.filter(pipe => pipe.from == node or pipe.to == node)
+  neighbors = Set.of(ends.map(pipe => if pipe.from == node { pipe.to } else { pipe.from }))
+  has_taps = whole.taps.any(placed => placed.node == node)
+  is_among_tanks = neighbors.all(other => whole.tanks.any(placed => placed.node == other))
+  neighbors.size == 2
+    and not (has_taps and is_among_tanks)
+    and not whole.devices.any(link => link.from == node or link.to == node)
+}
+
+test "a limit is refused only when no chain is left to shorten" (sample: Sample) {
+  parts = sample.parts()
+  models = models_of(parts)
+  smallest = models[models.size - 1].network
+  expect smallest.junctions().all((node, _) => not is_removable(smallest, node))
+
+  fewest = smallest.junctions().size
+  for allowed in 0..fewest {
+    expect model_of(parts, allowed) fails TooManyJunctions { fewest, allowed }
+  }
+}
+
+test "a limit that trimming and combining meet changes nothing" (sample: Sample, spare: u8) {
+  unlimited = model_of(sample.parts())
+  expect model_of(sample.parts(), unlimited.network.junctions().size + spare) == unlimited
 }
 
 test "every old pipe is accounted for once" (sample: Sample) {
@@ -179,10 +211,12 @@ test "the model conducts water as the whole network does" (sample: Sample) {
   }
 
   before = network_of(sample.parts())
-  after = simplify(before, laminar, Goal { trim_m: 10.0 }).network
-  kept = after.junctions().keys() + after.tanks.map(placed => placed.node)
-  expected = conductances(before, kept)
-  for a, row in conductances(after, kept) {
-    for b, conductance in row { expect (conductance - expected[a][b]).abs() < 1e-9 }
+  for model in models_of(sample.parts(), laminar) {
+    after = model.network
+    kept = after.junctions().keys() + after.tanks.map(placed => placed.node)
+    expected = conductances(before, kept)
+    for a, row in conductances(after, kept) {
+      for b, conductance in row { expect (conductance - expected[a][b]).abs() < 1e-9 }
+    }
   }
 }

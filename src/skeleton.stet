@@ -9,8 +9,10 @@ pub type Skeleton {
   pub readonly original: Network,
   pub readonly is_live: List<Bool>,     // For each pipe, whether it's still in the model.
   pub readonly fixed_nodes: Set<Size>,  // Tanks, and both sides of each valve and pump.
-  merged_into: List<Size>,              // A node that hasn't been merged points to itself.
-  homes: ProofOnly<List<Size>>,         // Where following `merged_into` ends.
+  pub readonly has_taps: List<Bool>,    // For each node, whether any tap has come to it.
+  tank_nodes: Set<Size>,
+  merged_into: List<Size>,       // A node that hasn't been merged points to itself.
+  homes: ProofOnly<List<Size>>,  // Where following `merged_into` ends.
 }
   claim @homes.size == @merged_into.size
   claim every node, next in @merged_into {
@@ -26,6 +28,13 @@ pub type Skeleton {
   claim every node, home in @homes {
     if @fixed_nodes.has(node) { home == node }
   }
+  // No tap moves to a tank, and nothing moves to a node that had no pipe.
+  claim every placed in @original.tanks { @tank_nodes.has(placed.node) }
+  claim every placed in @original.taps {
+    home = home_in(@homes, placed.node)
+    @has_taps.get(home) == true and (home == placed.node or not @tank_nodes.has(home))
+  }
+  claim every node, home in @homes { home == node or rules.is_pipe_end(@original, home) }
   // A node stays in its zone, and enters no other unless it's merged into a fixed node.
   claim every zone: Set<Size> {
     if rules.is_enclosed(@original, zone) { respects(@homes, @fixed_nodes, zone) }
@@ -69,18 +78,25 @@ spec fn respects(homes: [Size], fixed_nodes: Set<Size>, zone: Set<Size>) -> Bool
 }
 
 pub fn Skeleton.new(original: Network) -> Skeleton {
-  var fixed_nodes = Set<Size>()
-  for placed in original.tanks { fixed_nodes.add(placed.node) }
+  var tank_nodes = Set<Size>()
+  for placed in original.tanks { tank_nodes.add(placed.node) }
+
+  var fixed_nodes = copy tank_nodes
   for link in original.devices {
     fixed_nodes.add(link.from)
     fixed_nodes.add(link.to)
   }
+
+  var has_taps = List.filled(original.nodes.size, false)
+  for placed in original.taps { has_taps[placed.node] = true }
 
   merged_into = List.filled_by(original.nodes.size, node => Size(node))
   Skeleton {
     original,
     is_live: List.filled(original.pipes.size, true),
     fixed_nodes,
+    has_taps,
+    tank_nodes,
     homes: proof_only(merged_into),
     merged_into,
   }
@@ -107,13 +123,19 @@ pub fn Skeleton.other_end(self, pipe: Size, node: Size) -> Size {
   from
 }
 
+// Tanks, valves and pumps don't move, and the simulator can't draw demand from a tank's own node.
+pub fn Skeleton.can_merge(self, node: Size, into: Size) -> Bool {
+  not @fixed_nodes.has(node) and not (@has_taps[node] and @tank_nodes.has(into))
+}
+
 // Removes a pipe by merging one of its ends, `node`, into the other.
 pub fn Skeleton.contract(edit self, pipe: Size, node: Size) {
-  require not @fixed_nodes.has(node)
-
   into = @other_end(pipe, node)
+  if not @can_merge(node, into) { panic("the node can't be merged there") }
+
   proof rules.pipes_share_sources(@original)
   @merged_into[node] = into
+  if @has_taps[node] { @has_taps[into] = true }
   @homes = proof_only(@homes.map(home => if home == node { into } else { home }))
   @is_live[pipe] = false
 }
@@ -136,8 +158,13 @@ pub fn Skeleton.remove_if_loop(edit self, pipe: Size) -> Bool {
 
 // The network that's left. `combined` has the dimensions and stretches that each pipe now has.
 pub fn Skeleton.network(self, combined: [Pipe]) -> Network {
+  claim rules.has_same_equipment(@original, result)
+  claim rules.taps_pass_no_device(@original, result)
   claim rules.taps_keep_their_supply(@original, result)
   claim rules.joins_nothing_new(@original, result)
+  claim every node: Size {
+    if rules.is_junction(result, node) { rules.is_junction(@original, node) }
+  }
 
   var pipes = List<Pipe>()
   for pipe, is_live in @is_live {

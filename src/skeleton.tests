@@ -1,6 +1,6 @@
 import sim
 import tasks
-import ./networks { network_of }
+import ./networks { Part, network_of }
 
 test "taps and other pipes follow a node that's merged" {
   original = network_of([:pipe(0, 1, 5), :pipe(1, 2, 5), :pipe(2, 3, 5), :tap(2, 40)])
@@ -22,13 +22,15 @@ test "twins and loops can be removed" {
 
 test "a step that would break a rule is stopped" {
   sim.allow_panics(1)
-  mistake = each(0..4)
+  mistake = each(0..5)
   expect tasks.isolated(() => {
-    var skeleton = Skeleton(network_of([:pipe(0, 1, 5), :pipe(0, 2, 5), :valve(1, 3), :tank(2)]))
+    parts: List<Part> = [:pipe(0, 1, 5), :pipe(0, 2, 5), :valve(1, 3), :tank(2), :tap(0, 9)]
+    var skeleton = Skeleton(network_of(parts))
     match mistake {
       0 => skeleton.contract(0, 1)  // A valve's side.
       1 => skeleton.contract(1, 2)  // A tank.
       2 => skeleton.contract(0, 4)  // A node that the pipe doesn't reach.
+      3 => skeleton.contract(1, 0)  // A tap into a tank.
       else => skeleton.remove_twin(0, 1)
     }
   }) fails tasks.StopReport { .. }
