@@ -1,4 +1,5 @@
 // Builds the full network: places every point, and cuts the lines into pipes at their joints.
+import ./elevation
 import ./equipment { Device, Tank }
 import ./joints { Joints }
 import ./line_index { LineIndex }
@@ -34,7 +35,9 @@ pub fn assemble(survey: Survey, snap_m: F64) -> Assembled {
   index = LineIndex(survey.lines.map(line => line.shape))
   var repaired = repair(survey, index, snap_m)
   seated = seat_points(survey, index, edit repaired.joints, snap_m)
-  Assembled { network: build(survey.lines, repaired.joints, seated), findings: repaired.findings }
+  var network = build(survey.lines, repaired.joints, seated)
+  elevation.estimate_missing(edit network)
+  Assembled { network, findings: repaired.findings }
 }
 
 fn build(lines: [Line], joints: Joints, seated: [Seated]) -> Network {

@@ -1,21 +1,62 @@
 // The whole job, from a checked map to the text of the files. It uses no ports.
-import ./assemble { assemble }
-import ./elevation
+import ./assemble { Assembled, assemble }
 import ./epanet
 import ./names { Names }
 import ./network { Network }
-import ./reports
+import ./reports { Table }
 import ./resistance { Formula }
+import ./rules
 import ./simplify { Goal, simplify }
 import ./supply
 import ./survey { Survey }
 
 pub data OutputFile { name: Text, contents: Text }
-pub data Output { files: List<OutputFile>, summary: List<Text> }
+
+pub data Output {
+  files: List<OutputFile>,
+  summary: List<Text>,
+  // What the files were made from: the network before and after simplifying, and its dry taps.
+  full: Assembled,
+  reduced: Network,
+  unsupplied: Table,
+}
 
 pub fn convert(survey: Survey, formula: Formula, snap_m: F64, goal: Goal) -> Output {
-  var full = assemble(survey, snap_m)
-  elevation.estimate_missing(edit full.network)
+  claim if succeeds { rules.has_equipment_of(result.reduced, survey.points) }
+
+  // The demands that are written in model.inp add up to the map's.
+  claim if succeeds {
+    demands = result.reduced.junctions().values()
+    result.files[0].name == "model.inp"
+      and epanet.lists_demands(result.files[0].contents, demands)
+      and demands.sum() == rules.total_demand(survey.points)
+  }
+
+  claim if succeeds {
+    rules.taps_pass_no_device(result.full.network, result.reduced)
+      and rules.joins_nothing_new(result.full.network, result.reduced)
+      and rules.taps_keep_their_supply(result.full.network, result.reduced)
+  }
+
+  // The taps that are listed are exactly those that have no source in the model that's written.
+  claim if succeeds {
+    result.files[3].name == "unsupplied-taps.csv"
+      and result.files[3].contents == result.unsupplied.to_csv()
+      and result.unsupplied.first_column() == rules.dry_taps(result.reduced)
+  }
+
+  claim if succeeds and goal.max_junctions is some(limit) {
+    result.reduced.junctions().size <= limit
+  }
+
+  // A valid map is refused only if it has more junctions than the limit.
+  claim if assemble(survey, snap_m) returns built {
+    if built.network.junctions() returns mapped {
+      succeeds or (goal.max_junctions is some(limit) and mapped.size > limit)
+    }
+  }
+
+  full = assemble(survey, snap_m)
   model = simplify(full.network, formula, goal)
   names = Names.of(model.network)
   unsupplied = reports.unsupplied_taps(full.network, survey.frame)
@@ -34,7 +75,14 @@ pub fn convert(survey: Survey, formula: Formula, snap_m: F64, goal: Goal) -> Out
     "Places to check in repairs.csv: {full.findings.size}",
   ]
 
-  Output { files, summary: summary + warnings(model.network) }
+  proof rules.same_taps_are_dry(full.network, model.network, full.network.taps.size)
+  Output {
+    files,
+    summary: summary + warnings(model.network),
+    full,
+    reduced: model.network,
+    unsupplied,
+  }
 }
 
 fn file(name: Str, take contents: Text) -> OutputFile { OutputFile { name, contents } }

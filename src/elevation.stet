@@ -4,6 +4,8 @@ import ./network { Network }
 
 // Gives each such node the elevation of the nearest one along the pipes that has one.
 pub fn estimate_missing(edit network: Network) {
+  claim identical(network, Network { ..old network, nodes: network.nodes })
+
   var neighbors = List.filled(network.nodes.size, List<(Size, F64)>())
   pipes = network.pipes.map(pipe => (pipe.from, pipe.to, pipe.dimensions.length_m))
   for (from, to, length) in pipes + network.devices.map(link => (link.from, link.to, 0.0)) {

@@ -2,20 +2,43 @@
 // places give each demand exactly.
 import ./frame { Frame }
 import ./names { Names }
-import ./network { Network }
+import ./network { Network, Node }
 
 type CubicMeters = Decimal(3)
 
 const daily_m3_per_lps = 86.4
 const max_comment_bytes = 100  // EPANET refuses very long lines.
 
+// One column of a row. Any of these characters would shift the columns after it.
+type Cell = Text
+  where not it.is_empty() and not it.has(' ') and not it.has('\n') and not it.has(';')
+
+// The file begins with a table of junctions that has exactly these demands, in liters a day. It's
+// left out if there are none.
+pub spec fn lists_demands(file: [u8], demands: [Int]) -> Bool {
+  if demands.is_empty() { return true }
+  lines = file.parts('\n')
+  lines.size > demands.size + 2
+    and lines[0] == "[JUNCTIONS]"
+    and lines[1] == ";ID Elevation Demand"
+    and (every at, liters in demands { has_demand(lines[at + 2], liters) })
+    and lines[demands.size + 2].is_empty()
+}
+
+// The row's third column has this many liters, as cubic meters.
+pub spec fn has_demand(row: [u8], liters: Int) -> Bool {
+  cells = row.parts(' ')
+  cells.size >= 3 and cells[2] == fixed_point_text(liters, 3)
+}
+
 pub fn format(network: Network, names: Names, frame: Frame, headloss: Str) -> Text {
+  claim lists_demands(result, network.junctions().values())
+
   devices = device_rows(network, names)
   nodes = network.junctions().keys() + network.tanks.map(placed => placed.node)
   coordinates =
     nodes.map(node => "{names.node(node)} {frame.format(network.nodes[node].position).join(" ")}")
-  [
-    section("JUNCTIONS", "ID Elevation Demand", junction_rows(network, names)),
+  rest = [
     section(
       "TANKS",
       "ID Elevation InitLevel MinLevel MaxLevel Diameter MinVol",
@@ -30,6 +53,21 @@ pub fn format(network: Network, names: Names, frame: Frame, headloss: Str) -> Te
     section("COORDINATES", "Node X Y", coordinates),
     "[END]\n",
   ].join("")
+
+  with_junctions(network, names, rest)
+}
+
+fn with_junctions(network: Network, names: Names, rest: Str) -> Text {
+  claim lists_demands(result, network.junctions().values())
+
+  junctions = network.junctions()
+  rows =
+    junctions.map((node, liters) => junction_row(names.node(node), network.nodes[node], liters))
+  prove every at, liters in junctions.values() { has_demand(rows[at], liters) }
+  prove every row in rows { not row.has('\n') }
+  file = section("JUNCTIONS", "ID Elevation Demand", rows) + rest
+  proof section_splits(file, "[JUNCTIONS]", ";ID Elevation Demand", rows, rest)
+  file
 }
 
 fn section(title: Str, columns: Str, rows: [Text]) -> Text {
@@ -38,15 +76,23 @@ fn section(title: Str, columns: Str, rows: [Text]) -> Text {
 
 fn comment(id: Str) -> Text { ";{id.first_bytes(max_comment_bytes)}" }
 
-fn junction_rows(network: Network, names: Names) -> List<Text> {
-  network.junctions().map((node, liters) => {
-    demand = CubicMeters.units(liters).text()
-    note = if network.nodes[node].is_elevation_estimated { " ;elevation estimated" } else { "" }
-    match network.nodes[node].elevation_m {
-      some(meters) => "{names.node(node)} {meters.to_fixed(3)} {demand}{note}"
-      none => "{names.node(node)} 0 {demand} ;elevation unknown"
-    }
-  })
+fn junction_row(name: Cell, node: Node, liters: Int) -> Text {
+  claim has_demand(result, liters) and not result.has('\n')
+
+  elevation: Cell = node.elevation_m.map(meters => meters.to_fixed(3)) else "0"
+  demand: Cell = CubicMeters.units(liters).text()
+  row = "{name} {elevation} {demand}"
+  proof parts_join(name, ' ', elevation)
+  proof parts_join(name.bytes + [' '] + elevation.bytes, ' ', demand)
+  if node.elevation_m is none {
+    proof parts_join(row, ' ', ";elevation unknown")
+    "{row} ;elevation unknown"
+  } else if node.is_elevation_estimated {
+    proof parts_join(row, ' ', ";elevation estimated")
+    "{row} ;elevation estimated"
+  } else {
+    row
+  }
 }
 
 fn tank_rows(network: Network, names: Names) -> List<Text> {
@@ -92,4 +138,38 @@ fn device_rows(network: Network, names: Names) -> DeviceRows {
   }
 
   rows
+}
+
+proof fn section_splits(file: [u8], title: [u8], columns: [u8], rows: [Text], rest: [u8]) {
+  require not title.has('\n'), not columns.has('\n'), every row in rows { not row.has('\n') }
+  require rows.size == 0 or file == title + "\n" + columns + "\n" + rows.join("\n") + "\n\n" + rest
+  claim if rows.size > 0 {
+    lines = file.parts('\n')
+    lines.size > rows.size + 2
+      and lines[0] == title
+      and lines[1] == columns
+      and (every at, row in rows { lines[at + 2] == row })
+      and lines[rows.size + 2].is_empty()
+  }
+
+  join_splits(rows)
+  parts_join([], '\n', rest)
+  parts_join(rows.join("\n"), '\n', "\n" + rest)
+  parts_join(columns, '\n', rows.join("\n") + "\n\n" + rest)
+  parts_join(title, '\n', columns + "\n" + rows.join("\n") + "\n\n" + rest)
+}
+
+proof fn join_splits(rows: [Text]) {
+  require every row in rows { not row.has('\n') }
+  claim if rows.size > 0 {
+    rows.join("\n").parts('\n').size == rows.size
+      and every at, row in rows { rows.join("\n").parts('\n')[at] == row }
+  }
+
+  if rows.size > 1 {
+    join_splits(rows[..rows.size - 1])
+    parts_join(rows[..rows.size - 1].join("\n"), '\n', rows[rows.size - 1])
+  } else if rows.size == 1 {
+    parts_one(rows[0], '\n')
+  }
 }

@@ -29,6 +29,10 @@ pub spec fn device_at(point: Point) -> Device? {
   if point.item is :device(device, _) { device } else { none }
 }
 
+pub spec fn total_demand(points: [Point]) -> Int {
+  points.filter_map(tap_at).sum(tap => tap.liters_per_day)
+}
+
 pub spec fn is_device_side(network: Network, node: Size) -> Bool {
   any link in network.devices { link.from == node or link.to == node }
 }
@@ -172,4 +176,12 @@ pub proof fn pipes_share_sources(network: Network) {
     source_spreads(network, pipe.from, pipe.to)
     source_spreads(network, pipe.to, pipe.from)
   }
+}
+
+pub proof fn same_taps_are_dry(before: Network, after: Network, count: Int) {
+  require has_same_equipment(before, after), taps_keep_their_supply(before, after)
+  require 0 <= count <= before.taps.size
+  claim dry_taps_among(before, before.taps[..count]) == dry_taps_among(after, after.taps[..count])
+
+  if count > 0 { same_taps_are_dry(before, after, count - 1) }
 }
