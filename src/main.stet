@@ -35,6 +35,13 @@ type MapFiles = List<cli.File> where it.size > 0
 type SnapDistance = F64 where 0.01 <= it <= 1000.0, "must be from 0.01 to 1000"
 type TrimDistance = F64 where it >= 0.0, "must be 0 or more"
 
+// Nothing is saved but what `convert` returned, so a refused map or limit leaves no model.
+claim before save(_, files) {
+  last convert returned output and identical(files, output.files)
+}
+
+claim never uses files except [files.read, save]
+
 data BadFile { message: Text }
 data SaveFailed { message: Text }
 
@@ -55,6 +62,12 @@ fn main() -> u8 {
 }
 
 fn run(options: Options) {
+  claim before convert(survey, _, _, goal) {
+    goal.max_junctions == options.max_junctions
+      and last Survey.of returned checked
+      and identical(survey, checked)
+  }
+
   formula = read_json(options.formula, read_formula)
   units: Units = if options.meters { :meters } else { :degrees }
   var drawing = Drawing {}

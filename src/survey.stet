@@ -38,6 +38,14 @@ pub fn Point.label(self) -> Text {
 }
 
 pub fn Survey.of(drawing: Drawing, units: Units) -> Survey {
+  claim if succeeds {
+    identical(result.points.map(point => point.item), drawing.points.map(point => point.item))
+  }
+
+  claim if succeeds {
+    result.lines.map(line => line.id) == drawing.lines.map(line => line.id)
+  }
+
   first = drawing.lines.first() else fail InvalidMap { problems: ["the map has no pipes"] }
   frame: Frame = if units is :meters { :meters } else { Frame.around(first.vertices[0].position) }
   var problems = repeated_labels(drawing).map(label => "there's more than one {label}")
