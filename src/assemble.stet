@@ -2,7 +2,6 @@
 import ./elevation
 import ./equipment { Device, Tank }
 import ./joints { Joints }
-import ./line_index { LineIndex }
 import ./network { Network, Node, Pipe, PlacedDevice, PlacedTank, PlacedTap, Stretch }
 import ./repair { Finding, repair }
 import ./resistance { Dimensions }
@@ -32,7 +31,7 @@ type Layout {
 pub fn assemble(survey: Survey, snap_m: F64) -> Assembled {
   claim if succeeds { rules.has_equipment_of(result.network, survey.points) }
 
-  index = LineIndex(survey.lines.map(line => line.shape))
+  index = survey.index()
   var repaired = repair(survey, index, snap_m)
   seated = seat_points(survey, index, edit repaired.joints, snap_m)
   var network = build(survey.lines, repaired.joints, seated)

@@ -36,7 +36,7 @@ fn near_origin(jitter: (Jitter, Jitter)) -> Text {
 }
 
 fn has_touching_lines(survey: Survey) -> Bool {
-  index = LineIndex(survey.lines.map(line => line.shape))
+  index = survey.index()
   vertices = survey.lines.flat_map(line => line.shape.vertices)
   vertices.any(vertex => index.passes_near(vertex.position, 0.01).size > 1)
 }

@@ -19,24 +19,100 @@ pub type Joints {
   pub readonly marks: List<List<Mark>>,
   // A joint that has been merged into another is left empty.
   pub readonly all: List<Joint>,
+  pub readonly lengths: ProofOnly<List<F64>>,
+  pub readonly fittings: ProofOnly<List<Spot>>,  // Where `join_by_fitting` was told of one.
+}
+  claim every marks in @marks { is_in_order(marks) }
+  claim @marks.size == @lengths.size and every line, marks in @marks {
+    identical(marks[0].station, 0.0) and identical(marks[marks.size - 1].station, @lengths[line])
+  }
+  // The marks and the joints agree, so a joint's sides are all the lines that run through it.
+  claim every line, marks in @marks {
+    every at, mark in marks {
+      mark.joint < @all.size
+        and lists(
+          if 0 < at < marks.size - 1 { @all[mark.joint].sides } else { @all[mark.joint].ends },
+          line,
+          mark.station,
+        )
+    }
+  }
+  claim every number, joint in @all {
+    (every spot in joint.ends { is_marked(@marks, spot, number) })
+      and every spot in joint.sides { is_marked(@marks, spot, number) }
+  }
+  claim every number, joint in @all {
+    if joint.has_fitting {
+      any spot in @fittings { touches_joint(@marks, spot, number) }
+    }
+  }
+
+pub spec fn is_in_order(marks: [Mark]) -> Bool {
+  marks.size >= 2 and every later in 0..marks.size {
+    every earlier in 0..later { marks[earlier].station < marks[later].station }
+  }
+}
+
+spec fn lists(spots: [Spot], line: Int, station: F64) -> Bool {
+  any spot in spots { spot.line == line and identical(spot.station, station) }
+}
+
+spec fn is_marked(marks: [List<Mark>], spot: Spot, joint: Int) -> Bool {
+  spot.line < marks.size and any mark in marks[spot.line] {
+    mark.joint == joint and identical(mark.station, spot.station)
+  }
+}
+
+pub spec fn touches(mark: Mark, spot: Spot) -> Bool {
+  identical(mark.station, spot.station) or (mark.station - spot.station).abs() <= touching_m
+}
+
+pub spec fn touches_joint(marks: [List<Mark>], spot: Spot, joint: Int) -> Bool {
+  spot.line < marks.size
+    and any mark in marks[spot.line] { mark.joint == joint and touches(mark, spot) }
+}
+
+pub spec fn has_mark(marks: [List<Mark>], line: Size, mark: Mark) -> Bool {
+  line < marks.size and any other in marks[line] { identical(other, mark) }
 }
 
 pub fn Joint.spot_count(self) -> Int { @ends.size + @sides.size }
 
 pub fn Joint.is_loose_end(self) -> Bool { @ends.size == 1 and @sides.is_empty() }
 
+// Two lines run through one joint, or one does twice, only where there's a fitting.
+pub spec fn Joints.has_no_bare_crossing(self) -> Bool {
+  every line, marks in @marks {
+    every other_line, others in @marks {
+      every at in 1..marks.size - 1 {
+        every other_at in 1..others.size - 1 {
+          if marks[at].joint == others[other_at].joint and (line, at) != (other_line, other_at) {
+            any spot in @fittings { touches_joint(@marks, spot, marks[at].joint) }
+          }
+        }
+      }
+    }
+  }
+}
+
+pub proof fn crossings_have_fittings(joints: Joints) { claim joints.has_no_bare_crossing() }
+
 // Starts with each end of each line by itself.
 pub fn Joints.new(lengths: [F64]) -> Joints {
+  claim identical(result.lengths, lengths) and result.fittings.is_empty()
+
   var marks = List<List<Mark>>(), all = List<Joint>()
   for line, length in lengths {
+    if not length > 0.0 { panic("a line has some length") }
     marks.push([
       Mark { station: 0.0, joint: all.size },
       Mark { station: length, joint: all.size + 1 },
     ])
-    for station in [0.0, length] { all.push(Joint { ends: [Spot { line, station }] }) }
+    all.push(Joint { ends: [Spot { line, station: 0.0 }] })
+    all.push(Joint { ends: [Spot { line, station: length }] })
   }
 
-  Joints { marks, all }
+  Joints { marks, all, lengths: proof_only(lengths), fittings: proof_only([]) }
 }
 
 // The joint that a spot touches. A spot with no mark is just the side of its own line.
@@ -46,10 +122,20 @@ pub fn Joints.at(self, spot: Spot) -> Joint {
 
 // Returns the mark that a spot touches, adding one if there's none.
 pub fn Joints.mark(edit self, spot: Spot) -> Mark {
+  claim has_mark(@marks, spot.line, result) and touches(result, spot)
+  claim every line, marks in old @marks {
+    every mark in marks { has_mark(@marks, line, mark) }
+  }
+
   if @find(spot) is some(found) { return found }
+  at = count_before(@marks[spot.line], spot.station)
+  if not @marks[spot.line][at - 1].station < spot.station < @marks[spot.line][at].station {
+    panic("a spot is between the ends of its line")
+  }
+
   added = Mark { station: spot.station, joint: @all.size }
   @all.push(Joint { sides: [spot] })
-  @marks[spot.line].insert(@count_before(spot), added)
+  @marks[spot.line].insert(at, added)
   added
 }
 
@@ -81,12 +167,18 @@ pub fn Joints.is_within(self, from: Spot, to: Spot, limit_m: F64) -> Bool {
 }
 
 fn Joints.merge(edit self, a: Spot, b: Spot, is_fitting: Bool) -> Bool {
+  claim identical(
+    @fittings,
+    if result and is_fitting { old @fittings + [b] } else { old @fittings },
+  )
+
   (emptied, kept) = (@mark(a).joint, @mark(b).joint)
   is_crossing = not @all[kept].sides.is_empty() and not @all[emptied].sides.is_empty()
   if kept == emptied or (is_crossing and not is_fitting) { return false }
 
   moved = replace(edit @all[emptied], Joint {})
-  for spot in moved.ends + moved.sides { @marks[spot.line][@count_before(spot)].joint = kept }
+  relabel(edit @marks, moved.ends + moved.sides, emptied, kept)
+  if is_fitting { @fittings = proof_only(@fittings + [b]) }
 
   edit joint = @all[kept]
   if is_fitting or moved.has_fitting { joint.has_fitting = true }
@@ -96,15 +188,61 @@ fn Joints.merge(edit self, a: Spot, b: Spot, is_fitting: Bool) -> Bool {
 }
 
 fn Joints.find(self, spot: Spot) -> Mark? {
+  claim if result is some(mark) { has_mark(@marks, spot.line, mark) and touches(mark, spot) }
+
   nearest = try @around(spot).min_by(mark => (mark.station - spot.station).abs())
   if (nearest.station - spot.station).abs() <= touching_m { nearest } else { none }
 }
 
 // A few marks, which include the nearest one on each side of a spot and any that's at it.
 fn Joints.around(self, spot: Spot) -> [Mark] {
-  @marks[spot.line][max(@count_before(spot) - 1, 0)..].first_items(3)
+  @marks[spot.line][max(count_before(@marks[spot.line], spot.station) - 1, 0)..].first_items(3)
 }
 
-fn Joints.count_before(self, spot: Spot) -> Int {
-  @marks[spot.line].partition_point(mark => mark.station < spot.station)
+fn count_before(marks: [Mark], station: F64) -> Int {
+  claim 0 <= result <= marks.size
+  claim if is_in_order(marks) {
+    every at, mark in marks {
+      if identical(mark.station, station) { result == at }
+    }
+  }
+
+  marks.partition_point(mark => mark.station < station)
+}
+
+// Moves the marks of a joint, which are at these spots, to another joint.
+fn relabel(edit marks: List<List<Mark>>, spots: [Spot], from: Size, to: Size) {
+  proved require every along in marks { is_in_order(along) }
+  proved require every spot in spots { is_marked(marks, spot, from) }
+  proved require every line, along in marks {
+    every mark in along {
+      if mark.joint == from { lists(spots, line, mark.station) }
+    }
+  }
+
+  claim has_same_stations(old marks, marks)
+  claim every line, along in old marks {
+    every at, mark in along {
+      marks[line][at].joint == if mark.joint == from { to } else { mark.joint }
+    }
+  }
+
+  for done, spot in spots {
+    invariant has_same_stations(old marks, marks)
+    invariant every line, along in old marks {
+      every at, mark in along {
+        marks[line][at].joint
+          == if lists(spots[..done], line, mark.station) { to } else { mark.joint }
+      }
+    }
+
+    marks[spot.line][count_before(marks[spot.line], spot.station)].joint = to
+  }
+}
+
+spec fn has_same_stations(before: [List<Mark>], after: [List<Mark>]) -> Bool {
+  after.size == before.size and every line, along in before {
+    after[line].size == along.size
+      and every at, mark in along { identical(after[line][at].station, mark.station) }
+  }
 }

@@ -56,6 +56,13 @@ pub fn LineIndex.passes_near(self, position: Vec2<F64>, reach_m: F64) -> List<Pa
   passes.sorted_by(pass => pass.gap_m)
 }
 
+// The spot is where one of the passes near a position comes closest to it.
+pub spec fn LineIndex.is_near(self, spot: Spot, position: Vec2<F64>, reach_m: F64) -> Bool {
+  opaque
+  @passes_near(position, reach_m) returns _
+    and any pass in @passes_near(position, reach_m) { identical(pass.spot, spot) }
+}
+
 // The pairs of spots where a line meets another, or itself. One that's at a vertex may be repeated.
 pub fn LineIndex.intersections(self) -> List<(Spot, Spot)> {
   var found = List<(Spot, Spot)>()

@@ -35,12 +35,30 @@ type Repairer {
   terminals: Map<EndKey, F64> = Map(),
   findings: List<Finding> = [],
 }
+  claim fittings_are_mapped(@joints, @survey.points, @index, @snap_m)
+
+// Each spot where lines were joined by a fitting has one of the map's fittings within reach.
+pub spec fn fittings_are_mapped(
+  joints: Joints,
+  points: [Point],
+  index: LineIndex,
+  snap_m: F64,
+) -> Bool {
+  every spot in joints.fittings {
+    any point in points {
+      point.item is :fitting(_) and index.is_near(spot, point.position, snap_m)
+    }
+  }
+}
 
 data EndKey { line: Size, is_start: Bool }
 
 fn key_of(end: Spot) -> EndKey { EndKey { line: end.line, is_start: end.station == 0.0 } }
 
 pub fn repair(survey: Survey, index: LineIndex, snap_m: F64) -> Repaired {
+  claim identical(result.joints.lengths, survey.lines.map(line => line.shape.length()))
+  claim fittings_are_mapped(result.joints, survey.points, index, snap_m)
+
   joints = Joints(survey.lines.map(line => line.shape.length()))
   var repairer = Repairer { survey, index, snap_m, joints }
   repairer.find_terminals()
@@ -141,6 +159,8 @@ fn Repairer.connect(edit self, end: Spot, target: Spot) {
 
 // A point sits on the nearest line, and some kinds join other lines in their reach to it there.
 fn Repairer.join_at(edit self, point: Point) {
+  proved require any mapped in @survey.points { identical(mapped, point) }
+
   passes = @passes_near(point.position)
   if passes.is_empty() {
     @findings.push(Finding {

@@ -2,7 +2,7 @@ import ./drawings { survey_of }
 
 fn repaired(sketch: Str) -> Repaired {
   survey = survey_of(sketch)
-  repair(survey, LineIndex(survey.lines.map(line => line.shape)), 1.0)
+  repair(survey, survey.index(), 1.0)
 }
 
 fn findings_in(sketch: Str) -> Text {

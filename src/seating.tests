@@ -4,7 +4,7 @@ import ./repair { repair }
 // Each point's line and station, or else the problems.
 fn seats_in(sketch: Str) -> Text {
   survey = survey_of(sketch)
-  index = LineIndex(survey.lines.map(line => line.shape))
+  index = survey.index()
   var joints = repair(survey, index, 1.0).joints
   seated = seat_points(survey, index, edit joints, 1.0) catch e { return e.problems.join("; ") }
   seated

@@ -2,6 +2,7 @@
 import vectors { Vec2 }
 import ./equipment { Device, Tank, Tap }
 import ./frame { Frame }
+import ./line_index { LineIndex }
 import ./polyline { Polyline, Vertex }
 
 pub type Units = degrees | meters
@@ -82,6 +83,8 @@ pub fn Survey.of(drawing: Drawing, units: Units) -> Survey {
   points = drawing.points.map(point => Point { ..point, position: frame.to_meters(point.position) })
   Survey { frame, lines, points }
 }
+
+pub fn Survey.index(self) -> LineIndex { LineIndex(@lines.map(line => line.shape)) }
 
 fn repeated_labels(drawing: Drawing) -> List<Text> {
   var counts = Map<Text, Int>()
