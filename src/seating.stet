@@ -1,14 +1,34 @@
 // Finds the place of each mapped point on the lines. Where the map doesn't say what a valve shuts
 // off, it's refused, since a guess could put demand on the wrong side.
-import ./joints { Joints, Mark }
-import ./line_index { LineIndex, Pass }
+import ./joints { Joints, Mark, has_mark, touches }
+import ./line_index { LineIndex, Pass, Spot }
 import ./polyline { touching_m }
-import ./survey { InvalidMap, Point, Survey }
+import ./survey { InvalidMap, Line, Point, Survey }
 
 pub data Seat { line: Size, mark: Mark }
 
 // A point that has no pipe within reach has no seat.
 pub data Seated { point: Point, seat: Seat? }
+
+// The point is at a mark on a line within its reach, unless there's no such line. If it names its
+// line, it's on that one.
+pub spec fn is_well_seated(entry: Seated, lines: [Line], index: LineIndex, snap_m: F64) -> Bool {
+  position = entry.point.position
+  seat = entry.seat else return every spot: Spot { not index.is_near(spot, position, snap_m) }
+  is_on_named_line = if entry.point.item is :device(_, some(line_id)) {
+    lines.get(seat.line) is some(line) and line.id == line_id
+  }
+
+  is_on_named_line and any spot: Spot {
+    index.is_near(spot, position, snap_m) and spot.line == seat.line and touches(seat.mark, spot)
+  }
+}
+
+pub spec fn are_marked(seated: [Seated], joints: Joints) -> Bool {
+  every entry in seated {
+    if entry.seat is some(seat) { has_mark(joints.marks, seat.line, seat.mark) }
+  }
+}
 
 pub fn seat_points(
   survey: Survey,
@@ -17,9 +37,18 @@ pub fn seat_points(
   snap_m: F64,
 ) -> List<Seated> {
   claim if succeeds { identical(result.map(entry => entry.point), survey.points) }
+  claim if succeeds { are_marked(result, joints) }
+  claim if succeeds {
+    every entry in result { is_well_seated(entry, survey.lines, index, snap_m) }
+  }
 
   var seated = List<Seated>(), problems = List<Text>()
   for point in survey.points {
+    invariant are_marked(seated, joints)
+    invariant if problems.is_empty() {
+      every entry in seated { is_well_seated(entry, survey.lines, index, snap_m) }
+    }
+
     var passes = index.passes_near(point.position, snap_m)
     if point.item is :device(_, some(line_id)) {
       passes.retain(pass => survey.lines[pass.spot.line].id == line_id)
