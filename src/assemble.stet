@@ -3,10 +3,11 @@ import ./elevation
 import ./equipment { Device, Tank }
 import ./joints { Joints }
 import ./network { Network, Node, Pipe, PlacedDevice, PlacedTank, PlacedTap, Stretch }
-import ./repair { Finding, repair }
+import ./plan { Piece, Plan, Site }
+import ./repair { Finding, fittings_are_mapped, repair }
 import ./resistance { Dimensions }
 import ./rules
-import ./seating { Seat, Seated, seat_points }
+import ./seating { Seat, Seated, is_well_seated, seat_points }
 import ./survey { Line, Survey }
 
 // The length of the pipe that's added where a tank can't have its node to itself.
@@ -15,7 +16,8 @@ const tank_connector_m = 0.1
 // The simulator wants a diameter even for a valve that's in no pipe.
 const stray_valve_mm = 100.0
 
-pub data Assembled { network: Network, findings: List<Finding> }
+pub data Assembled { network: Network, findings: List<Finding>, plan: ProofOnly<Plan> }
+data Built { network: Network, plan: ProofOnly<Plan> }
 
 type Layout {
   lines: [Line],
@@ -24,23 +26,51 @@ type Layout {
   joint_nodes: Map<Size, Size> = Map(),
   // A device goes between a joint and the rest of its line, which then starts at a new node. This
   // has those nodes, by `key_of` the seat.
-  inner_nodes: Map<(Size, u64), Size> = Map(),
+  inner_nodes: Map<(Size, u64, Size), Size> = Map(),
   occupied_joints: Set<Size>,  // Those with a tap, and those that a tank has taken.
+  sites: ProofOnly<List<Site>> = proof_only([]),
 }
+  claim @sites.size == @nodes.size
+  claim every joint, node in @joint_nodes { @sites.get(node) == :joint(joint) }
+  claim every key, node in @inner_nodes { plan.joint_at(@sites, node) == key.2 }
 
 pub fn assemble(survey: Survey, snap_m: F64) -> Assembled {
   claim if succeeds { rules.has_equipment_of(result.network, survey.points) }
+  claim if succeeds {
+    identical(result.plan.seated.map(entry => entry.point), survey.points)
+      and every entry in result.plan.seated {
+        is_well_seated(entry, survey.lines, survey.index(), snap_m)
+      }
+  }
+
+  claim if succeeds {
+    result.plan.covers_lines(result.network, survey.lines)
+      and result.plan.keeps_seats(result.network)
+  }
+
+  // Lines that merely cross are never joined without a mapped fitting.
+  claim if succeeds {
+    result.plan.keeps_joints_apart(result.network)
+      and result.plan.joints.has_no_bare_crossing()
+      and fittings_are_mapped(result.plan.joints, survey.points, survey.index(), snap_m)
+  }
 
   index = survey.index()
   var repaired = repair(survey, index, snap_m)
   seated = seat_points(survey, index, edit repaired.joints, snap_m)
-  var network = build(survey.lines, repaired.joints, seated)
-  elevation.estimate_missing(edit network)
-  Assembled { network, findings: repaired.findings }
+  proof joints.crossings_have_fittings(repaired.joints)
+  var built = build(survey.lines, repaired.joints, seated)
+  elevation.estimate_missing(edit built.network)
+  Assembled { network: built.network, findings: repaired.findings, plan: built.plan }
 }
 
-fn build(lines: [Line], joints: Joints, seated: [Seated]) -> Network {
-  claim rules.has_equipment_of(result, seated.map(entry => entry.point))
+fn build(lines: [Line], joints: Joints, seated: [Seated]) -> Built {
+  proved require identical(joints.lengths, lines.map(line => line.shape.length()))
+  claim rules.has_equipment_of(result.network, seated.map(entry => entry.point))
+  claim identical(result.plan.joints, joints) and identical(result.plan.seated, seated)
+  claim result.plan.covers_lines(result.network, lines)
+  claim result.plan.keeps_joints_apart(result.network)
+  claim result.plan.keeps_seats(result.network)
 
   tap_seats =
     seated.filter_map(entry => if entry.point.item is :tap(_) { entry.seat } else { none })
@@ -51,6 +81,18 @@ fn build(lines: [Line], joints: Joints, seated: [Seated]) -> Network {
     invariant identical(tanks.map(placed => placed.tank), points[..at].filter_map(rules.tank_at))
     invariant identical(taps.map(placed => placed.tap), points[..at].filter_map(rules.tap_at))
     invariant identical(devices.map(link => link.device), points[..at].filter_map(rules.device_at))
+    invariant identical(layout.lines, lines) and layout.has_only_connectors()
+    invariant plan.are_at_seats(
+      layout.sites,
+      taps.map(placed => placed.node),
+      seated[..at].filter(plan.is_tap),
+    )
+    invariant plan.are_at_seats(
+      layout.sites,
+      tanks.map(placed => placed.node),
+      seated[..at].filter(plan.is_tank),
+    )
+    invariant every link in devices { stays_at_joint(layout.sites, link) }
 
     match entry.point.item {
       :tank(tank) => tanks.push(PlacedTank { node: layout.place_tank(entry), tank })
@@ -60,17 +102,34 @@ fn build(lines: [Line], joints: Joints, seated: [Seated]) -> Network {
     }
   }
 
-  layout.cut_lines(joints)
-  Network { nodes: layout.nodes, pipes: layout.pipes, tanks, taps, devices }
+  pieces = layout.cut_lines(joints)
+  Built {
+    plan: proof_only(Plan { joints, seated, sites: layout.sites, pieces }),
+    network: Network { nodes: layout.nodes, pipes: layout.pipes, tanks, taps, devices },
+  }
+}
+
+spec fn Layout.has_only_connectors(self) -> Bool {
+  every pipe in @pipes { plan.is_connector(@sites, pipe) }
+}
+
+spec fn stays_at_joint(sites: [Site], link: PlacedDevice) -> Bool {
+  link.from < sites.size
+    and link.to < sites.size
+    and plan.joint_at(sites, link.from) == plan.joint_at(sites, link.to)
 }
 
 // Returns the point's node, which takes the point's elevation if it has one.
 fn Layout.place(edit self, entry: Seated) -> Size {
+  claim (old @sites).is_prefix_of(@sites)
+  claim @sites.get(result)
+    == if entry.seat is some(seat) { :joint(seat.mark.joint) } else { :stray }
+
   point = entry.point
   node = if entry.seat is some(seat) {
     @joint_node(seat)
   } else {
-    @add(Node { position: point.position })
+    @add(Node { position: point.position }, proof_only(:stray))
   }
 
   if point.elevation_m is not none { @nodes[node].elevation_m = point.elevation_m }
@@ -79,20 +138,29 @@ fn Layout.place(edit self, entry: Seated) -> Size {
 
 // A tank's elevation isn't given to its node, since it may stand on a tower.
 fn Layout.place_tank(edit self, entry: Seated) -> Size {
+  claim (old @sites).is_prefix_of(@sites)
+  claim if plan.is_tank(entry) { plan.is_at_seat(@sites, result, entry) }
+  claim if (old self).has_only_connectors() { @has_only_connectors() }
+
   own = Node { position: entry.point.position }
-  seat = entry.seat else return @add(own)
+  seat = entry.seat else return @add(own, proof_only(:stray))
   to = @joint_node(seat)
   if @occupied_joints.add(seat.mark.joint) { return to }
 
-  from = @add(own)
+  from = @add(own, proof_only(:beside(seat.mark.joint)))
   dimensions = dimensions_of(@lines[seat.line], tank_connector_m)
   @pipes.push(Pipe { from, to, dimensions, stretches: [] })
   from
 }
 
 fn Layout.place_device(edit self, entry: Seated, device: Device) -> PlacedDevice {
+  claim (old @sites).is_prefix_of(@sites)
+  claim stays_at_joint(@sites, result)
+
   node = @place(entry)
-  inner = @add(@nodes[node])
+  site: ProofOnly<Site> =
+    proof_only(if entry.seat is some(seat) { :behind(seat.mark.joint) } else { :stray })
+  inner = @add(@nodes[node], site)
   seat = entry.seat
     else return PlacedDevice { from: node, to: inner, diameter_mm: stray_valve_mm, device }
   outer = @inner_node(seat)
@@ -105,42 +173,93 @@ fn Layout.place_device(edit self, entry: Seated, device: Device) -> PlacedDevice
   PlacedDevice { from, to, diameter_mm: line.diameter_mm, device }
 }
 
-fn Layout.cut_lines(edit self, joints: Joints) {
-  for line, marks in joints.marks {
-    for at in 1..marks.size {
-      (start, end) = (Seat { line, mark: marks[at - 1] }, Seat { line, mark: marks[at] })
-      from = @inner_node(start)
-      to = if at == marks.size - 1 { @inner_node(end) } else { @joint_node(end) }
-      stretch = Stretch {
-        line_id: @lines[line].id,
-        from_m: start.mark.station,
-        to_m: end.mark.station,
-      }
+fn Layout.cut_lines(edit self, joints: Joints) -> ProofOnly<List<Piece?>> {
+  proved require @has_only_connectors()
+  claim (old @sites).is_prefix_of(@sites)
+  claim @has_laid(joints, result)
+  claim every line, marks in joints.marks { has_pieces(result, line, marks.size) }
 
-      dimensions = dimensions_of(@lines[line], stretch.to_m - stretch.from_m)
-      @pipes.push(Pipe { from, to, dimensions, stretches: [stretch] })
+  spec var pieces: List<Piece?> = @pipes.map(_ => none)
+  for line, marks in joints.marks {
+    invariant (old @sites).is_prefix_of(@sites) and @has_laid(joints, pieces)
+    invariant every done in 0..line { has_pieces(pieces, done, joints.marks[done].size) }
+
+    for end in 1..marks.size {
+      invariant (old @sites).is_prefix_of(@sites) and @has_laid(joints, pieces)
+      invariant every done in 0..line { has_pieces(pieces, done, joints.marks[done].size) }
+      invariant has_pieces(pieces, line, end)
+
+      piece = Piece { line, end }
+      pipe = @pipe_for(joints, piece)
+      @pipes.push(pipe)
+      spec pieces = pieces + [some(piece)]
+    }
+  }
+
+  proof_only(pieces)
+}
+
+fn Layout.pipe_for(edit self, joints: Joints, piece: Piece) -> Pipe {
+  claim (old @sites).is_prefix_of(@sites)
+  claim @is_laid(result, joints, piece)
+
+  (line, marks) = (piece.line, joints.marks[piece.line])
+  (start, end) = (Seat { line, mark: marks[piece.end - 1] }, Seat { line, mark: marks[piece.end] })
+  from = @inner_node(start)
+  to = if piece.end == marks.size - 1 { @inner_node(end) } else { @joint_node(end) }
+  stretch = Stretch { line_id: @lines[line].id, from_m: start.mark.station, to_m: end.mark.station }
+  dimensions = dimensions_of(@lines[line], stretch.to_m - stretch.from_m)
+  Pipe { from, to, dimensions, stretches: [stretch] }
+}
+
+spec fn has_pieces(pieces: [Piece?], line: Int, mark_count: Int) -> Bool {
+  every end in 1..mark_count {
+    any piece in pieces { piece is some(it) and it.line == line and it.end == end }
+  }
+}
+
+spec fn Layout.has_laid(self, joints: Joints, pieces: [Piece?]) -> Bool {
+  pieces.size == @pipes.size and every at, pipe in @pipes {
+    if pieces[at] is some(piece) {
+      @is_laid(pipe, joints, piece)
+    } else {
+      plan.is_connector(@sites, pipe)
     }
   }
 }
 
+spec fn Layout.is_laid(self, pipe: Pipe, joints: Joints, piece: Piece) -> Bool {
+  plan.is_made_of(pipe, @lines, joints, piece)
+    and plan.joint_at(@sites, pipe.from) == joints.marks[piece.line][piece.end - 1].joint
+    and plan.joint_at(@sites, pipe.to) == joints.marks[piece.line][piece.end].joint
+}
+
 fn Layout.joint_node(edit self, seat: Seat) -> Size {
+  claim (old @sites).is_prefix_of(@sites) and @sites.get(result) == :joint(seat.mark.joint)
+
   vertex = @lines[seat.line].shape.at(seat.mark.station)
-  node = @joint_nodes.get(seat.mark.joint) else @add(Node { position: vertex.position })
+  node = @joint_nodes.get(seat.mark.joint)
+    else @add(Node { position: vertex.position }, proof_only(:joint(seat.mark.joint)))
   @joint_nodes[seat.mark.joint] = node
   if @nodes[node].elevation_m is none { @nodes[node].elevation_m = vertex.elevation_m }
   node
 }
 
 fn Layout.inner_node(edit self, seat: Seat) -> Size {
+  claim (old @sites).is_prefix_of(@sites) and plan.joint_at(@sites, result) == seat.mark.joint
+
   @inner_nodes.get(key_of(seat)) else @joint_node(seat)
 }
 
-fn Layout.add(edit self, node: Node) -> Size {
+fn Layout.add(edit self, node: Node, site: ProofOnly<Site>) -> Size {
   @nodes.push(node)
+  @sites = proof_only(@sites + [site])
   @nodes.size - 1
 }
 
-fn key_of(seat: Seat) -> (Size, u64) { (seat.line, seat.mark.station.bits()) }
+fn key_of(seat: Seat) -> (Size, u64, Size) {
+  (seat.line, seat.mark.station.bits(), seat.mark.joint)
+}
 
 fn dimensions_of(line: Line, length_m: F64) -> Dimensions {
   Dimensions { length_m, diameter_mm: line.diameter_mm, roughness: line.roughness }
