@@ -7,7 +7,7 @@ import ./plan { Piece, Plan, Site }
 import ./repair { Finding, fittings_are_mapped, repair }
 import ./resistance { Dimensions }
 import ./rules
-import ./seating { Seat, Seated, is_well_seated, seat_points }
+import ./seating { Seat, Seated, are_marked, is_well_seated, seat_points }
 import ./survey { Line, Survey }
 
 // The length of the pipe that's added where a tank can't have its node to itself.
@@ -29,10 +29,17 @@ type Layout {
   inner_nodes: Map<(Size, u64, Size), Size> = Map(),
   occupied_joints: Set<Size>,  // Those with a tap, and those that a tank has taken.
   sites: ProofOnly<List<Site>> = proof_only([]),
+  seats: ProofOnly<List<Seat?>> = proof_only([]),  // Of the devices that have been placed.
 }
-  claim @sites.size == @nodes.size
+  claim @sites.size == @nodes.size and @seats.size <= @nodes.size
   claim every joint, node in @joint_nodes { @sites.get(node) == :joint(joint) }
-  claim every key, node in @inner_nodes { plan.joint_at(@sites, node) == key.2 }
+  claim every seat: Seat {
+    if @inner_nodes.get(key_of(seat)) is some(node) {
+      is_outlet(@sites, @seats, @seats.size, seat, node)
+    } else {
+      every device in 0..@seats.size { not plan.is_seated_at(@seats, device, seat) }
+    }
+  }
 
 pub fn assemble(survey: Survey, snap_m: F64) -> Assembled {
   claim if succeeds { rules.has_equipment_of(result.network, survey.points) }
@@ -55,6 +62,9 @@ pub fn assemble(survey: Survey, snap_m: F64) -> Assembled {
       and fittings_are_mapped(result.plan.joints, survey.points, survey.index(), snap_m)
   }
 
+  // No pipe runs past a valve or a pump.
+  claim if succeeds { result.plan.devices_cut_their_lines(result.network) }
+
   index = survey.index()
   var repaired = repair(survey, index, snap_m)
   seated = seat_points(survey, index, edit repaired.joints, snap_m)
@@ -66,11 +76,13 @@ pub fn assemble(survey: Survey, snap_m: F64) -> Assembled {
 
 fn build(lines: [Line], joints: Joints, seated: [Seated]) -> Built {
   proved require identical(joints.lengths, lines.map(line => line.shape.length()))
+  proved require are_marked(seated, joints)
   claim rules.has_equipment_of(result.network, seated.map(entry => entry.point))
   claim identical(result.plan.joints, joints) and identical(result.plan.seated, seated)
   claim result.plan.covers_lines(result.network, lines)
   claim result.plan.keeps_joints_apart(result.network)
   claim result.plan.keeps_seats(result.network)
+  claim result.plan.devices_cut_their_lines(result.network)
 
   tap_seats =
     seated.filter_map(entry => if entry.point.item is :tap(_) { entry.seat } else { none })
@@ -92,7 +104,8 @@ fn build(lines: [Line], joints: Joints, seated: [Seated]) -> Built {
       tanks.map(placed => placed.node),
       seated[..at].filter(plan.is_tank),
     )
-    invariant every link in devices { stays_at_joint(layout.sites, link) }
+    invariant identical(layout.seats, plan.device_seats(seated[..at]))
+    invariant are_in_series(layout.sites, layout.seats, devices)
 
     match entry.point.item {
       :tank(tank) => tanks.push(PlacedTank { node: layout.place_tank(entry), tank })
@@ -113,10 +126,34 @@ spec fn Layout.has_only_connectors(self) -> Bool {
   every pipe in @pipes { plan.is_connector(@sites, pipe) }
 }
 
-spec fn stays_at_joint(sites: [Site], link: PlacedDevice) -> Bool {
-  link.from < sites.size
-    and link.to < sites.size
-    and plan.joint_at(sites, link.from) == plan.joint_at(sites, link.to)
+// The node is where a line leaves a seat once this many devices are placed: behind the last one at
+// that seat, or else at the joint.
+spec fn is_outlet(sites: [Site], seats: [Seat?], count: Int, seat: Seat, node: Size) -> Bool {
+  match sites.get(node) {
+    some(:joint(joint)) => joint == seat.mark.joint
+      and every device in 0..count { not plan.is_seated_at(seats, device, seat) }
+    some(:behind(joint, last)) => joint == seat.mark.joint
+      and last < count
+      and plan.is_seated_at(seats, last, seat)
+      and every device in last + 1..count { not plan.is_seated_at(seats, device, seat) }
+    else => false
+  }
+}
+
+spec fn are_in_series(sites: [Site], seats: [Seat?], devices: [PlacedDevice]) -> Bool {
+  seats.size == devices.size and every device, link in devices {
+    is_in_series(sites, seats, device, link.from, link.to)
+      or is_in_series(sites, seats, device, link.to, link.from)
+  }
+}
+
+spec fn is_in_series(sites: [Site], seats: [Seat?], device: Int, outer: Size, inner: Size) -> Bool {
+  place = seats.get(device) else return false
+  seat = place else return sites.get(outer) == :stray and sites.get(inner) == :stray
+  is_outlet(sites, seats, device, seat, outer)
+    and sites.get(inner) is some(:behind(joint, own))
+    and joint == seat.mark.joint
+    and own == device
 }
 
 // Returns the point's node, which takes the point's elevation if it has one.
@@ -155,16 +192,21 @@ fn Layout.place_tank(edit self, entry: Seated) -> Size {
 
 fn Layout.place_device(edit self, entry: Seated, device: Device) -> PlacedDevice {
   claim (old @sites).is_prefix_of(@sites)
-  claim stays_at_joint(@sites, result)
+  claim identical(@seats, old @seats + [entry.seat])
+  claim is_in_series(@sites, @seats, @seats.size - 1, result.from, result.to)
+    or is_in_series(@sites, @seats, @seats.size - 1, result.to, result.from)
 
   node = @place(entry)
-  site: ProofOnly<Site> =
-    proof_only(if entry.seat is some(seat) { :behind(seat.mark.joint) } else { :stray })
-  inner = @add(@nodes[node], site)
-  seat = entry.seat
-    else return PlacedDevice { from: node, to: inner, diameter_mm: stray_valve_mm, device }
+  seat = entry.seat else {
+    to = @add(@nodes[node], proof_only(:stray))
+    @seats = proof_only(@seats + [entry.seat])
+    return PlacedDevice { from: node, to, diameter_mm: stray_valve_mm, device }
+  }
+
+  inner = @add(@nodes[node], proof_only(:behind(seat.mark.joint, @seats.size)))
   outer = @inner_node(seat)
   @inner_nodes[key_of(seat)] = inner
+  @seats = proof_only(@seats + [entry.seat])
 
   line = @lines[seat.line]
   is_at_far_end = seat.mark.station == line.shape.length()
@@ -229,9 +271,14 @@ spec fn Layout.has_laid(self, joints: Joints, pieces: [Piece?]) -> Bool {
 }
 
 spec fn Layout.is_laid(self, pipe: Pipe, joints: Joints, piece: Piece) -> Bool {
-  plan.is_made_of(pipe, @lines, joints, piece)
-    and plan.joint_at(@sites, pipe.from) == joints.marks[piece.line][piece.end - 1].joint
-    and plan.joint_at(@sites, pipe.to) == joints.marks[piece.line][piece.end].joint
+  if not plan.is_made_of(pipe, @lines, joints, piece) { return false }
+  (line, marks) = (piece.line, joints.marks[piece.line])
+  is_outlet(@sites, @seats, @seats.size, Seat { line, mark: marks[piece.end - 1] }, pipe.from)
+    and if piece.end == marks.size - 1 {
+      is_outlet(@sites, @seats, @seats.size, Seat { line, mark: marks[piece.end] }, pipe.to)
+    } else {
+      @sites.get(pipe.to) == :joint(marks[piece.end].joint)
+    }
 }
 
 fn Layout.joint_node(edit self, seat: Seat) -> Size {
@@ -246,7 +293,7 @@ fn Layout.joint_node(edit self, seat: Seat) -> Size {
 }
 
 fn Layout.inner_node(edit self, seat: Seat) -> Size {
-  claim (old @sites).is_prefix_of(@sites) and plan.joint_at(@sites, result) == seat.mark.joint
+  claim (old @sites).is_prefix_of(@sites) and is_outlet(@sites, @seats, @seats.size, seat, result)
 
   @inner_nodes.get(key_of(seat)) else @joint_node(seat)
 }

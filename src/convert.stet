@@ -32,6 +32,9 @@ pub fn convert(survey: Survey, formula: Formula, snap_m: F64, goal: Goal) -> Out
       and demands.sum() == rules.total_demand(survey.points)
   }
 
+  // The full network is the one that `assemble` built, so its claims about crossings and valves
+  // hold.
+  claim if succeeds { identical(result.full, assemble(survey, snap_m)) }
   claim if succeeds {
     rules.taps_pass_no_device(result.full.network, result.reduced)
       and rules.joins_nothing_new(result.full.network, result.reduced)

@@ -1,15 +1,15 @@
 // The terms in which the full network is claimed to match the map. None of this runs.
-import ./joints { Joints }
+import ./joints { Joints, has_mark }
 import ./network { Network, Pipe }
-import ./seating { Seated }
+import ./seating { Seat, Seated }
 import ./survey { Line }
 
 // What a node stands for.
 pub type Site =
   | joint(Size)
-  | beside(joint: Size)  // A tank that has a connector to the joint.
-  | behind(joint: Size)  // The side of a device that faces away from the joint.
-  | stray                // A point that has no pipe within reach.
+  | beside(joint: Size)                // A tank that has a connector to the joint.
+  | behind(joint: Size, device: Size)  // The side of a device that faces away from the joint.
+  | stray                              // A point that has no pipe within reach.
 
 // The part of a line between its mark number `end` and the one before.
 pub data Piece { line: Size, end: Size }
@@ -24,7 +24,7 @@ pub spec data Plan {
 
 pub spec fn joint_at(sites: [Site], node: Size) -> Size? {
   match try sites.get(node) {
-    :joint(joint) | :beside(joint) | :behind(joint) => joint
+    :joint(joint) | :beside(joint) | :behind(joint, _) => joint
     :stray => none
   }
 }
@@ -97,4 +97,56 @@ pub spec fn is_at_seat(sites: [Site], node: Size, entry: Seated) -> Bool {
   seat = entry.seat else return sites.get(node) == :stray
   sites.get(node) == :joint(seat.mark.joint)
     or (is_tank(entry) and sites.get(node) == :beside(seat.mark.joint))
+}
+
+// The seat of each valve and pump, in order.
+pub spec fn device_seats(seated: [Seated]) -> [Seat?] {
+  seated.filter(entry => entry.point.item is :device(_, _)).map(entry => entry.seat)
+}
+
+pub spec fn is_seated_at(seats: [Seat?], device: Int, seat: Seat) -> Bool {
+  seats.get(device) is some(some(own)) and identical(own, seat)
+}
+
+// The node is behind this device, or behind a later one that's in series with it at the same seat.
+pub spec fn Plan.is_beyond(self, node: Size, device: Int, seat: Seat) -> Bool {
+  @sites.get(node) is some(:behind(_, other))
+    and other >= device
+    and is_seated_at(device_seats(@seated), other, seat)
+}
+
+// Every valve and pump that has a seat is at a mark, and is the only way from the joint there into
+// its line. That's the piece that starts at the mark or, at the line's far end, the last piece.
+pub spec fn Plan.devices_cut_their_lines(self, network: Network) -> Bool {
+  seats = device_seats(@seated)
+  seats.size == network.devices.size and every device, place in seats {
+    if place is some(seat) {
+      has_mark(@joints.marks, seat.line, seat.mark)
+        and @is_the_only_link(network, device, seat)
+        and @guards_its_piece(network, device, seat)
+    }
+  }
+}
+
+// No other device leads to the nodes beyond this one.
+pub spec fn Plan.is_the_only_link(self, network: Network, device: Int, seat: Seat) -> Bool {
+  every other, link in network.devices {
+    (@is_beyond(link.from, device, seat) != @is_beyond(link.to, device, seat)) == (other == device)
+  }
+}
+
+// The piece of line is attached beyond the device, and no other pipe is.
+pub spec fn Plan.guards_its_piece(self, network: Network, device: Int, seat: Seat) -> Bool {
+  every at, pipe in network.pipes {
+    (from, to) = (@is_beyond(pipe.from, device, seat), @is_beyond(pipe.to, device, seat))
+    if @pieces.get(at) is some(some(piece))
+        and piece.line == seat.line
+        and is_on_lines(@joints, piece) {
+      marks = @joints.marks[seat.line]
+      from == identical(marks[piece.end - 1], seat.mark)
+        and to == (piece.end == marks.size - 1 and identical(marks[piece.end], seat.mark))
+    } else {
+      not from and not to
+    }
+  }
 }
