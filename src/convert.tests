@@ -1,6 +1,10 @@
 import ./drawings { survey_of }
+import ./geojson
 import ./networks { hazen_williams }
-import ./survey { InvalidMap }
+import ./simplify { TooManyJunctions }
+import ./streets { Link, Streets, Truth }
+import ./survey { Drawing, InvalidMap }
+import ./written { Written }
 
 // In steps of 0.3 m, so that things often touch, overlap and just miss each other.
 type Coordinate = Int where 0 <= it <= 12
@@ -27,7 +31,9 @@ test "a tangle that's accepted gives a model that the simulator can read" (
   survey = survey_of(sketch) catch InvalidMap(_) { return }
   full = assemble(survey, 1.0) catch InvalidMap(_) { return }
   goal = Goal { trim_m: 1.0 }
-  expect convert(survey, hazen_williams, 1.0, goal).files.size == 5
+  output = convert(survey, hazen_williams, 1.0, goal)
+  expect output.files.size == 5
+  Written.of(output).check_consistent()
 
   model = simplify(full.network, hazen_williams, goal)
   reduced = model.network
@@ -82,4 +88,100 @@ test "four ends that meet roughly are all joined, even if two overlap or touch" 
   east_west = "pipe a {ends[0]} 20,0; pipe c {ends[2]} -20,0; tank k 20,0"
   expect dry_tap_count("{east_west}; pipe b {ends[1]} 0,20; pipe d {ends[3]} 0,-20; tap t 0,20")
     == 0
+}
+
+// The places that these one-way steps lead to from the starts.
+fn reached(starts: [Text], steps: [(Text, Text)]) -> Set<Text> {
+  var found = Set.of(starts), count = -1
+  while found.size != count {
+    count = found.size
+    for (from, to) in steps {
+      if found.has(from) { found.add(to) }
+    }
+  }
+
+  found
+}
+
+fn both_ways(pipes: [(Text, Text)]) -> List<(Text, Text)> {
+  pipes + pipes.map(pipe => (pipe.1, pipe.0))
+}
+
+// What the files show, in the terms that the map's truth is in. The places are the model's nodes.
+fn shown_by(written: Written) -> Truth {
+  var shown = Truth {
+    pipes: written.rows("PIPES").map(row => (row[1], row[2])),
+    tanks: Map.of(written.ids("TANKS"), id => (id, id)),
+    taps: Map.of(written.tables["tap-map.csv"], row => (row[0], row[2])),
+    liters_per_day: written.demands().values().sum(),
+  }
+
+  for row in written.rows("VALVES") + written.rows("PUMPS") {
+    is_closed = written.rows("STATUS").has([row[0], "Closed"])
+    shown.links.push(Link {
+      id: row[0],
+      from: row[1],
+      to: row[2],
+      is_closed,
+      is_pump: row[3] == "HEAD",
+    })
+  }
+
+  shown
+}
+
+// For each tank, tap and side of a device, the others that plain pipes connect it to.
+fn Truth.neighbors(self) -> Map<Text, List<Text>> {
+  var places = Map<Text, Text>()
+  for id, place in @tanks { places[id] = place }
+  for id, place in @taps { places[id] = place }
+  for link in @links {
+    places["inlet of {link.id}"] = link.from
+    places["outlet of {link.id}"] = link.to
+  }
+
+  steps = both_ways(@pipes)
+  Map.of(places.keys(), id => {
+    zone = reached([places[id]], steps)
+    (id, places.filter((_, place) => zone.has(place)).keys().sorted())
+  })
+}
+
+fn Truth.dry_taps(self) -> List<Text> {
+  var steps = both_ways(@pipes)
+  for link in @links {
+    if link.is_closed { continue }
+    steps.push((link.from, link.to))
+    if not link.is_pump { steps.push((link.to, link.from)) }
+  }
+
+  wet = reached(@tanks.values(), steps)
+  @taps.filter((_, place) => not wet.has(place)).keys().sorted()
+}
+
+test "the files keep every rule, on rough maps whose connections are known" (streets: Streets) {
+  set_time_limit(120s)
+  truth = streets.draw()
+  var drawing = Drawing {}
+  geojson.read_into(edit drawing, truth.geojson(), :meters)
+  survey = Survey.of(drawing, :meters)
+
+  var fewest: Size = 0
+  _ = convert(survey, hazen_williams, 1.0, Goal {
+    trim_m: 10.0,
+    max_junctions: 0,
+  }) catch TooManyJunctions(refusal) {
+    fewest = refusal.fewest
+  }
+
+  for goal in [Goal { trim_m: 0.0 }, Goal { trim_m: 10.0, max_junctions: fewest }] {
+    written = Written.of(convert(survey, hazen_williams, 1.0, goal))
+    written.check_consistent()
+    shown = shown_by(written)
+    expect shown.liters_per_day == truth.liters_per_day
+    expect shown.neighbors() == truth.neighbors()
+    expect shown.dry_taps() == truth.dry_taps()
+    expect written.tables["unsupplied-taps.csv"].map(row => row[0]).sorted() == truth.dry_taps()
+    if goal.max_junctions is some(limit) { expect written.demands().size == limit }
+  }
 }
