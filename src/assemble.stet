@@ -224,11 +224,9 @@ fn Layout.cut_lines(edit self, joints: Joints) -> ProofOnly<List<Piece?>> {
   spec var pieces: List<Piece?> = @pipes.map(_ => none)
   for line, marks in joints.marks {
     invariant (old @sites).is_prefix_of(@sites) and @has_laid(joints, pieces)
-    invariant every done in 0..line { has_pieces(pieces, done, joints.marks[done].size) }
 
     for end in 1..marks.size {
       invariant (old @sites).is_prefix_of(@sites) and @has_laid(joints, pieces)
-      invariant every done in 0..line { has_pieces(pieces, done, joints.marks[done].size) }
       invariant has_pieces(pieces, line, end)
 
       piece = Piece { line, end }

@@ -64,7 +64,6 @@ fn with_junctions(network: Network, names: Names, rest: Str) -> Text {
   rows =
     junctions.map((node, liters) => junction_row(names.node(node), network.nodes[node], liters))
   prove every at, liters in junctions.values() { has_demand(rows[at], liters) }
-  prove every row in rows { not row.has('\n') }
   file = section("JUNCTIONS", "ID Elevation Demand", rows) + rest
   proof section_splits(file, "[JUNCTIONS]", ";ID Elevation Demand", rows, rest)
   file
@@ -140,6 +139,7 @@ fn device_rows(network: Network, names: Names) -> DeviceRows {
   rows
 }
 
+// A section reads back line by line, whatever follows it.
 proof fn section_splits(file: [u8], title: [u8], columns: [u8], rows: [Text], rest: [u8]) {
   require not title.has('\n'), not columns.has('\n'), every row in rows { not row.has('\n') }
   require rows.size == 0 or file == title + "\n" + columns + "\n" + rows.join("\n") + "\n\n" + rest
@@ -155,7 +155,6 @@ proof fn section_splits(file: [u8], title: [u8], columns: [u8], rows: [Text], re
   join_splits(rows)
   parts_join([], '\n', rest)
   parts_join(rows.join("\n"), '\n', "\n" + rest)
-  parts_join(columns, '\n', rows.join("\n") + "\n\n" + rest)
   parts_join(title, '\n', columns + "\n" + rows.join("\n") + "\n\n" + rest)
 }
 
@@ -166,10 +165,5 @@ proof fn join_splits(rows: [Text]) {
       and every at, row in rows { rows.join("\n").parts('\n')[at] == row }
   }
 
-  if rows.size > 1 {
-    join_splits(rows[..rows.size - 1])
-    parts_join(rows[..rows.size - 1].join("\n"), '\n', rows[rows.size - 1])
-  } else if rows.size == 1 {
-    parts_one(rows[0], '\n')
-  }
+  if rows.size > 1 { join_splits(rows[..rows.size - 1]) }
 }

@@ -228,7 +228,6 @@ fn relabel(edit marks: List<List<Mark>>, spots: [Spot], from: Size, to: Size) {
   }
 
   for done, spot in spots {
-    invariant has_same_stations(old marks, marks)
     invariant every line, along in old marks {
       every at, mark in along {
         marks[line][at].joint

@@ -55,10 +55,7 @@ fn Network.linked_nodes(self) -> Map<Size, Int> {
   claim every node: Size { result.has(node) == rules.is_linked(self, node) }
 
   tank_nodes = Set.of(@tanks.map(placed => placed.node))
-  prove every node: Size { tank_nodes.has(node) == rules.is_tank(self, node) }
   links = @pipes.map(pipe => (pipe.from, pipe.to)) + @devices.map(link => (link.from, link.to))
-  prove every at, pipe in @pipes { links[at] == (pipe.from, pipe.to) }
-  prove every at, link in @devices { links[@pipes.size + at] == (link.from, link.to) }
   var demands = Map<Size, Int>()
   for at, ends in links {
     invariant demands.values().sum() == 0

@@ -174,7 +174,6 @@ pub proof fn pipes_share_sources(network: Network) {
     has_source(network, pipe.from) == has_source(network, pipe.to)
   } by {
     source_spreads(network, pipe.from, pipe.to)
-    source_spreads(network, pipe.to, pipe.from)
   }
 }
 

@@ -44,7 +44,6 @@ pub fn seat_points(
 
   var seated = List<Seated>(), problems = List<Text>()
   for point in survey.points {
-    invariant are_marked(seated, joints)
     invariant if problems.is_empty() {
       every entry in seated { is_well_seated(entry, survey.lines, index, snap_m) }
     }

@@ -210,5 +210,6 @@ proof fn fewer_keys(some_of: Map<Size, Int>, all_of: Map<Size, Int>) {
   require every node: Size { all_of.has(node) or not some_of.has(node) }
   claim some_of.size <= all_of.size
 
+  // Each key is one of the other map's, and none is there twice.
   pigeonhole(some_of.entry_list(), entry => entry.key, all_of.entry_list().map(entry => entry.key))
 }

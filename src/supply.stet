@@ -59,7 +59,6 @@ fn nodes_with_water(network: Network) -> List<Bool> {
 
   var has_water = List.filled(network.nodes.size, false)
   for at, node in reached {
-    invariant has_water.size == network.nodes.size
     invariant every other, is_marked in has_water { is_marked == found[..at].has(other) }
 
     has_water[Int(node)] = true
@@ -78,16 +77,12 @@ fn open_ways(network: Network) -> List<(Int, Int)> {
   }
 
   var ways = List<(Int, Int)>()
-  for at, pipe in network.pipes {
-    invariant are_open(network, ways)
-    invariant has_pipes(ways, network.pipes[..at])
-
+  for pipe in network.pipes {
     ways.push((pipe.from, pipe.to))
     ways.push((pipe.to, pipe.from))
   }
 
   for at, link in network.devices {
-    invariant are_open(network, ways)
     invariant has_pipes(ways, network.pipes)
     invariant every done in network.devices[..at] {
       done.device.is_closed
