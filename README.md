@@ -60,22 +60,38 @@ Darcy-Weisbach can only be approximated in this form, with a fixed friction fact
 | repairs.csv | Each gap that was closed, and each crossing, nearby end and point that was left apart. |
 
 ## How far to trust it
-These are **proved** for every map, of the two stages that build the network and simplify it.
-They cover runs that finish: each simplifying step checks that it's allowed, and stops the program
-if it isn't. src/rules.stet defines the terms.
-- Every tank, pump, valve and tap is in the model, with its properties.
-- The junctions' demands add up to exactly the taps' demands.
-- Simplifying moves a tap only along plain pipes, and never past a valve or a pump.
-- A tap that has a route from a tank before simplifying has one afterward.
-- A model is within the junction limit, and simplifying is refused only when there is a limit.
-- Two lines run on through the same junction only if it's marked as having a fitting.
+### Proved
+These hold for every map that has been read, in every run that finishes. The claims are on `convert`,
+`assemble` and `simplify`, and in src/main.stet. src/rules.stet and src/plan.stet define most
+of their terms. The full network is the one before simplifying.
 
-These are **only tested**:
-- The geometry: which gaps are closed, that crossings without a fitting stay apart, and which side
-  of a valve a tap starts on.
-- That combined pipes lose the same head, that every old pipe is traced, and that the list of
-  unsupplied taps is right.
-- Which simplifying steps are chosen, and so whether a limit can be met.
-- Reading the files, converting coordinates, estimating elevations, passing the network from stage to
-  stage, and writing the files. test/large_camp.py checks the files for a map of 62,500 lines, which
-  takes about a second to convert. No test loads a model into EPANET itself.
+| What's proved | Where the proof stops |
+|-|-|
+| The demands in the text of model.inp's junction table add up to exactly the map's. | Reading each tap's liters from GeoJSON is only tested. |
+| Every tank, pump, valve and tap is in the reduced network, with its properties. | Their rows in the files are only tested, as are the pipes'. |
+| Before simplifying, two lines both run on through a joint only if one of the map's fittings has it within reach, and only the mapped lines lead from one joint to another. Simplifying connects nothing by plain pipes that wasn't already. | What's within reach is only tested. So is which line an end is joined to, and so whether a pipe that's drawn in two pieces crosses another or branches from it. |
+| A valve or a pump with a line in reach cuts such a line, and the one that it names if it names one. At that place, the only way on along the line is through it. | Choosing the nearest line, and which way a pump faces, are only tested. |
+| A tap starts on a line within its reach, if there is one. Simplifying moves it only along plain pipes, and never past a valve or a pump. | Which side of a nearby valve a tap starts on is only tested. |
+| Simplifying takes no tap's source away, and gives none a source. The table that's saved as unsupplied-taps.csv has exactly the taps with no route from a tank in the reduced network. | Its reasons and places, and turning it into CSV, are only tested. |
+| Before simplifying, the pipes cover every line from end to end. | Tracing them through simplifying to pipe-map.csv is only tested. |
+| The reduced network is within `--max-junctions`, and a limit that the full network already meets is never refused. | That a tighter limit is met whenever trimming and combining can meet it is only tested. |
+| The command saves only the files that the conversion returned, so nothing is written for a map or a limit that's refused. | The saving itself is only tested. |
+
+### Checked on every run
+The proofs rely on these checks, which stop the program before it writes anything. Only tests show
+that they never do.
+- Each simplifying step is allowed: it moves no tank, valve or pump, puts no tap on a tank's node,
+  and drops a parallel pipe only if its twin stays.
+- Each line has some length, and is cut only between its ends.
+- No column of a junction's row has a space, a line break or a `;` in it.
+
+### Only tested
+Besides what the table names:
+- That a clear map is accepted, and that an unclear one is refused.
+- That combined pipes lose the same head.
+- That names in model.inp are unique, and that a tank has its node to itself.
+- Converting coordinates, estimating elevations, and the summary and repairs.csv.
+
+src/convert.tests reads the files back for generated, roughly drawn maps whose connections are
+known. test/large_camp.py does so for a map of 62,500 lines, which takes about a second to convert.
+No test loads a model into EPANET itself.
