@@ -106,3 +106,8 @@ test "what's left apart is reported once, so that it can be checked" {
 test "a point that's on no pipe is reported" {
   expect findings_in("pipe a 0,0 9,0; valve v 5,2") == "stray_point valve v"
 }
+
+test "a valve beside the tap at a pipe's end doesn't join it to a line that it crosses" {
+  standpipe = "pipe a 0,20 0,-0.6; valve v 0,-0.6; tap t 0,-0.7"
+  expect not is_connected("{standpipe}; pipe main -20,0 20,0")
+}
