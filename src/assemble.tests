@@ -79,3 +79,23 @@ test "points that are far from any pipe are kept" {
   built = network_from("pipe a 0,0 9,0; tank k 0,5; valve v 3,5; pump p 6,5; tap t 9,5")
   expect (built.tanks.size, built.devices.size, built.taps.size) == (1, 2, 1)
 }
+
+fn meters(centimeters: Int) -> F64 { F64(centimeters) / 100.0 }
+
+type Clearance = Int where 30 <= it <= 95
+type Nudge = Int where 0 <= it <= 10
+
+test "no water passes between a main and a pipe that ends at its own tap or tank" (
+  clearance: Clearance,
+  does_cross: Bool,
+  outlet_past_end: Nudge,
+  device_before_outlet: Nudge,
+) {
+  end = if does_cross { -clearance } else { clearance }
+  outlet = end - outlet_past_end
+  (outlet_kind, main_kind) = each(("tap", "tank"), ("tank", "tap"))
+  sketch = "pipe main -20,0 20,0; {main_kind} m -20,0; pipe a 0,20 0,{meters(end)}; "
+    + "{outlet_kind} o 0,{meters(outlet)}; "
+    + "{each("valve", "pump")} d 0,{meters(outlet + device_before_outlet)}"
+  expect supplied_taps(sketch) == ""
+}
