@@ -34,7 +34,7 @@ Repairing:
 - A closed gap adds nothing to a pipe's length.
 - A point sits on the nearest line. A tap or a tank that's equally near two takes the first one read.
 - A tank joins the ends within its reach. A valve or a pump at a loose end joins it to the next line
-  within its own reach.
+  within its own reach. If a tap or a tank is on that end too, it joins only another loose end.
 - A map is refused if it's unclear which pipe a valve or a pump is in, which way a pump faces, or
   which side of one a tap, a tank or a branch is on. All such places are listed at once.
 - A valve and a tap or a tank may share a pipe's loose end. The valve is then on the pipe's side.

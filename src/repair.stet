@@ -33,6 +33,7 @@ type Repairer {
   joints: Joints,
   // For each end that leads to a tap or a tank, the distance to it.
   terminals: Map<EndKey, F64> = Map(),
+  capped_ends: Set<EndKey> = Set(),  // Those whose tap or tank sits on the end itself.
   findings: List<Finding> = [],
 }
   claim fittings_are_mapped(@joints, @survey.points, @index, @snap_m)
@@ -78,6 +79,7 @@ fn Repairer.find_terminals(edit self) {
     distance = (@position(end) - point.position).length()
     edit nearest = @terminals.get_or_insert(key_of(end), distance)
     nearest = min(nearest, distance)
+    if @is_end(seat.spot) { @capped_ends.add(key_of(end)) }
   }
 }
 
@@ -182,13 +184,20 @@ fn Repairer.join_at(edit self, point: Point) {
         true
       }
       :tank(_) => @end_near(pass, point.position) is some(end) and @joints.join(end, seat)
-      // The mapper may have stopped short of a valve or a pump on both sides.
-      :device(_, _) => @is_loose(seat) and @joints.join(pass.spot, seat)
+      :device(_, _) => @can_bridge(seat, pass.spot) and @joints.join(pass.spot, seat)
       :tap(_) => false
     }
 
     if did_join { @note(:joined_at_point, seat, pass.spot, [point.label()]) }
   }
+}
+
+// The mapper may have stopped short of a valve or a pump on both sides. But one that leads to its
+// pipe's own tap or tank has nothing to do with a line that runs by.
+fn Repairer.can_bridge(self, seat: Spot, target: Spot) -> Bool {
+  if not @is_loose(seat) { return false }
+  end = @joints.at(seat).ends[0]
+  @is_loose(target) or not @capped_ends.has(key_of(end))
 }
 
 fn Repairer.note_ends_left_apart(edit self) {
