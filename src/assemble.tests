@@ -99,3 +99,8 @@ test "no water passes between a main and a pipe that ends at its own tap or tank
     + "{each("valve", "pump")} d 0,{meters(outlet + device_before_outlet)}"
   expect supplied_taps(sketch) == ""
 }
+
+test "a valve that names its pipe joins it to a main, though the main is nearer" {
+  sketch = "tank k 0,0; pipe main 0,0 20,0; pipe b 10,1.4 10,20; valve v 10,0.5 b; tap t 10,20"
+  expect supplied_taps(sketch) == "t"
+}
