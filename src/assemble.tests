@@ -104,3 +104,16 @@ test "a valve that names its pipe joins it to a main, though the main is nearer"
   sketch = "tank k 0,0; pipe main 0,0 20,0; pipe b 10,1.4 10,20; valve v 10,0.5 b; tap t 10,20"
   expect supplied_taps(sketch) == "t"
 }
+
+type Reach = Int where 0 <= it <= 95
+
+test "a device that names a branch feeds it from any main within its reach" (
+  from_main: Reach,
+  from_branch: Reach,
+  aside: Jitter,
+) {
+  sketch = "tank k -20,0; pipe main -20,0 20,0; pipe b 0,{meters(from_main + from_branch)} 0,20; "
+    + "{each("valve", "pump")} d {meters(aside)},{meters(from_main)} b; tap far 20,0; tap t 0,20"
+  expect supplied_taps(sketch) == "far t"
+  expect supplied_taps(sketch, closed: "d") == "far"
+}
