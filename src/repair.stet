@@ -159,7 +159,7 @@ fn Repairer.connect(edit self, end: Spot, target: Spot) {
   }
 }
 
-// A point sits on the nearest line, and some kinds join other lines in their reach to it there.
+// A point sits on the nearest line that it can, and some kinds join others in their reach to it.
 fn Repairer.join_at(edit self, point: Point) {
   proved require any mapped in @survey.points { identical(mapped, point) }
 
@@ -175,8 +175,9 @@ fn Repairer.join_at(edit self, point: Point) {
     return
   }
 
-  seat = passes[0].spot
-  for pass in passes[1..] {
+  own = passes.first_where(pass => point.can_sit_on(@survey.lines[pass.spot.line])) else return
+  seat = own.spot
+  for pass in passes {
     if @is_joined(seat, pass.spot) { continue }
     did_join = match point.item {
       :fitting(_) => {

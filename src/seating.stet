@@ -49,11 +49,9 @@ pub fn seat_points(
     }
 
     var passes = index.passes_near(point.position, snap_m)
-    if point.item is :device(_, some(line_id)) {
-      passes.retain(pass => survey.lines[pass.spot.line].id == line_id)
-      if passes.is_empty() {
-        problems.push("{point.label()} has no pipe {line_id} within reach")
-      }
+    passes.retain(pass => point.can_sit_on(survey.lines[pass.spot.line]))
+    if passes.is_empty() and point.item is :device(_, some(line_id)) {
+      problems.push("{point.label()} has no pipe {line_id} within reach")
     }
 
     if device_problem(point, passes, joints, snap_m) is some(problem) {

@@ -38,6 +38,12 @@ pub fn Point.label(self) -> Text {
   }
 }
 
+// A valve or a pump that names its line can't be in any other.
+pub fn Point.can_sit_on(self, line: Line) -> Bool {
+  :device(_, some(line_id)) = @item else return true
+  line.id == line_id
+}
+
 pub fn Survey.of(drawing: Drawing, units: Units) -> Survey {
   claim if succeeds {
     identical(result.points.map(point => point.item), drawing.points.map(point => point.item))
