@@ -55,3 +55,16 @@ test "a valve on an empty stub past a branch has to be confirmed" {
   expect seats_in("{corner}; valve v 0,0 a") == "a 20"
   expect seats_in("{corner}; valve v 0,0; tap t 0,0") == "a 20, a 20"
 }
+
+test "a valve in the gap between a branch and its main has to say which pipe it's in" {
+  short_tee = "pipe main 0,0 20,0; pipe branch 10,{each("0.8", "1.2")} 10,9"
+  expect seats_in("{short_tee}; valve v 10.05,0.3").starts_with("valve v could be in more than one")
+  expect seats_in("{short_tee}; valve v 10.05,0.3 branch") == "branch 0"
+  expect seats_in("{short_tee}; valve v 10.3,0.05") == "main 10.3"
+}
+
+test "a pump anywhere in the gap between two opposed pipes needs a direction" {
+  opposed = "pipe a 0,0 9,0; pipe b 20,0 9.5,0"
+  expect seats_in("{opposed}; pump p {each("9.2", "9.3")},0").contains("opposite directions")
+  expect seats_in("{opposed}; pump p 8.9,0") == "a 8.9"
+}
