@@ -1,5 +1,6 @@
 import ./drawings { survey_of }
 import ./supply
+import ./survey { InvalidMap }
 
 fn network_from(sketch: Str) -> Network { assemble(survey_of(sketch), 1.0).network }
 
@@ -116,4 +117,37 @@ test "a device that names a branch feeds it from any main within its reach" (
     + "{each("valve", "pump")} d {meters(aside)},{meters(from_main)} b; tap far 20,0; tap t 0,20"
   expect supplied_taps(sketch) == "far t"
   expect supplied_taps(sketch, closed: "d") == "far"
+}
+
+type Offset = Int where -90 <= it <= 90
+
+// The taps that have water with device d open, and with it closed, unless the map is refused.
+fn effect_of_device(sketch: Str) -> (Text, Text)? {
+  (supplied_taps(sketch), supplied_taps(sketch, closed: "d")) catch InvalidMap(_) { none }
+}
+
+test "drawing a branch short never changes what a valve near its tee shuts off" (
+  gap: Reach,
+  valves: [(Offset, Offset); 8],
+) {
+  main = each("pipe main -20,0 20,0", "pipe west -20,0 0,0; pipe east 0,0 20,0")
+  for (x, y) in valves {
+    rest = "{main}; tank k -20,0; tap far 20,0; tap t 0,20; valve d {meters(x)},{meters(y)}"
+    exact = effect_of_device("pipe b 0,0 0,20; {rest}") else continue
+    short = effect_of_device("pipe b 0,{meters(gap)} 0,20; {rest}")
+    is_plainly_in_main = x.abs() > y.abs() + 1
+    expect short == exact or (short is none and not is_plainly_in_main)
+  }
+}
+
+test "a pump between two pieces faces their way, and is refused if they disagree" (
+  from_west: Reach,
+  from_east: Reach,
+  aside: (Jitter, Jitter),
+) {
+  (west, east) = (meters(aside.0), meters(aside.1))
+  rest = "tank k -20,{west}; pipe a -20,{west} {meters(-from_west)},{west}; pump d 0,0; tap t 20,0"
+  (near, far) = ("{meters(from_east)},{east}", "20,{east}")
+  expect effect_of_device("{rest}; pipe b {near} {far}") == ("t", "")
+  expect effect_of_device("{rest}; pipe b {far} {near}") is none
 }
