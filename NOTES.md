@@ -37,6 +37,8 @@ Repairing:
   within its own reach. If a tap or a tank is on that end too, it joins only another loose end.
 - A map is refused if it's unclear which pipe a valve or a pump is in, which way a pump faces, or
   which side of one a tap, a tank or a branch is on. All such places are listed at once.
+- For that, a line that stops short of another is taken to run straight on across the gap. A pump
+  anywhere in the gap between two pipes that were drawn in opposite directions has to name one.
 - A valve and a tap or a tank may share a pipe's loose end. The valve is then on the pipe's side.
 - Longitudes and latitudes are flattened around the start of the first pipe. A pipe that goes over
   100 km from there is refused, since its length would be wrong.

@@ -80,6 +80,10 @@ pub fn Joint.spot_count(self) -> Int { @ends.size + @sides.size }
 
 pub fn Joint.is_loose_end(self) -> Bool { @ends.size == 1 and @sides.is_empty() }
 
+pub fn Joint.has_line(self, line: Size) -> Bool {
+  @ends.any(spot => spot.line == line) or @sides.any(spot => spot.line == line)
+}
+
 // Two lines run through one joint, or one does twice, only where there's a fitting.
 pub spec fn Joints.has_no_bare_crossing(self) -> Bool {
   every line, marks in @marks {

@@ -44,6 +44,11 @@ pub fn Polyline.heading(self, station: F64) -> Vec2<F64> {
   (@vertices[segment + 1].position - @vertices[segment].position).normalize_or_zero()
 }
 
+// The direction in which the line would carry on past the end that's at this station.
+pub fn Polyline.outward(self, end_station: F64) -> Vec2<F64> {
+  @heading(end_station).scale(if end_station == 0.0 { -1.0 } else { 1.0 })
+}
+
 fn Polyline.segment_at(self, station: F64) -> Int {
   @stations[1..@stations.size - 1].partition_point(start => start <= station)
 }

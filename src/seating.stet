@@ -1,5 +1,6 @@
 // Finds the place of each mapped point on the lines. Where the map doesn't say what a valve shuts
 // off, it's refused, since a guess could put demand on the wrong side.
+import vectors { Vec2 }
 import ./joints { Joints, Mark, has_mark, touches }
 import ./line_index { LineIndex, Pass, Spot }
 import ./polyline { touching_m }
@@ -54,7 +55,7 @@ pub fn seat_points(
       problems.push("{point.label()} has no pipe {line_id} within reach")
     }
 
-    if device_problem(point, passes, joints, snap_m) is some(problem) {
+    if device_problem(survey, index, joints, point, passes, snap_m) is some(problem) {
       problems.push("{point.label()} {problem.text}")
     }
 
@@ -79,27 +80,62 @@ table DeviceProblem | text: Str {
   which_way         | "is between pipes that are drawn in opposite directions. Set its `pipe`"
 }
 
-fn device_problem(point: Point, passes: [Pass], joints: Joints, snap_m: F64) -> DeviceProblem? {
-  :device(device, _) = point.item else return none
+fn device_problem(
+  survey: Survey,
+  index: LineIndex,
+  joints: Joints,
+  point: Point,
+  passes: [Pass],
+  snap_m: F64,
+) -> DeviceProblem? {
+  :device(device, line_id) = point.item else return none
   nearest = try passes.first()
-  tied = passes.filter(pass => pass.gap_m <= nearest.gap_m + touching_m)
+  tied = passes.filter(pass => {
+    distance_with_gap_closed(survey, index, joints, point.position, pass, nearest)
+      <= nearest.gap_m + touching_m
+  })
+
   if tied.size > 2 { return :which_pipe }
 
   // Two pipes that are joined end to end, and to nothing else, are as good as one.
-  if tied is [a, b] {
-    joint = joints.all[nearer_end(joints.marks[a.spot.line], a.spot.station).joint]
-    is_one_run = joint.ends.size == 2
-      and joint.sides.is_empty()
-      and joints.is_within(a.spot, b.spot, 2.0 * snap_m)
-    if not is_one_run { return :which_pipe }
-    if device.mechanism is :pump(_) and joint.ends.count(spot => spot.station == 0.0) != 1 {
-      return :which_way
-    }
+  joint = joints.all[nearer_end(joints.marks[nearest.spot.line], nearest.spot.station).joint]
+  is_one_run = joint.ends.size == 2 and joint.sides.is_empty()
+  if tied is [a, b] and not (is_one_run and joints.is_within(a.spot, b.spot, 2.0 * snap_m)) {
+    return :which_pipe
   }
 
   here = joints.at(nearest.spot)
+  is_between_pieces = tied.size == 2 or (is_one_run and here == joint and line_id is none)
+  are_opposed = joint.ends.count(spot => spot.station == 0.0) != 1
+  if device.mechanism is :pump(_) and is_between_pieces and are_opposed { return :which_way }
+
   is_mid_pipe = here.sides.any(side => side.line == nearest.spot.line)
   if is_mid_pipe and here.spot_count() > 1 { :which_side } else { none }
+}
+
+// How far a position is from the line of a pass. If that line stops short of the nearest one, it's
+// taken to run straight on across the gap, as the real pipe may.
+fn distance_with_gap_closed(
+  survey: Survey,
+  index: LineIndex,
+  joints: Joints,
+  position: Vec2<F64>,
+  pass: Pass,
+  nearest: Pass,
+) -> F64 {
+  end = nearer_end(joints.marks[pass.spot.line], pass.spot.station)
+  joint = joints.all[end.joint]
+  is_past_end = (end.station - pass.spot.station).abs() <= touching_m
+  stops_short = joint.is_loose_end() or joint.has_line(nearest.spot.line)
+  if not (is_past_end and stops_short) { return pass.gap_m }
+
+  shape = survey.lines[pass.spot.line].shape
+  (tip, outward) = (shape.at(pass.spot.station).position, shape.outward(end.station))
+  around_tip = index.passes_near(tip, pass.gap_m + nearest.gap_m + touching_m)
+  across = around_tip.first_where(other => other.spot.line == nearest.spot.line)
+    else panic("two lines that are near one position are near each other")
+  ahead = (position - tip).dot(outward).clamp(0.0, across.gap_m)
+  (tip + outward.scale(ahead) - position).length()
 }
 
 // Complains of each tap and tank that shares a joint with a valve or a pump, unless it's plainly on
@@ -133,8 +169,7 @@ fn is_beyond(survey: Survey, joints: Joints, point: Point, device: Point, seat: 
   shape = survey.lines[seat.line].shape
   station = seat.mark.station
   if 0.0 < station < shape.length() { return false }
-  ahead = (point.position - device.position).dot(shape.heading(station))
-  outward = if station == 0.0 { -ahead } else { ahead }
+  outward = (point.position - device.position).dot(shape.outward(station))
   outward > if joints.all[seat.mark.joint].is_loose_end() { -touching_m } else { touching_m }
 }
 
