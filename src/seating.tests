@@ -68,3 +68,9 @@ test "a pump anywhere in the gap between two opposed pipes needs a direction" {
   expect seats_in("{opposed}; pump p {each("9.2", "9.3")},0").contains("opposite directions")
   expect seats_in("{opposed}; pump p 8.9,0") == "a 8.9"
 }
+
+test "a valve where two pieces overlap has to be confirmed" {
+  overlap = "pipe a 0,0 50,0; pipe b {each("48.5", "47")},0.2 90,0.2"
+  expect seats_in("{overlap}; valve v 49.25,0.2").starts_with("valve v is where two pipes overlap")
+  expect seats_in("{overlap}; valve v 49.25,0.2 b").starts_with("b ")
+}
