@@ -151,3 +151,29 @@ test "a pump between two pieces faces their way, and is refused if they disagree
   expect effect_of_device("{rest}; pipe b {near} {far}") == ("t", "")
   expect effect_of_device("{rest}; pipe b {far} {near}") is none
 }
+
+type Overlap = Int where 0 <= it <= 800
+type Percent = Int where 0 <= it <= 100
+
+test "however far two pieces overlap, a valve that's accepted shuts off what's beyond" (
+  overlap: Overlap,
+  apart: Reach,
+  valve: (Percent, Percent),
+) {
+  (a, b) = ("{meters(overlap)},0", "0,{meters(apart)}")
+  pipes = each("pipe a -30,0 {a}; pipe b {b} 30,0.5", "pipe b 30,0.5 {b}; pipe a {a} -30,0")
+  rest = "{pipes}; tank k -30,0; tap t 30,0.5"
+  inside = "{meters(overlap * valve.0 / 100)},{meters(apart * valve.1 / 100)}"
+  if effect_of_device("{rest}; valve d {inside}") is some(effect) { expect effect == ("t", "") }
+  expect effect_of_device("{rest}; valve d -1.5,0") == ("t", "")
+}
+
+test "a valve beside a tee isn't mistaken for one in an overlap" {
+  rest = each(
+    "pipe a -20,0 20,0 20,20; pipe b 0,0 0,10 20,10",              // A bypass.
+    "pipe a -20,0 20,0 20,20; pipe b 0,0 0,30 30,30 30,20 10,20",  // Each ends on the other.
+    "pipe a -20,0 3,0; pipe b 0,0 0,20",                           // A washout.
+    "pipe a -20,0 0.8,0; pipe b 0,0 0,20; pipe c 0.8,0 20,0",
+  )
+  expect effect_of_device("{rest}; tank k -20,0; valve d 0.5,0") is not none
+}
