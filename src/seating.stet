@@ -69,7 +69,7 @@ pub fn seat_points(
   }
 
   problems.append(unclear_sides(survey, joints, seated))
-  problems.append(devices_on_stubs(joints, seated, snap_m))
+  problems.append(idle_devices(survey, index, joints, seated, snap_m))
   if not problems.is_empty() { fail InvalidMap { problems } }
   seated
 }
@@ -173,9 +173,15 @@ fn is_beyond(survey: Survey, joints: Joints, point: Point, device: Point, seat: 
   outward > if joints.all[seat.mark.joint].is_loose_end() { -touching_m } else { touching_m }
 }
 
-// Complains of each valve and pump that's on an empty stub just past a branch. It may be a washout,
-// or it may belong between the two pipes, one of which was drawn a little too long.
-fn devices_on_stubs(joints: Joints, seated: [Seated], snap_m: F64) -> List<Text> {
+// Complains of each valve and pump that would shut off nothing. It may be a washout, or it may
+// belong between two pipes, one of which was drawn too long.
+fn idle_devices(
+  survey: Survey,
+  index: LineIndex,
+  joints: Joints,
+  seated: [Seated],
+  snap_m: F64,
+) -> List<Text> {
   served_joints = Set.of(seated.filter_map(entry => {
     if entry.point.item is :tap(_) | :tank(_) { entry.seat?.mark.joint } else { none }
   }))
@@ -185,14 +191,66 @@ fn devices_on_stubs(joints: Joints, seated: [Seated], snap_m: F64) -> List<Text>
     if entry.point.item is not :device(_, none) { continue }
     seat = entry.seat else continue
     stub = stub_near(joints, seat, snap_m)
-    if stub.has(seat.mark) and not stub.any(mark => served_joints.has(mark.joint)) {
+    if stub.has(seat.mark) and leads_nowhere(stub, joints, served_joints) {
       problems.push(
         "{entry.point.label()} is on a stub just past a branch. Move it, or set its `pipe`"
+      )
+    } else if overlaps_at(survey, index, joints, seat, snap_m).any(
+      overlap => overlap.is_bypassed or leads_nowhere(overlap.marks, joints, served_joints)
+    ) {
+      problems.push(
+        "{entry.point.label()} is where two pipes overlap. Shorten one, or set its `pipe`"
       )
     }
   }
 
   problems
+}
+
+fn leads_nowhere(marks: [Mark], joints: Joints, served_joints: Set<Size>) -> Bool {
+  marks.all(mark => joints.all[mark.joint].spot_count() == 1 and not served_joints.has(mark.joint))
+}
+
+// The tail of a line, past the place where another one starts from it and runs alongside.
+data Overlap {
+  marks: List<Mark>,
+  is_bypassed: Bool,  // The tail's end is joined to the other line too.
+}
+
+// The overlaps that a seat is in.
+fn overlaps_at(
+  survey: Survey,
+  index: LineIndex,
+  joints: Joints,
+  seat: Seat,
+  snap_m: F64,
+) -> List<Overlap> {
+  (shape, marks) = (survey.lines[seat.line].shape, joints.marks[seat.line])
+  var overlaps = List<Overlap>()
+  for end in ends_of(marks) {
+    for beside in index.passes_near(shape.at(end.station).position, snap_m) {
+      other = beside.spot.line
+      for start in ends_of(joints.marks[other]).flat_map(mark => joints.all[mark.joint].sides) {
+        is_in_tail =
+          start.line == seat.line and is_between(seat.mark.station, start.station, end.station)
+        if other == seat.line or not is_in_tail { continue }
+
+        middle = shape.at((start.station + end.station) / 2.0).position
+        if not index.passes_near(middle, snap_m).any(pass => pass.spot.line == other) { continue }
+        overlaps.push(Overlap {
+          marks: marks.filter(mark => is_between(mark.station, start.station, end.station)),
+          is_bypassed: joints.all[end.joint].sides.any(side => side.line == other),
+        })
+      }
+    }
+  }
+
+  overlaps
+}
+
+// Whether a station is past `from`, and no farther than `to`, which may be the lower one.
+fn is_between(station: F64, from: F64, to: F64) -> Bool {
+  from < station <= to or to <= station < from
 }
 
 // The marks from the nearer end of a seat's line up to a branch, if that end is loose and the
@@ -212,3 +270,5 @@ fn nearer_end(marks: [Mark], station: F64) -> Mark {
   last = marks[marks.size - 1]
   if station <= last.station / 2.0 { marks[0] } else { last }
 }
+
+fn ends_of(marks: [Mark]) -> List<Mark> { [marks[0], marks[marks.size - 1]] }
