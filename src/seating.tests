@@ -74,3 +74,9 @@ test "a valve where two pieces overlap has to be confirmed" {
   expect seats_in("{overlap}; valve v 49.25,0.2").starts_with("valve v is where two pipes overlap")
   expect seats_in("{overlap}; valve v 49.25,0.2 b").starts_with("b ")
 }
+
+test "a branch isn't joined on the far side of a valve from where it crosses" {
+  branch = each("pipe b 0,-20 0,20; fitting f 0.5,0.2", "pipe b -20,20 0.7,-0.7")
+  expect seats_in("pipe a -20,0 20,0; {branch}; valve v 0.3,0")
+    .starts_with("valve v could be on either side of a branch")
+}
