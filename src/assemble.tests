@@ -177,3 +177,29 @@ test "a valve beside a tee isn't mistaken for one in an overlap" {
   )
   expect effect_of_device("{rest}; tank k -20,0; valve d 0.5,0") is not none
 }
+
+type Slant = Int where -40 <= it <= 40
+
+test "a branch is on the side of a valve where it crosses the main, unless the map is refused" (
+  slant: Slant,
+  overshoot: Reach,
+  fitting: (Offset, Offset)?,
+  valves: [Offset; 6],
+) {
+  // The branch crosses at 0,0. It stops just beyond, or else runs on and has a fitting.
+  run = F64(slant) / 20.0
+  var beyond = meters(overshoot), rest = "pipe main -20,0 20,0; tank k -20,0; tap t {slant},20"
+  if fitting is some((along, up)) {
+    beyond = 20.0
+    rest.add("; fitting f {meters(along) + meters(up) * run},{meters(up)}")
+  }
+
+  rest.add("; pipe b {slant},20 {-beyond * run},{-beyond}")
+  for x in valves {
+    effect = effect_of_device("{rest}; valve d {meters(x)},0") else continue
+    expect effect == ("t", if x > 0 { "t" } else { "" })
+  }
+
+  expect effect_of_device("{rest}; valve d 3,0") == ("t", "t")
+  expect effect_of_device("{rest}; valve d -3,0") == ("t", "")
+}
