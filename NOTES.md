@@ -39,6 +39,8 @@ Repairing:
   which side of one a tap, a tank or a branch is on. All such places are listed at once.
 - For that, a line that stops short of another is taken to run straight on across the gap. A pump
   anywhere in the gap between two pipes that were drawn in opposite directions has to name one.
+- A branch's side is unclear if the valve or pump is between where the lines cross and where they're
+  joined, and those are within four snap distances of each other.
 - A valve or a pump has to name its pipe if it would shut off nothing because it's on an empty stub
   just past a branch, or where two pieces of a pipe overlap. It's then left as it was drawn.
 - A valve and a tap or a tank may share a pipe's loose end. The valve is then on the pipe's side.

@@ -80,9 +80,7 @@ pub fn Joint.spot_count(self) -> Int { @ends.size + @sides.size }
 
 pub fn Joint.is_loose_end(self) -> Bool { @ends.size == 1 and @sides.is_empty() }
 
-pub fn Joint.has_line(self, line: Size) -> Bool {
-  @ends.any(spot => spot.line == line) or @sides.any(spot => spot.line == line)
-}
+pub fn Joint.spots(self) -> List<Spot> { @ends + @sides }
 
 // Two lines run through one joint, or one does twice, only where there's a fitting.
 pub spec fn Joints.has_no_bare_crossing(self) -> Bool {
@@ -166,7 +164,7 @@ pub fn Joints.is_within(self, from: Spot, to: Spot, limit_m: F64) -> Bool {
 
     (distance, joint) = queue.pop((a, b) => a < b) else return false
     traveled = distance
-    spots = if visited.add(joint) { @all[joint].ends + @all[joint].sides } else { [] }
+    spots = if visited.add(joint) { @all[joint].spots() } else { [] }
   }
 }
 

@@ -40,9 +40,8 @@ pub fn LineIndex.new(lines: [Polyline]) -> LineIndex {
 
 // The passes that come within `reach_m` of a position, nearest first.
 pub fn LineIndex.passes_near(self, position: Vec2<F64>, reach_m: F64) -> List<Pass> {
-  margin = vec2(reach_m, reach_m)
   var passes = List<Pass>()
-  for segment in @segments_in(Bounds { low: position - margin, high: position + margin }) {
+  for segment in @segments_in(Bounds.around(position, reach_m)) {
     pass = segment.closest_to(position)
     if pass.gap_m > reach_m { continue }
     began_earlier = segment.from_station > 0.0 and (segment.from - position).length() <= reach_m
@@ -74,6 +73,20 @@ pub fn LineIndex.intersections(self) -> List<(Spot, Spot)> {
   }
 
   found.sorted_by(((a, b)) => (a.line, b.line, a.station))
+}
+
+// Where other lines meet this one near a position, as the spot on this line and then the other's.
+pub fn LineIndex.crossings_near(
+  self,
+  line: Size,
+  position: Vec2<F64>,
+  reach_m: F64,
+) -> List<(Spot, Spot)> {
+  nearby = @segments_in(Bounds.around(position, reach_m))
+  others = nearby.filter(segment => segment.line != line)
+  nearby
+    .filter(segment => segment.line == line)
+    .flat_map(own => others.filter_map(other => own.intersection(other)))
 }
 
 fn arrange(edit segments: [Segment], edit bounds: [Bounds]) {
@@ -124,6 +137,11 @@ fn Segment.spot_at(self, share: F64) -> Spot {
 }
 
 fn Segment.bounds(self) -> Bounds { Bounds { low: @from.min(@to), high: @from.max(@to) } }
+
+fn Bounds.around(position: Vec2<F64>, reach_m: F64) -> Bounds {
+  margin = vec2(reach_m, reach_m)
+  Bounds { low: position - margin, high: position + margin }
+}
 
 fn Bounds.including(self, other: Bounds) -> Bounds {
   Bounds { low: @low.min(other.low), high: @high.max(other.high) }

@@ -6,6 +6,9 @@ import ./line_index { LineIndex, Pass, Spot }
 import ./polyline { touching_m }
 import ./survey { InvalidMap, Line, Point, Survey }
 
+// Lines that cross at a slant may be joined this many snap distances from where they cross.
+const slant_limit = 4.0
+
 pub data Seat { line: Size, mark: Mark }
 
 // A point that has no pipe within reach has no seat.
@@ -69,6 +72,7 @@ pub fn seat_points(
   }
 
   problems.append(unclear_sides(survey, joints, seated))
+  problems.append(unclear_branches(survey, index, joints, seated, snap_m))
   problems.append(idle_devices(survey, index, joints, seated, snap_m))
   if not problems.is_empty() { fail InvalidMap { problems } }
   seated
@@ -126,7 +130,7 @@ fn distance_with_gap_closed(
   end = nearer_end(joints.marks[pass.spot.line], pass.spot.station)
   joint = joints.all[end.joint]
   is_past_end = (end.station - pass.spot.station).abs() <= touching_m
-  stops_short = joint.is_loose_end() or joint.has_line(nearest.spot.line)
+  stops_short = joint.is_loose_end() or joint.spots().any(spot => spot.line == nearest.spot.line)
   if not (is_past_end and stops_short) { return pass.gap_m }
 
   shape = survey.lines[pass.spot.line].shape
@@ -171,6 +175,47 @@ fn is_beyond(survey: Survey, joints: Joints, point: Point, device: Point, seat: 
   if 0.0 < station < shape.length() { return false }
   outward = (point.position - device.position).dot(shape.outward(station))
   outward > if joints.all[seat.mark.joint].is_loose_end() { -touching_m } else { touching_m }
+}
+
+// Complains of each valve and pump that's between where another line crosses its own and where the
+// two were joined, which is beside a fitting or the tip of a branch that overshoots.
+fn unclear_branches(
+  survey: Survey,
+  index: LineIndex,
+  joints: Joints,
+  seated: [Seated],
+  snap_m: F64,
+) -> List<Text> {
+  seated.filter_map(entry => {
+    seat = try entry.seat
+    if entry.point.item is :device(_, _)
+        and splits_a_crossing(survey, index, joints, seat, slant_limit * snap_m) {
+      "{entry.point.label()} could be on either side of a branch. Move it along the pipe"
+    } else {
+      none
+    }
+  })
+}
+
+fn splits_a_crossing(
+  survey: Survey,
+  index: LineIndex,
+  joints: Joints,
+  seat: Seat,
+  reach_m: F64,
+) -> Bool {
+  (marks, station) = (joints.marks[seat.line], seat.mark.station)
+  position = survey.lines[seat.line].shape.at(station).position
+  index.crossings_near(seat.line, position, reach_m).any(((own, other)) => {
+    is_at_crossing = (own.station - station).abs() <= touching_m
+    marks_near(marks[1..marks.size - 1], own.station, reach_m).any(mark => {
+      is_their_joint = joints.all[mark.joint].spots()
+        .any(spot => spot.line == other.line and (spot.station - other.station).abs() <= reach_m)
+      is_their_joint
+        and mark != seat.mark
+        and (is_at_crossing or is_between(station, mark.station, own.station))
+    })
+  })
 }
 
 // Complains of each valve and pump that would shut off nothing. It may be a washout, or it may
@@ -259,11 +304,16 @@ fn stub_near(joints: Joints, seat: Seat, snap_m: F64) -> List<Mark> {
   marks = joints.marks[seat.line]
   end = nearer_end(marks, seat.mark.station)
   if not joints.all[end.joint].is_loose_end() { return [] }
-  first = marks.partition_point(mark => mark.station < end.station - snap_m)
-  last = marks.partition_point(mark => mark.station <= end.station + snap_m)
-  nearby = marks[first..last].sorted_by(mark => (mark.station - end.station).abs())
+  nearby =
+    marks_near(marks, end.station, snap_m).sorted_by(mark => (mark.station - end.station).abs())
   branch = nearby.find_where(mark => joints.all[mark.joint].spot_count() > 1) else return []
   copy nearby[..branch]
+}
+
+fn marks_near(marks: [Mark], station: F64, reach_m: F64) -> [Mark] {
+  first = marks.partition_point(mark => mark.station < station - reach_m)
+  last = marks.partition_point(mark => mark.station <= station + reach_m)
+  marks[first..last]
 }
 
 fn nearer_end(marks: [Mark], station: F64) -> Mark {
