@@ -111,3 +111,8 @@ test "a valve beside the tap at a pipe's end doesn't join it to a line that it c
   standpipe = "pipe a 0,20 0,-0.6; valve v 0,-0.6; tap t 0,-0.7"
   expect not is_connected("{standpipe}; pipe main -20,0 20,0")
 }
+
+test "two pipes that are each drawn in two pieces aren't joined where they cross" {
+  east_west = "pipe a1 -20,0 0.5,0; pipe a2 {each("0.5", "0.52")},0 20,0"
+  expect not is_connected("{east_west}; pipe b1 0,-20 0,0.6; pipe b2 0,0.6 0,20")
+}
