@@ -185,3 +185,28 @@ test "the files keep every rule, on rough maps whose connections are known" (str
     if goal.max_junctions is some(limit) { expect written.demands().size == limit }
   }
 }
+
+type Clearance = Int where 40 <= it <= 70
+type Slip = Int where -8 <= it <= 8
+
+// Each pipe's second piece starts a few centimeters from where its first one ends.
+data Break { from_other_pipe: Clearance, along: Slip, across: Slip }
+
+test "drawing pipes in pieces doesn't join one to another that it passes" (
+  a: Break,
+  b: Break,
+  spur: Bool,
+) {
+  (a_at, b_at) = (a.from_other_pipe, b.from_other_pipe)
+  main = "tank k -20,0; pipe a1 -20,0 {at_cm(a_at, 0)}; "
+    + "pipe a2 {at_cm(a_at + a.along, a.across)} 20,0"
+  crossing = "pipe b1 0,-20 {at_cm(0, b_at)}; pipe b2 {at_cm(b.across, b_at + b.along)} 0,20"
+  alongside = "pipe b1 -9,9 {at_cm(-200, b_at)} {at_cm(a_at, b_at)}; "
+    + "pipe b2 {at_cm(a_at + b.along, b_at + b.across)} {at_cm(300, b_at)} 0,20"
+  var sketch = "{main}; {each(crossing, alongside)}; tap t 0,20"
+  if spur { sketch.add("; pipe spur -0.3,-0.05 -9,-20") }
+  expect dry_tap_count(sketch) == 1
+  expect dry_tap_count("{sketch}; fitting f 0.2,0.2") == 0
+}
+
+fn at_cm(x: Int, y: Int) -> Text { "{F64(x) / 100.0},{F64(y) / 100.0}" }
