@@ -30,6 +30,9 @@ Repairing:
 - A loose end joins the nearest line within the snap distance, whether it falls short or overshoots.
   It stays loose if its own tap or tank is nearer than that line.
 - Two loose ends that are each nearest to the other's line are joined end to end.
+- Ends within the snap distance of each other become one junction, but two pairs stay apart if each
+  was drawn touching or is plainly one pipe. That's two ends that run on within 60 degrees of
+  straight, and are less than half as far from each other as from any other line.
 - A gap isn't closed if the pipes already lead round it within four snap distances.
 - A closed gap adds nothing to a pipe's length.
 - A point sits on the nearest line. A tap or a tank that's equally near two takes the first one read.

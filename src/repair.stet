@@ -119,11 +119,14 @@ fn Repairer.join_nearest(edit self, candidates: [Candidate]) {
 }
 
 // Where four or more ends are close together, joining each to its nearest may only have paired them
-// off. This joins the pairs, except that two which were both drawn exactly stay apart.
+// off. This joins the pairs, except that two stay apart if each was drawn exactly or is plainly one
+// pipe.
 fn Repairer.join_clusters(edit self, candidates: [Candidate]) {
   var missed = Set<EndKey>()
   for candidate in candidates {
-    if not @is_loose(candidate.end) { missed.add(key_of(candidate.end)) }
+    if not @is_loose(candidate.end) and not @is_plainly_one_pipe(candidate.end) {
+      missed.add(key_of(candidate.end))
+    }
   }
 
   for candidate in candidates {
@@ -137,6 +140,18 @@ fn Repairer.join_clusters(edit self, candidates: [Candidate]) {
   }
 }
 
+// Whether an end is joined to just one other, which carries on within 60 degrees of straight, and
+// the two are less than half as far from each other as from any other line.
+fn Repairer.is_plainly_one_pipe(self, end: Spot) -> Bool {
+  joint = @joints.at(end)
+  [a, b] = joint.ends else return false
+  is_straight = @outward(a).dot(@outward(b)) < -0.5
+  joint.sides.is_empty() and is_straight and joint.ends.all(own => {
+    @index.passes_near(@position(own), 2.0 * @gap(a, b))
+      .all(pass => pass.spot.line == a.line or pass.spot.line == b.line)
+  })
+}
+
 // Where on the target line an end is joined. That's the nearest spot, unless two ends have slid
 // past each other. Those are joined end to end, so that a valve between them isn't left on a stub.
 fn Repairer.landing(self, candidate: Candidate) -> Spot {
@@ -146,8 +161,13 @@ fn Repairer.landing(self, candidate: Candidate) -> Spot {
   is_mutual = @passes_near(@position(other)).first_where(pass => not @is_joined(other, pass.spot))
       is some(back)
     and back.spot.line == candidate.end.line
-    and (back.gap_m <= touching_m) == (target.gap_m <= touching_m)
+    and not is_drawn_as_tee(target.gap_m, back.gap_m)
   if is_mutual { other } else { target.spot }
+}
+
+// Of two ends that are near each other's lines, one touches and the other is plainly farther off.
+fn is_drawn_as_tee(gap_m: F64, other_gap_m: F64) -> Bool {
+  min(gap_m, other_gap_m) <= touching_m and (gap_m - other_gap_m).abs() > touching_m
 }
 
 fn Repairer.connect(edit self, end: Spot, target: Spot) {
@@ -255,6 +275,10 @@ fn Repairer.passes_near(self, position: Vec2<F64>) -> List<Pass> {
 
 fn Repairer.position(self, spot: Spot) -> Vec2<F64> {
   @survey.lines[spot.line].shape.at(spot.station).position
+}
+
+fn Repairer.outward(self, end: Spot) -> Vec2<F64> {
+  @survey.lines[end.line].shape.outward(end.station)
 }
 
 fn Repairer.gap(self, a: Spot, b: Spot) -> F64 { (@position(a) - @position(b)).length() }

@@ -116,3 +116,11 @@ test "two pipes that are each drawn in two pieces aren't joined where they cross
   east_west = "pipe a1 -20,0 0.5,0; pipe a2 {each("0.5", "0.52")},0 20,0"
   expect not is_connected("{east_west}; pipe b1 0,-20 0,0.6; pipe b2 0,0.6 0,20")
 }
+
+test "pieces that overlap about a centimeter apart leave no stub to join a line that they pass" {
+  pieces = each(
+    "pipe b1 0,-20 0,0.6; pipe b2 0.011,0.5 -0.3,20",
+    "pipe b1 -9,9 -2,0.41 0.4,0.41; pipe b2 0.39,0.42 3,0.41 0,20",
+  )
+  expect not is_connected("pipe a -20,0 20,0; {pieces}")
+}
