@@ -1,0 +1,224 @@
+// Finds the valves and pumps for which the map doesn't say what they shut off, or which way they
+// face.
+import vectors { Vec2 }
+import ./joints { Joints, Mark }
+import ./line_index { LineIndex, Pass }
+import ./polyline { touching_m }
+import ./seating { Seat, Seated }
+import ./survey { Point, Survey }
+
+// Lines that cross at a slant may be joined this many snap distances from where they cross.
+const slant_limit = 4.0
+
+pub data Inspector { survey: read Survey, index: read LineIndex, joints: read Joints, snap_m: F64 }
+
+pub table DeviceProblem | text: Str {
+  which_pipe            | "could be in more than one pipe. Move it along one, or set its `pipe`"
+  which_side            | "is exactly at a branch. Move it along the pipe that it's in"
+  which_way             | "is between pipes that are drawn in opposite directions. Set its `pipe`"
+}
+
+// Why a valve or a pump can't be put on the nearest of these passes, if it can't.
+pub fn Inspector.device_problem(self, point: Point, passes: [Pass]) -> DeviceProblem? {
+  :device(device, line_id) = point.item else return none
+  nearest = try passes.first()
+  tied = passes.filter(pass => {
+    @distance_with_gap_closed(point.position, pass, nearest) <= nearest.gap_m + touching_m
+  })
+
+  if tied.size > 2 { return :which_pipe }
+
+  // Two pipes that are joined end to end, and to nothing else, are as good as one.
+  joint = @joints.all[nearer_end(@joints.marks[nearest.spot.line], nearest.spot.station).joint]
+  is_one_run = joint.ends.size == 2 and joint.sides.is_empty()
+  if tied is [a, b] and not (is_one_run and @joints.is_within(a.spot, b.spot, 2.0 * @snap_m)) {
+    return :which_pipe
+  }
+
+  here = @joints.at(nearest.spot)
+  is_between_pieces = tied.size == 2 or (is_one_run and here == joint and line_id is none)
+  are_opposed = joint.ends.count(spot => spot.station == 0.0) != 1
+  if device.mechanism is :pump(_) and is_between_pieces and are_opposed { return :which_way }
+
+  is_mid_pipe = here.sides.any(side => side.line == nearest.spot.line)
+  if is_mid_pipe and here.spot_count() > 1 { :which_side } else { none }
+}
+
+// How far a position is from the line of a pass. If that line stops short of the nearest one, it's
+// taken to run straight on across the gap, as the real pipe may.
+fn Inspector.distance_with_gap_closed(self, position: Vec2<F64>, pass: Pass, nearest: Pass) -> F64 {
+  end = nearer_end(@joints.marks[pass.spot.line], pass.spot.station)
+  joint = @joints.all[end.joint]
+  is_past_end = (end.station - pass.spot.station).abs() <= touching_m
+  stops_short = joint.is_loose_end() or joint.spots().any(spot => spot.line == nearest.spot.line)
+  if not (is_past_end and stops_short) { return pass.gap_m }
+
+  shape = @survey.lines[pass.spot.line].shape
+  (tip, outward) = (shape.at(pass.spot.station).position, shape.outward(end.station))
+  around_tip = @index.passes_near(tip, pass.gap_m + nearest.gap_m + touching_m)
+  across = around_tip.first_where(other => other.spot.line == nearest.spot.line)
+    else panic("two lines that are near one position are near each other")
+  ahead = (position - tip).dot(outward).clamp(0.0, across.gap_m)
+  (tip + outward.scale(ahead) - position).length()
+}
+
+// What's unclear once every point has its seat.
+pub fn Inspector.problems_among(self, seated: [Seated]) -> List<Text> {
+  @unclear_sides(seated) + @unclear_branches(seated) + @idle_devices(seated)
+}
+
+// Complains of each tap and tank that shares a joint with a valve or a pump, unless it's plainly on
+// the joint's side.
+fn Inspector.unclear_sides(self, seated: [Seated]) -> List<Text> {
+  var devices_at = Map<Size, List<(Point, Seat)>>(), problems = List<Text>()
+  for entry in seated {
+    if entry.point.item is :device(_, _) and entry.seat is some(seat) {
+      devices_at.get_or_insert(seat.mark.joint, []).push((entry.point, seat))
+    }
+  }
+
+  for entry in seated {
+    if entry.point.item is not :tap(_) | :tank(_) { continue }
+    joint = (entry.seat else continue).mark.joint
+    devices = devices_at.get(joint) else continue
+    for (device, seat) in devices {
+      if @is_beyond(entry.point, device, seat) { continue }
+      problems.push(
+        "{entry.point.label()} could be on either side of {device.label()}. Move one along the pipe"
+      )
+    }
+  }
+
+  problems
+}
+
+// Whether a device at a pipe's end is between the pipe and this point. If nothing else is joined
+// there, that's what is meant even when the two are drawn at the same place.
+fn Inspector.is_beyond(self, point: Point, device: Point, seat: Seat) -> Bool {
+  shape = @survey.lines[seat.line].shape
+  station = seat.mark.station
+  if 0.0 < station < shape.length() { return false }
+  outward = (point.position - device.position).dot(shape.outward(station))
+  outward > if @joints.all[seat.mark.joint].is_loose_end() { -touching_m } else { touching_m }
+}
+
+// Complains of each valve and pump that's between where another line crosses its own and where the
+// two were joined, which is beside a fitting or the tip of a branch that overshoots.
+fn Inspector.unclear_branches(self, seated: [Seated]) -> List<Text> {
+  seated.filter_map(entry => {
+    seat = try entry.seat
+    if entry.point.item is :device(_, _) and @splits_a_crossing(seat) {
+      "{entry.point.label()} could be on either side of a branch. Move it along the pipe"
+    } else {
+      none
+    }
+  })
+}
+
+fn Inspector.splits_a_crossing(self, seat: Seat) -> Bool {
+  reach_m = slant_limit * @snap_m
+  (marks, station) = (@joints.marks[seat.line], seat.mark.station)
+  position = @survey.lines[seat.line].shape.at(station).position
+  @index.crossings_near(seat.line, position, reach_m).any(((own, other)) => {
+    is_at_crossing = (own.station - station).abs() <= touching_m
+    marks_near(marks[1..marks.size - 1], own.station, reach_m).any(mark => {
+      is_their_joint = @joints.all[mark.joint].spots()
+        .any(spot => spot.line == other.line and (spot.station - other.station).abs() <= reach_m)
+      is_their_joint
+        and mark != seat.mark
+        and (is_at_crossing or is_between(station, mark.station, own.station))
+    })
+  })
+}
+
+// Complains of each valve and pump that would shut off nothing. It may be a washout, or it may
+// belong between two pipes, one of which was drawn too long.
+fn Inspector.idle_devices(self, seated: [Seated]) -> List<Text> {
+  served_joints = Set.of(seated.filter_map(entry => {
+    if entry.point.item is :tap(_) | :tank(_) { entry.seat?.mark.joint } else { none }
+  }))
+
+  var problems = List<Text>()
+  for entry in seated {
+    if entry.point.item is not :device(_, none) { continue }
+    seat = entry.seat else continue
+    stub = @stub_near(seat)
+    if stub.has(seat.mark) and @leads_nowhere(stub, served_joints) {
+      problems.push(
+        "{entry.point.label()} is on a stub just past a branch. Move it, or set its `pipe`"
+      )
+    } else if @overlaps_at(seat)
+        .any(overlap => overlap.is_bypassed or @leads_nowhere(overlap.marks, served_joints)) {
+      problems.push(
+        "{entry.point.label()} is where two pipes overlap. Shorten one, or set its `pipe`"
+      )
+    }
+  }
+
+  problems
+}
+
+fn Inspector.leads_nowhere(self, marks: [Mark], served_joints: Set<Size>) -> Bool {
+  marks.all(mark => @joints.all[mark.joint].spot_count() == 1 and not served_joints.has(mark.joint))
+}
+
+// The tail of a line, past the place where another one starts from it and runs alongside.
+data Overlap {
+  marks: List<Mark>,
+  is_bypassed: Bool,  // The tail's end is joined to the other line too.
+}
+
+// The overlaps that a seat is in.
+fn Inspector.overlaps_at(self, seat: Seat) -> List<Overlap> {
+  (shape, marks) = (@survey.lines[seat.line].shape, @joints.marks[seat.line])
+  var overlaps = List<Overlap>()
+  for end in ends_of(marks) {
+    for beside in @index.passes_near(shape.at(end.station).position, @snap_m) {
+      other = beside.spot.line
+      for start in ends_of(@joints.marks[other]).flat_map(mark => @joints.all[mark.joint].sides) {
+        is_in_tail =
+          start.line == seat.line and is_between(seat.mark.station, start.station, end.station)
+        if other == seat.line or not is_in_tail { continue }
+
+        middle = shape.at((start.station + end.station) / 2.0).position
+        if not @index.passes_near(middle, @snap_m).any(pass => pass.spot.line == other) { continue }
+        overlaps.push(Overlap {
+          marks: marks.filter(mark => is_between(mark.station, start.station, end.station)),
+          is_bypassed: @joints.all[end.joint].sides.any(side => side.line == other),
+        })
+      }
+    }
+  }
+
+  overlaps
+}
+
+// Whether a station is past `from`, and no farther than `to`, which may be the lower one.
+fn is_between(station: F64, from: F64, to: F64) -> Bool {
+  from < station <= to or to <= station < from
+}
+
+// The marks from the nearer end of a seat's line up to a branch, if that end is loose and the
+// branch is within reach of it.
+fn Inspector.stub_near(self, seat: Seat) -> List<Mark> {
+  marks = @joints.marks[seat.line]
+  end = nearer_end(marks, seat.mark.station)
+  if not @joints.all[end.joint].is_loose_end() { return [] }
+  nearby =
+    marks_near(marks, end.station, @snap_m).sorted_by(mark => (mark.station - end.station).abs())
+  branch = nearby.find_where(mark => @joints.all[mark.joint].spot_count() > 1) else return []
+  copy nearby[..branch]
+}
+
+fn marks_near(marks: [Mark], station: F64, reach_m: F64) -> [Mark] {
+  first = marks.partition_point(mark => mark.station < station - reach_m)
+  last = marks.partition_point(mark => mark.station <= station + reach_m)
+  marks[first..last]
+}
+
+fn nearer_end(marks: [Mark], station: F64) -> Mark {
+  last = marks[marks.size - 1]
+  if station <= last.station / 2.0 { marks[0] } else { last }
+}
+
+fn ends_of(marks: [Mark]) -> List<Mark> { [marks[0], marks[marks.size - 1]] }
