@@ -9,8 +9,22 @@
 - **Is a pipe that's drawn in two pieces, which meet on another line, a crossing or two branches?**
   Ends that touch the other line are branches, as are ends that are nearer to it than to each other.
   Otherwise they're one pipe passing by, which needs a fitting to be joined. repairs.csv lists both.
+  So two rough branches that end near each other may need a fitting, even on one side of a main.
+- **Are four ends that meet with no fitting a junction or a crossing?** A junction, unless they
+  make two clear pairs (see Repairing). So a crossing where both pipes were broken at the same spot
+  is joined, and a rough junction that happens to pair off isn't. The other choice is to ask for a
+  fitting at every such place.
+- **Should a tap that's about equally near two pipes be refused?** It takes the nearer, or the first
+  one read, with no warning. On a crossing, or beside a tee with a valve, that can decide its
+  supply.
+- **Should a valve that's out of reach of every pipe be refused?** It's kept and listed in
+  repairs.csv, but shuts off nothing, so taps beyond it count as supplied even if it's closed.
+- **How far may a tap move to meet a limit?** Any distance along its chain, and tap-map.csv doesn't
+  say how far. The other choice is a cap, with more limits refused.
+- **Is a third coordinate of 0 an elevation?** It's taken as sea level, though some mapping tools
+  write it for "unknown". A junction there shows far too much pressure, with no warning.
 - **Does a tap behind a closed valve have a source?** It's listed as unsupplied, with that reason.
-  Only a tank is a source, so a borehole has to be mapped as one.
+  Only a tank is a source, even an empty one, so a borehole has to be mapped as one.
 
 ## Rules that must always hold
 1. The model's total daily demand is the map's, to the liter.
@@ -35,15 +49,18 @@ Repairing:
   straight, and are less than half as far from each other as from any other line.
 - A gap isn't closed if the pipes already lead round it within four snap distances.
 - A closed gap adds nothing to a pipe's length.
-- A point sits on the nearest line. A tap or a tank that's equally near two takes the first one read.
+- A point sits on the nearest line. A tap or a tank that's equally near two takes the first one
+  read.
 - A tank joins the ends within its reach. A valve or a pump at a loose end joins it to the next line
   within its own reach. If a tap or a tank is on that end too, it joins only another loose end.
 - A map is refused if it's unclear which pipe a valve or a pump is in, which way a pump faces, or
   which side of one a tap, a tank or a branch is on. All such places are listed at once.
-- For that, a line that stops short of another is taken to run straight on across the gap. A pump
-  anywhere in the gap between two pipes that were drawn in opposite directions has to name one.
-- A branch's side is unclear if the valve or pump is between where the lines cross and where they're
-  joined, and those are within four snap distances of each other.
+  - Its pipe is unclear if two are equally near. One that stops short counts as running straight on
+    across the gap.
+  - A pump's direction is unclear anywhere between two pipes that were drawn in opposite directions.
+  - A tap's or a tank's side is unclear if it sits at the same place on the pipe.
+  - A branch's side is unclear if the valve or pump is at its joint, or is between there and where
+    the lines cross, up to four snap distances away.
 - A valve or a pump has to name its pipe if it would shut off nothing because it's on an empty stub
   just past a branch, or where two pieces of a pipe overlap. It's then left as it was drawn.
 - A valve and a tap or a tank may share a pipe's loose end. The valve is then on the pipe's side.
@@ -52,11 +69,13 @@ Repairing:
 
 Simplifying:
 - A dead end is measured from its farthest tip, so a long one isn't trimmed away piece by piece.
-- A chain's equivalent has the total length, and a parallel run's has the longer length. Each has the
-  roughness of the longer part, and whatever diameter gives the same resistance.
-- To meet a limit, the taps that would move the fewest liter-meters go first, to the nearer neighbor.
-  That changes the flows along their chain. Branching junctions and long dead ends always stay.
-- A pipe that returns to its own junction with nothing on it carries no flow, and is left out.
+- A chain's equivalent has the total length, and a parallel run's has the longer length. Each has
+  the roughness of the longer part, and whatever diameter gives the same resistance.
+- To meet a limit, the taps that would move the fewest liter-meters go first, to the nearer
+  neighbor. That changes the flows along their chain. Branching junctions and long dead ends always
+  stay.
+- A pipe that returns to its own junction with nothing on it carries no flow, and is left out. A
+  ring that's drawn in several pieces becomes a dead end instead.
 
 The model:
 - A junction with no mapped elevation takes the nearest one along the pipes, or 0 if there's none.
