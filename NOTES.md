@@ -1,30 +1,13 @@
 # Notes
 
 ## Open questions
-- **Which formats?** The spec names none. The map is GeoJSON, the model is an EPANET input file, and
-  the formula is a power law whose exponents come from a file.
-- **Should parts with no tank stay in the model?** They do, because leaving them out would lose
-  demand and valves. But the simulator may refuse the model until the map is mended, and the summary
-  warns of that.
-- **Is a pipe that's drawn in two pieces, which meet on another line, a crossing or two branches?**
-  Ends that touch the other line are branches, as are ends that are nearer to it than to each other.
-  Otherwise they're one pipe passing by, which needs a fitting to be joined. repairs.csv lists both.
-  So two rough branches that end near each other may need a fitting, even on one side of a main.
-- **Are four ends that meet with no fitting a junction or a crossing?** A junction, unless they
-  make two clear pairs (see Repairing). So a crossing where both pipes were broken at the same spot
-  is joined, and a rough junction that happens to pair off isn't. The other choice is to ask for a
-  fitting at every such place.
 - **Should a tap that's about equally near two pipes be refused?** It takes the nearer, or the first
   one read, with no warning. On a crossing, or beside a tee with a valve, that can decide its
   supply.
 - **Should a valve that's out of reach of every pipe be refused?** It's kept and listed in
   repairs.csv, but shuts off nothing, so taps beyond it count as supplied even if it's closed.
-- **How far may a tap move to meet a limit?** Any distance along its chain, and tap-map.csv doesn't
-  say how far. The other choice is a cap, with more limits refused.
 - **Is a third coordinate of 0 an elevation?** It's taken as sea level, though some mapping tools
   write it for "unknown". A junction there shows far too much pressure, with no warning.
-- **Does a tap behind a closed valve have a source?** It's listed as unsupplied, with that reason.
-  Only a tank is a source, even an empty one, so a borehole has to be mapped as one.
 
 ## Rules that must always hold
 1. The model's total daily demand is the map's, to the liter.
@@ -37,6 +20,8 @@
    pipe can be traced to a new pipe or to a reason for leaving it out.
 7. A model with more junctions than the simulator allows is never written, and a limit that the
    map already meets is never refused.
+8. Every part with pipes and no tank has exactly one `cut off from every tank` row in repairs.csv,
+   and no other part has one.
 
 ## Other rules that a user would notice
 Repairing:
@@ -47,6 +32,8 @@ Repairing:
 - Ends within the snap distance of each other become one junction, but two pairs stay apart if each
   was drawn touching or is plainly one pipe. That's two ends that run on within 60 degrees of
   straight, and are less than half as far from each other as from any other line.
+- Where a pipe's two pieces meet on another line, they're branches of it if they touch it or are
+  nearer to it than to each other. Otherwise they're one pipe passing by.
 - A gap isn't closed if the pipes already lead round it within four snap distances.
 - A closed gap adds nothing to a pipe's length.
 - A point sits on the nearest line. A tap or a tank that's equally near two takes the first one
@@ -67,17 +54,27 @@ Repairing:
 - Longitudes and latitudes are flattened around the start of the first pipe. A pipe that goes over
   100 km from there is refused, since its length would be wrong.
 
+repairs.csv:
+- A junction of four or more pipe ends has one `joined with no fitting` row, unless a fitting or a
+  tank is within reach. It names all of the pipes and has no gap. Gaps closed there keep their rows.
+- A `cut off from every tank` row gives the narrowest gap to any part with a tank, measured from a
+  pipe's end on either side: the cut-off pipe, the other pipe, the gap, and the place on the cut-off
+  pipe. With no gap of 50 m or less, it gives one of the part's pipes and a place on it.
+- Closed valves and pumps count as connections within a part.
+
 Simplifying:
 - A dead end is measured from its farthest tip, so a long one isn't trimmed away piece by piece.
 - A chain's equivalent has the total length, and a parallel run's has the longer length. Each has
   the roughness of the longer part, and whatever diameter gives the same resistance.
 - To meet a limit, the taps that would move the fewest liter-meters go first, to the nearer
-  neighbor. That changes the flows along their chain. Branching junctions and long dead ends always
-  stay.
+  neighbor, however far that is. That changes the flows along their chain. Branching junctions and
+  long dead ends always stay.
 - A pipe that returns to its own junction with nothing on it carries no flow, and is left out. A
   ring that's drawn in several pieces becomes a dead end instead.
 
 The model:
+- Parts with no tank stay in it, so the simulator may refuse it until the map is mended.
+- A tap behind a closed valve or pump is listed as unsupplied, with that reason.
 - A junction with no mapped elevation takes the nearest one along the pipes, or 0 if there's none.
   Both cases are marked in model.inp.
 - A tank that shares its place with a tap or another tank is connected by an added 0.1 m pipe.

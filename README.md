@@ -41,9 +41,13 @@ an `id` that's unique among its kind. A LineString or a MultiLineString is a pip
 | `pump` | `flow_lps` and `head_m` (its duty point) | `closed`, `reversed`, `pipe` |
 | `fitting` | | |
 
-A fitting joins all the lines within its reach. A pump pushes in the direction that its line was
-drawn, unless it's `reversed`. `pipe` is the id of the line that a valve or a pump is in, and is
-asked for where that's unclear. Any point may have `elevation_m`, and a third coordinate serves too.
+A fitting joins all the lines within its reach. A roughly drawn junction may need one, since it can
+look like two pipes that pass each other. Only a tank is a source, and an empty one counts too, so
+map a borehole as a tank.
+
+A pump pushes in the direction that its line was drawn, unless it's `reversed`. `pipe` is the id of
+the line that a valve or a pump is in, and is asked for where that's unclear. Any point may have
+`elevation_m`, and a third coordinate serves too.
 
 A formula file says that head loss is proportional to
 `length * flow^flow_exponent * roughness^roughness_exponent / diameter^diameter_exponent`, and its
