@@ -70,3 +70,54 @@ test "a damaged map is refused or converted, and never crashes" (position: u16, 
     return
   }
 }
+
+fn feature(id: Str, shape: Str, coordinates: Str, properties: Str) -> Text {
+  geometry = "\{\"type\": \"{shape}\", \"coordinates\": [{coordinates}]}"
+  "\{\"id\": \"{id}\", \"geometry\": {geometry}, \"properties\": \{{properties}}}"
+}
+
+fn pipe(id: Str, from: Str, to: Str) -> Text {
+  feature(id, "LineString", "[{from}], [{to}]", `"diameter_mm": 50, "roughness": 140`)
+}
+
+fn tank(id: Str, at: Str, elevation_m: Int = 30) -> Text {
+  size = `"diameter_m": 5, "height_m": 3`
+  feature(id, "Point", at, "\"kind\": \"tank\", \"elevation_m\": {elevation_m}, {size}")
+}
+
+fn tap(id: Str, at: Str, elevation_m: Str = "2") -> Text {
+  demand = `"kind": "tap", "liters_per_day": 1000`
+  feature(id, "Point", at, "{demand}, \"elevation_m\": {elevation_m}")
+}
+
+fn closed_valve(id: Str, at: Str, line_id: Str = "null") -> Text {
+  feature(id, "Point", at, "\"kind\": \"valve\", \"closed\": true, \"pipe\": {line_id}")
+}
+
+fn run_in_meters(features: [Text], options: Str = "") -> CommandResult {
+  write_file("camp", "\{\"features\": [{features.join(", ")}]}")
+  run_command("{usual} --meters {options}")
+}
+
+test "a valve that's off its pipe is refused, until the snap distance reaches it" with scenarios {
+  with_tool(() => {
+    map = [
+      pipe("main", "0,0", "100,0"),
+      tank("K", "0,0"),
+      closed_valve("gate7", "50,1.2"),
+      tap("t", "100,0"),
+    ]
+    expect run_in_meters(map)
+      == refusal(2, "valve gate7 has no pipe within reach. Move it, or raise --snap")
+    expect read_file("out/model.inp") is none
+
+    stdout = """
+      Mapped:  3 junctions, 2 pipes, 1,000 liters a day
+      Reduced: 3 junctions, 2 pipes, 1,000 liters a day
+      Taps without a source: 1 of 1
+      Places to check in repairs.csv: 0
+
+      """
+    expect run_in_meters(map, "--snap 1.5") == CommandResult { stdout }
+  })
+}
