@@ -62,7 +62,7 @@ pub fn assemble(survey: Survey, snap_m: F64) -> Assembled {
       and fittings_are_mapped(result.plan.joints, survey.points, survey.index(), snap_m)
   }
 
-  // No pipe runs past a valve or a pump.
+  // Each valve and pump is in a pipe, and no pipe runs past one.
   claim if succeeds { result.plan.devices_cut_their_lines(result.network) }
 
   index = survey.index()

@@ -115,16 +115,15 @@ pub spec fn Plan.is_beyond(self, node: Size, device: Int, seat: Seat) -> Bool {
     and is_seated_at(device_seats(@seated), other, seat)
 }
 
-// Every valve and pump that has a seat is at a mark, and is the only way from the joint there into
-// its line. That's the piece that starts at the mark or, at the line's far end, the last piece.
+// Every valve and pump is at a mark on a line, and is the only way from the joint there into that
+// line. That's the piece that starts at the mark or, at the line's far end, the last piece.
 pub spec fn Plan.devices_cut_their_lines(self, network: Network) -> Bool {
   seats = device_seats(@seated)
   seats.size == network.devices.size and every device, place in seats {
-    if place is some(seat) {
-      has_mark(@joints.marks, seat.line, seat.mark)
-        and @is_the_only_link(network, device, seat)
-        and @guards_its_piece(network, device, seat)
-    }
+    place is some(seat)
+      and has_mark(@joints.marks, seat.line, seat.mark)
+      and @is_the_only_link(network, device, seat)
+      and @guards_its_piece(network, device, seat)
   }
 }
 

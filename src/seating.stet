@@ -10,11 +10,14 @@ pub data Seat { line: Size, mark: Mark }
 // A point that has no pipe within reach has no seat.
 pub data Seated { point: Point, seat: Seat? }
 
-// The point is at a mark on a line within its reach, unless there's no such line. If it names its
-// line, it's on that one.
+// The point is at a mark on a line within its reach, unless there's no such line and it isn't a
+// valve or a pump. If it names its line, it's on that one.
 pub spec fn is_well_seated(entry: Seated, lines: [Line], index: LineIndex, snap_m: F64) -> Bool {
   position = entry.point.position
-  seat = entry.seat else return every spot: Spot { not index.is_near(spot, position, snap_m) }
+  seat = entry.seat
+    else return entry.point.item is not :device(_, _)
+      and every spot: Spot { not index.is_near(spot, position, snap_m) }
+
   is_on_named_line = if entry.point.item is :device(_, some(line_id)) {
     lines.get(seat.line) is some(line) and line.id == line_id
   }
