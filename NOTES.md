@@ -4,14 +4,12 @@
 - **Should a tap that's about equally near two pipes be refused?** It takes the nearer, or the first
   one read, with no warning. On a crossing, or beside a tee with a valve, that can decide its
   supply.
-- **Should a valve that's out of reach of every pipe be refused?** It's kept and listed in
-  repairs.csv, but shuts off nothing, so taps beyond it count as supplied even if it's closed.
 - **Is a third coordinate of 0 an elevation?** It's taken as sea level, though some mapping tools
   write it for "unknown". A junction there shows far too much pressure, with no warning.
 
 ## Rules that must always hold
 1. The model's total daily demand is the map's, to the liter.
-2. Every tank, pump and valve on the map is in the model.
+2. Every tank, pump and valve on the map is in the model, and each valve and pump is in a pipe.
 3. Lines that merely cross are never joined without a mapped fitting.
 4. Demand is never moved across a valve, and a valve or a pump cuts the line that it's in.
 5. Simplifying never disconnects a supplied tap or supplies a dry one. The taps that are listed as
@@ -42,8 +40,8 @@ Repairing:
   within its own reach. If a tap or a tank is on that end too, it joins only another loose end.
 - A map is refused if it's unclear which pipe a valve or a pump is in, which way a pump faces, or
   which side of one a tap, a tank or a branch is on. All such places are listed at once.
-  - Its pipe is unclear if two are equally near. One that stops short counts as running straight on
-    across the gap.
+  - Its pipe is unclear if none is within reach, or if two are equally near. One that stops short
+    counts as running straight on across the gap.
   - A pump's direction is unclear anywhere between two pipes that were drawn in opposite directions.
   - A tap's or a tank's side is unclear if it sits at the same place on the pipe.
   - A branch's side is unclear if the valve or pump is at its joint, or is between there and where
@@ -78,7 +76,7 @@ The model:
 - A junction with no mapped elevation takes the nearest one along the pipes, or 0 if there's none.
   Both cases are marked in model.inp.
 - A tank that shares its place with a tap or another tank is connected by an added 0.1 m pipe.
-- A valve is a throttle control valve with its pipe's diameter, or 100 mm if it's on no pipe.
+- A valve is a throttle control valve with its pipe's diameter.
 - Tanks, valves and pumps keep their ids as names where EPANET allows. Otherwise they're numbered,
   with the id in a comment.
 - The parts of a MultiLineString with several are the pipes `ID/1`, `ID/2` and so on.

@@ -49,6 +49,8 @@ A pump pushes in the direction that its line was drawn, unless it's `reversed`. 
 the line that a valve or a pump is in, and is asked for where that's unclear. Any point may have
 `elevation_m`, and a third coordinate serves too.
 
+A map is refused if a valve or a pump has no pipe within reach.
+
 A formula file says that head loss is proportional to
 `length * flow^flow_exponent * roughness^roughness_exponent / diameter^diameter_exponent`, and its
 `headloss` is EPANET's name for the formula: `H-W`, `C-M` or `D-W`. formulas/ has the first two.
@@ -74,7 +76,7 @@ of their terms. The full network is the one before simplifying.
 | The demands in the text of model.inp's junction table add up to exactly the map's. | Reading each tap's liters from GeoJSON is only tested. |
 | Every tank, pump, valve and tap is in the reduced network, with its properties. | Their rows in the files are only tested, as are the pipes'. |
 | Before simplifying, two lines both run on through a joint only if one of the map's fittings has it within reach, and only the mapped lines lead from one joint to another. Simplifying connects nothing by plain pipes that wasn't already. | What's within reach is only tested. So is which line an end is joined to, and so whether a pipe that's drawn in two pieces crosses another or branches from it. |
-| A valve or a pump with a line in reach cuts such a line, and the one that it names if it names one. At that place, the only way on along the line is through it. | Choosing the line, which way a pump faces, and that no closed gap leads round it are only tested. |
+| Every valve and pump cuts a line within its reach, and the one that it names if it names one. At that place, the only way on along the line is through it. | Choosing the line, which way a pump faces, and that no closed gap leads round it are only tested. |
 | A tap starts on a line within its reach, if there is one. Simplifying moves it only along plain pipes, and never past a valve or a pump. | Which side of a nearby valve a tap or a branch starts on is only tested. |
 | Simplifying takes no tap's source away, and gives none a source. The table that's saved as unsupplied-taps.csv has exactly the taps with no route from a tank in the reduced network. | Its reasons and places, and turning it into CSV, are only tested. |
 | Before simplifying, the pipes cover every line from end to end. | Tracing them through simplifying to pipe-map.csv is only tested. |

@@ -13,9 +13,6 @@ import ./survey { Line, Survey }
 // The length of the pipe that's added where a tank can't have its node to itself.
 const tank_connector_m = 0.1
 
-// The simulator wants a diameter even for a valve that's in no pipe.
-const stray_valve_mm = 100.0
-
 pub data Assembled { network: Network, findings: List<Finding>, plan: ProofOnly<Plan> }
 data Built { network: Network, plan: ProofOnly<Plan> }
 
@@ -77,6 +74,10 @@ pub fn assemble(survey: Survey, snap_m: F64) -> Assembled {
 fn build(lines: [Line], joints: Joints, seated: [Seated]) -> Built {
   proved require identical(joints.lengths, lines.map(line => line.shape.length()))
   proved require are_marked(seated, joints)
+  proved require every entry in seated {
+    if entry.point.item is :device(_, _) { entry.seat is not none }
+  }
+
   claim rules.has_equipment_of(result.network, seated.map(entry => entry.point))
   claim identical(result.plan.joints, joints) and identical(result.plan.seated, seated)
   claim result.plan.covers_lines(result.network, lines)
@@ -148,8 +149,7 @@ spec fn are_in_series(sites: [Site], seats: [Seat?], devices: [PlacedDevice]) ->
 }
 
 spec fn is_in_series(sites: [Site], seats: [Seat?], device: Int, outer: Size, inner: Size) -> Bool {
-  place = seats.get(device) else return false
-  seat = place else return sites.get(outer) == :stray and sites.get(inner) == :stray
+  some(some(seat)) = seats.get(device) else return false
   is_outlet(sites, seats, device, seat, outer)
     and sites.get(inner) is some(:behind(joint, own))
     and joint == seat.mark.joint
@@ -191,18 +191,14 @@ fn Layout.place_tank(edit self, entry: Seated) -> Size {
 }
 
 fn Layout.place_device(edit self, entry: Seated, device: Device) -> PlacedDevice {
+  proved require entry.seat is not none
   claim (old @sites).is_prefix_of(@sites)
   claim identical(@seats, old @seats + [entry.seat])
   claim is_in_series(@sites, @seats, @seats.size - 1, result.from, result.to)
     or is_in_series(@sites, @seats, @seats.size - 1, result.to, result.from)
 
+  seat = entry.seat else panic("a valve or a pump with no seat was refused")
   node = @place(entry)
-  seat = entry.seat else {
-    to = @add(@nodes[node], proof_only(:stray))
-    @seats = proof_only(@seats + [entry.seat])
-    return PlacedDevice { from: node, to, diameter_mm: stray_valve_mm, device }
-  }
-
   inner = @add(@nodes[node], proof_only(:behind(seat.mark.joint, @seats.size)))
   outer = @inner_node(seat)
   @inner_nodes[key_of(seat)] = inner

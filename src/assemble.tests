@@ -76,9 +76,16 @@ test "a tank never shares its node" {
   expect supplied_taps(sketch) == "t"
 }
 
-test "points that are far from any pipe are kept" {
-  built = network_from("pipe a 0,0 9,0; tank k 0,5; valve v 3,5; pump p 6,5; tap t 9,5")
-  expect (built.tanks.size, built.devices.size, built.taps.size) == (1, 2, 1)
+test "taps and tanks that are far from any pipe are kept, but valves and pumps are refused" {
+  sketch = "pipe a 0,0 9,0; tank k 0,5; fitting f 5,5; tap t 9,5"
+  built = network_from(sketch)
+  expect (built.tanks.size, built.taps.size) == (1, 1)
+  expect network_from("{sketch}; valve v 3,5; pump p 6,5") fails InvalidMap {
+    problems: [
+      "valve v has no pipe within reach. Move it, or raise --snap",
+      "pump p has no pipe within reach. Move it, or raise --snap",
+    ],
+  }
 }
 
 fn meters(centimeters: Int) -> F64 { F64(centimeters) / 100.0 }

@@ -104,7 +104,8 @@ test "what's left apart is reported once, so that it can be checked" {
 }
 
 test "a point that's on no pipe is reported" {
-  expect findings_in("pipe a 0,0 9,0; valve v 5,2") == "stray_point valve v"
+  kind = each("tap", "tank", "fitting")
+  expect findings_in("pipe a 0,0 9,0; {kind} p 5,2") == "stray_point {kind} p"
 }
 
 test "a valve beside the tap at a pipe's end doesn't join it to a line that it crosses" {

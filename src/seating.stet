@@ -7,7 +7,7 @@ import ./survey { InvalidMap, Line, Point, Survey }
 
 pub data Seat { line: Size, mark: Mark }
 
-// A point that has no pipe within reach has no seat.
+// A tap, a tank or a fitting that has no pipe within reach has no seat.
 pub data Seated { point: Point, seat: Seat? }
 
 // The point is at a mark on a line within its reach, unless there's no such line and it isn't a
@@ -53,8 +53,9 @@ pub fn seat_points(
 
     var passes = index.passes_near(point.position, snap_m)
     passes.retain(pass => point.can_sit_on(survey.lines[pass.spot.line]))
-    if passes.is_empty() and point.item is :device(_, some(line_id)) {
-      problems.push("{point.label()} has no pipe {line_id} within reach")
+    if passes.is_empty() and point.item is :device(_, line_id) {
+      pipe = line_id.map(id => "pipe {id}") else "pipe"
+      problems.push("{point.label()} has no {pipe} within reach. Move it, or raise --snap")
     }
 
     if Inspector { survey, index, joints, snap_m }.device_problem(point, passes) is some(problem) {

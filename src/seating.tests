@@ -25,7 +25,8 @@ test "a valve on a tee or a crossing has to say which pipe it's in" {
   expect seats_in("{tee}; valve v 10,0").starts_with("valve v could be in more than one pipe")
   expect seats_in("{tee}; valve v 10,0 branch") == "branch 0"
   expect seats_in("{tee}; valve v 10,0 main").starts_with("valve v is exactly at a branch")
-  expect seats_in("{tee}; valve v 3,0 branch") == "valve v has no pipe branch within reach"
+  expect seats_in("{tee}; valve v 3,0 branch")
+    == "valve v has no pipe branch within reach. Move it, or raise --snap"
 
   crossing = "pipe a -9,0 9,0; pipe b 0,-9 0,9"
   expect seats_in("{crossing}; valve v 0,0").starts_with("valve v could be in more than one pipe")
