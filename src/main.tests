@@ -121,3 +121,27 @@ test "a valve that's off its pipe is refused, until the snap distance reaches it
     expect run_in_meters(map, "--snap 1.5") == CommandResult { stdout }
   })
 }
+
+test "a third coordinate of 0 is unknown, but an elevation_m of 0 is sea level" with scenarios {
+  with_tool(() => {
+    map = [
+      pipe("main", "0,0,0", "100,0,0"),
+      tank("K", "0,0,0", elevation_m: 1230),
+      tap("t", "100,0,0", elevation_m: "null"),
+      pipe("shore", "0,500,0", "100,500,0"),
+      tank("L", "0,500,0", elevation_m: 10),
+      tap("u", "100,500,0", elevation_m: "0"),
+    ]
+    stdout = """
+      Mapped:  2 junctions, 2 pipes, 2,000 liters a day
+      Reduced: 2 junctions, 2 pipes, 2,000 liters a day
+      Taps without a source: 0 of 2
+      Places to check in repairs.csv: 0
+      Warning: the elevation of 1 junction is unknown, and written as 0
+
+      """
+    expect run_in_meters(map) == CommandResult { stdout }
+    expect read_file("out/model.inp") is some(model)
+      and model.contains("J1 0 1.000 ;elevation unknown\nJ2 0.000 1.000\n")
+  })
+}
