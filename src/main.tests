@@ -94,8 +94,10 @@ fn closed_valve(id: Str, at: Str, line_id: Str = "null") -> Text {
   feature(id, "Point", at, "\"kind\": \"valve\", \"closed\": true, \"pipe\": {line_id}")
 }
 
+fn collection(features: [Text]) -> Text { "\{\"features\": [{features.join(", ")}]}" }
+
 fn run_in_meters(features: [Text], options: Str = "") -> CommandResult {
-  write_file("camp", "\{\"features\": [{features.join(", ")}]}")
+  write_file("camp", collection(features))
   run_command("{usual} --meters {options}")
 }
 
@@ -144,4 +146,44 @@ test "a third coordinate of 0 is unknown, but an elevation_m of 0 is sea level" 
     expect read_file("out/model.inp") is some(model)
       and model.contains("J1 0 1.000 ;elevation unknown\nJ2 0.000 1.000\n")
   })
+}
+
+type Height = Int where -400 <= it <= 4000
+
+// Where no height was measured, the mapping tool writes 0.
+fn position_at(x: Int, height: Height?, zero: Str) -> Text {
+  "{x},0,{height.map(meters => "{meters}.25") else zero}"
+}
+
+test "every elevation in the network comes from heights that were measured" (
+  vertices: [Height?; 3],
+  points: [Height?; 2],
+  property: Height?,
+) {
+  zero = each("0", "0.0", "-0.0")
+  (start, middle) = (position_at(0, vertices[0], zero), position_at(50, vertices[1], zero))
+  features = [
+    pipe("a", start, middle),
+    pipe("b", middle, position_at(100, vertices[2], zero)),
+    closed_valve("v", position_at(20, points[0], zero)),
+    tap("t", position_at(70, points[1], zero), property.map(meters => "{meters}") else "null"),
+  ]
+  var drawing = Drawing {}
+  geojson.read_into(edit drawing, collection(features), :meters)
+  full = convert(Survey.of(drawing, :meters), read_formula(hazen_williams), 1.0, Goal {
+    trim_m: 0.0,
+  }).full.network
+
+  var measured = vertices.filter_map(height => height) + points.filter_map(height => height)
+  if property is some(meters) {
+    measured.push(meters)
+    expect full.nodes[full.taps[0].node].elevation_m == F64(meters)
+  }
+
+  for node in full.nodes {
+    expect (node.elevation_m is none) == measured.is_empty()
+    meters = node.elevation_m else continue
+    expect measured.any(low => F64(low) - 0.5 < meters)
+    expect measured.any(high => meters < F64(high) + 0.5)
+  }
 }
