@@ -4,8 +4,6 @@
 - **Should a tap that's about equally near two pipes be refused?** It takes the nearer, or the first
   one read, with no warning. On a crossing, or beside a tee with a valve, that can decide its
   supply.
-- **Is a third coordinate of 0 an elevation?** It's taken as sea level, though some mapping tools
-  write it for "unknown". A junction there shows far too much pressure, with no warning.
 
 ## Rules that must always hold
 1. The model's total daily demand is the map's, to the liter.

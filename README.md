@@ -47,7 +47,8 @@ map a borehole as a tank.
 
 A pump pushes in the direction that its line was drawn, unless it's `reversed`. `pipe` is the id of
 the line that a valve or a pump is in, and is asked for where that's unclear. Any point may have
-`elevation_m`, and a third coordinate serves too.
+`elevation_m`, and a third coordinate serves too, on a line or a point. One of exactly 0 counts as
+none, but `elevation_m: 0` means 0.
 
 A map is refused if a valve or a pump has no pipe within reach.
 

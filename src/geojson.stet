@@ -57,7 +57,9 @@ fn read_vertex(node: json.Node, units: Units) -> Vertex {
     fail node.error("isn't a longitude and a latitude. For a projected map, use --meters")
   }
 
-  Vertex { position: vec2(x, y), elevation_m: read_elevation(node.item(2)) }
+  // Mapping tools write a third coordinate of 0 for "unknown".
+  height = read_elevation(node.item(2))
+  Vertex { position: vec2(x, y), elevation_m: if height == 0.0 { none } else { height } }
 }
 
 fn read_elevation(node: json.Node) -> F64? { optional_number(node, -9000.0, 9000.0) }

@@ -64,3 +64,13 @@ test "a shape that can't be a pipe is refused" {
     ..,
   }
 }
+
+test "a tank's third coordinate serves as its elevation, unless it's 0" {
+  tank = `"kind": "tank", "diameter_m": 4, "height_m": 2`
+  expect read_one("Point", "[1, 2, 0.001]", tank).points[0].elevation_m == 0.001
+  expect read_one("Point", "[1, 2, 0]", tank + `, "elevation_m": 0`).points[0].elevation_m == 0.0
+  expect read_one("Point", "[1, 2, 0]", tank) fails json.Error {
+    path: "features[0].properties.elevation_m",
+    ..,
+  }
+}
