@@ -187,3 +187,31 @@ test "every elevation in the network comes from heights that were measured" (
     expect measured.any(high => meters < F64(high) + 0.5)
   }
 }
+
+fn tie_refusal(point: Str, a: Str, b: Str) -> CommandResult {
+  refusal(2, "{point} is equally near pipe {a} and pipe {b}. Move it toward its own pipe")
+}
+
+test "a tap that's midway between a live main and a dead one is refused" with scenarios {
+  with_tool(() => {
+    (live, dead) = (pipe("main", "0,0", "100,0"), pipe("old", "0,1.6", "100,1.6"))
+    points = [tank("K", "0,0"), tap("stand9", "50,0.8")]
+    expect run_in_meters([live, dead] + points) == tie_refusal("tap stand9", "main", "old")
+    expect run_in_meters([dead, live] + points) == tie_refusal("tap stand9", "old", "main")
+    expect read_file("out/model.inp") is none
+  })
+}
+
+test "a tap that's equally near a main and a branch past its valve is refused" with scenarios {
+  with_tool(() => {
+    map = [
+      pipe("main", "0,0", "100,0"),
+      pipe("b", "50,0", "50,30"),
+      tank("K", "0,0"),
+      closed_valve("v", "50,0.25", line_id: `"b"`),
+      tap("stand9", "50.75,0.75"),
+      tap("u", "100,0"),
+    ]
+    expect run_in_meters(map) == tie_refusal("tap stand9", "main", "b")
+  })
+}
