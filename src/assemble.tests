@@ -210,3 +210,60 @@ test "a branch is on the side of a valve where it crosses the main, unless the m
   expect effect_of_device("{rest}; valve d 3,0") == ("t", "t")
   expect effect_of_device("{rest}; valve d -3,0") == ("t", "")
 }
+
+// The effect of device d, which has to be the same whichever pipe is read first and whichever way
+// each is drawn.
+fn effect_however_drawn(a: [Text], b: [Text], rest: Str) -> (Text, Text)? {
+  var effects = List<(Text, Text)?>()
+  for a_way in [a.join(" "), a.reversed().join(" ")] {
+    for b_way in [b.join(" "), b.reversed().join(" ")] {
+      effects.push(effect_of_device("pipe a {a_way}; pipe b {b_way}; {rest}"))
+      effects.push(effect_of_device("pipe b {b_way}; pipe a {a_way}; {rest}"))
+    }
+  }
+
+  expect effects.all(effect => effect == effects[0])
+  effects[0]
+}
+
+type Aside = Int where 5 <= it <= 95
+type Along = Int where 2 <= it <= 120
+
+test "a tap or a tank in a corner is accepted just if it doesn't matter which pipe it's on" (
+  aside: Aside,
+  along: Along,
+  is_device_in_branch: Bool,
+  does_cross: Bool,
+  has_fitting: Bool,
+) {
+  (corner, station) = ("{meters(aside)},{meters(aside)}", meters(along) + 0.005)
+  var rest = each("tap x {corner}; tank k -20,0", "tank x {corner}; tap m -20,0") + "; tap t 0,20"
+  rest.add(if is_device_in_branch { "; valve d 0,{station} b" } else { "; valve d {station},0 a" })
+  if has_fitting { rest.add("; fitting f 0,0") }
+  start = if does_cross { "0,-20" } else { "0,0" }
+  effect = effect_however_drawn(["-20,0", "20,0"], [start, "0,20"], rest)
+  expect (effect is not none) == ((has_fitting or not does_cross) and along > aside)
+}
+
+type Millimeters = Int where -30 <= it <= 30
+
+test "a tap between two separate pipes is on the one that's over 1 cm nearer, or is refused" (
+  aside: Aside,
+  nearer_by: Millimeters,
+) {
+  y = meters(aside) + (F64(nearer_by) + 0.5) / 1000.0
+  effect = effect_however_drawn(
+    ["-20,{-meters(aside)}", "20,{-meters(aside)}"],
+    ["-30,{y}", "30,{y}"],
+    "tank k -15,{y}; tap t 0,0",
+  )
+  expected: (Text, Text)? = if nearer_by >= 10 {
+    ("", "")
+  } else if nearer_by < -10 {
+    ("t", "t")
+  } else {
+    none
+  }
+
+  expect effect == expected
+}
