@@ -1,9 +1,13 @@
 # Notes
 
 ## Open questions
-- **Should a tap that's about equally near two pipes be refused?** It takes the nearer, or the first
-  one read, with no warning. On a crossing, or beside a tee with a valve, that can decide its
-  supply.
+- **Should a tap in the middle of a gap close it?** If it's equally near a branch's loose end and
+  the main, repairing still takes the pipe that's read first as its own. With the main first, the
+  gap is closed and the map is accepted. With the branch first, the gap stays open and the map is
+  refused. A tank there does the same.
+- **Should other ties be refused too?** A loose end that's exactly as near to two lines joins the
+  one that's read first. A valve that's equally near two pieces of one pipe sits on the first.
+  Either can still decide a tap's supply.
 
 ## Rules that must always hold
 1. The model's total daily demand is the map's, to the liter.
@@ -32,8 +36,11 @@ Repairing:
   nearer to it than to each other. Otherwise they're one pipe passing by.
 - A gap isn't closed if the pipes already lead round it within four snap distances.
 - A closed gap adds nothing to a pipe's length.
-- A point sits on the nearest line. A tap or a tank that's equally near two takes the first one
-  read.
+- A point sits on the nearest line.
+- A map is refused if a tap or a tank has a pipe within reach and is as near to another, to within
+  1 cm, unless the repaired pipes lead from the one spot to the other within four snap distances,
+  through no valve or pump. One that's at either spot is in the way. Two parts of one pipe count
+  only if a valve or a pump is between them.
 - A tank joins the ends within its reach. A valve or a pump at a loose end joins it to the next line
   within its own reach. If a tap or a tank is on that end too, it joins only another loose end.
 - A map is refused if it's unclear which pipe a valve or a pump is in, which way a pump faces, or

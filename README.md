@@ -50,7 +50,8 @@ the line that a valve or a pump is in, and is asked for where that's unclear. An
 `elevation_m`, and a third coordinate serves too, on a line or a point. One of exactly 0 counts as
 none, but `elevation_m: 0` means 0.
 
-A map is refused if a valve or a pump has no pipe within reach.
+A map is refused if a valve or a pump has no pipe within reach, or if a tap or a tank is equally
+near two pipes that aren't joined close by with no valve or pump in between.
 
 A formula file says that head loss is proportional to
 `length * flow^flow_exponent * roughness^roughness_exponent / diameter^diameter_exponent`, and its
@@ -78,7 +79,7 @@ of their terms. The full network is the one before simplifying.
 | Every tank, pump, valve and tap is in the reduced network, with its properties. | Their rows in the files are only tested, as are the pipes'. |
 | Before simplifying, two lines both run on through a joint only if one of the map's fittings has it within reach, and only the mapped lines lead from one joint to another. Simplifying connects nothing by plain pipes that wasn't already. | What's within reach is only tested. So is which line an end is joined to, and so whether a pipe that's drawn in two pieces crosses another or branches from it. |
 | Every valve and pump cuts a line within its reach, and the one that it names if it names one. At that place, the only way on along the line is through it. | Choosing the line, which way a pump faces, and that no closed gap leads round it are only tested. |
-| A tap starts on a line within its reach, if there is one. Simplifying moves it only along plain pipes, and never past a valve or a pump. | Which side of a nearby valve a tap or a branch starts on is only tested. |
+| A tap starts on a line within its reach, if there is one. Simplifying moves it only along plain pipes, and never past a valve or a pump. | Which of those lines it starts on is only tested, as is which side of a nearby valve a tap or a branch starts on. |
 | Simplifying takes no tap's source away, and gives none a source. The table that's saved as unsupplied-taps.csv has exactly the taps with no route from a tank in the reduced network. | Its reasons and places, and turning it into CSV, are only tested. |
 | Before simplifying, the pipes cover every line from end to end. | Tracing them through simplifying to pipe-map.csv is only tested. |
 | The reduced network is within `--max-junctions`, and a limit that the full network already meets is never refused. | That a tighter limit is met whenever trimming and combining can meet it is only tested. |

@@ -253,7 +253,7 @@ test "a tap between two separate pipes is on the one that's over 1 cm nearer, or
 ) {
   y = meters(aside) + (F64(nearer_by) + 0.5) / 1000.0
   effect = effect_however_drawn(
-    ["-20,{-meters(aside)}", "20,{-meters(aside)}"],
+    ["-3,-9", "-3,{-meters(aside)}", "3,{-meters(aside)}", "3,-9"],
     ["-30,{y}", "30,{y}"],
     "tank k -15,{y}; tap t 0,0",
   )
@@ -266,4 +266,9 @@ test "a tap between two separate pipes is on the one that's over 1 cm nearer, or
   }
 
   expect effect == expected
+}
+
+test "a tap that's outside a bend with a valve in it is refused, whichever pipe is read first" {
+  rest = "tank k -20,0; valve d 0,0; tap t 0.5,-0.5"
+  expect effect_however_drawn(["-20,0", "0,0"], ["0,0", "0,20"], rest) is none
 }

@@ -1,9 +1,10 @@
-// Finds the valves and pumps for which the map doesn't say what they shut off, or which way they
-// face.
+// Finds the places where the map doesn't say what a valve or a pump shuts off, which way it faces,
+// or which pipe a tap or a tank is on.
 import vectors { Vec2 }
 import ./joints { Joints, Mark }
-import ./line_index { LineIndex, Pass }
+import ./line_index { LineIndex, Pass, Spot }
 import ./polyline { touching_m }
+import ./repair { detour_limit }
 import ./seating { Seat, Seated }
 import ./survey { Point, Survey }
 
@@ -64,19 +65,30 @@ fn Inspector.distance_with_gap_closed(self, position: Vec2<F64>, pass: Pass, nea
 
 // What's unclear once every point has its seat.
 pub fn Inspector.problems_among(self, seated: [Seated]) -> List<Text> {
-  @unclear_sides(seated) + @unclear_branches(seated) + @idle_devices(seated)
+  devices_at = devices_by_joint(seated)
+  @unclear_sides(seated, devices_at)
+    + @unclear_pipes(seated, devices_at)
+    + @unclear_branches(seated)
+    + @idle_devices(seated)
 }
 
-// Complains of each tap and tank that shares a joint with a valve or a pump, unless it's plainly on
-// the joint's side.
-fn Inspector.unclear_sides(self, seated: [Seated]) -> List<Text> {
-  var devices_at = Map<Size, List<(Point, Seat)>>(), problems = List<Text>()
+type DevicesByJoint = Map<Size, List<(Point, Seat)>>
+
+fn devices_by_joint(seated: [Seated]) -> DevicesByJoint {
+  var devices_at: DevicesByJoint = Map()
   for entry in seated {
     if entry.point.item is :device(_, _) and entry.seat is some(seat) {
       devices_at.get_or_insert(seat.mark.joint, []).push((entry.point, seat))
     }
   }
 
+  devices_at
+}
+
+// Complains of each tap and tank that shares a joint with a valve or a pump, unless it's plainly on
+// the joint's side.
+fn Inspector.unclear_sides(self, seated: [Seated], devices_at: DevicesByJoint) -> List<Text> {
+  var problems = List<Text>()
   for entry in seated {
     if entry.point.item is not :tap(_) | :tank(_) { continue }
     joint = (entry.seat else continue).mark.joint
@@ -100,6 +112,51 @@ fn Inspector.is_beyond(self, point: Point, device: Point, seat: Seat) -> Bool {
   if 0.0 < station < shape.length() { return false }
   outward = (point.position - device.position).dot(shape.outward(station))
   outward > if @joints.all[seat.mark.joint].is_loose_end() { -touching_m } else { touching_m }
+}
+
+// Complains of each tap and tank that's equally near two pipes, unless either would do.
+fn Inspector.unclear_pipes(self, seated: [Seated], devices_at: DevicesByJoint) -> List<Text> {
+  seated.filter_map(entry => {
+    if entry.point.item is not :tap(_) | :tank(_) { return none }
+    (a, b) = try @rival_spots(entry.point, devices_at)
+    (a_id, b_id) = (@survey.lines[a.line].id, @survey.lines[b.line].id)
+    pipes = if a.line == b.line {
+      "two parts of pipe {a_id}"
+    } else {
+      "pipe {a_id} and pipe {b_id}"
+    }
+
+    "{entry.point.label()} is equally near {pipes}. Move it toward its own pipe"
+  })
+}
+
+// Two spots that are equally near a point, with no short way between them along plain pipes.
+fn Inspector.rival_spots(self, point: Point, devices_at: DevicesByJoint) -> (Spot, Spot)? {
+  nearest = try @index.passes_near(point.position, @snap_m).first()
+  tied = @index.passes_near(point.position, nearest.gap_m + touching_m)
+    .map(pass => @joints.settled(pass.spot))
+  for at, a in tied {
+    for b in tied[at + 1..] {
+      // A line that doubles back is still one pipe, so any distance along it will do.
+      along_m = if a.line == b.line { (a.station - b.station).abs() } else { 0.0 }
+      is_one_place = @joints.has_route(a, b, detour_limit * @snap_m + along_m, (from, to) => {
+        not @meets_device(from, to, devices_at)
+      })
+
+      if not is_one_place { return (a, b) }
+    }
+  }
+
+  none
+}
+
+// Whether there's a valve or a pump on a line from a spot to a station, including both.
+fn Inspector.meets_device(self, from: Spot, to: F64, devices_at: DevicesByJoint) -> Bool {
+  marks = marks_between(@joints.marks[from.line], min(from.station, to), max(from.station, to))
+  marks.any(mark => {
+    devices = devices_at.get(mark.joint) else return false
+    devices.any(((_, seat)) => seat == Seat { line: from.line, mark })
+  })
 }
 
 // Complains of each valve and pump that's between where another line crosses its own and where the
@@ -211,8 +268,12 @@ fn Inspector.stub_near(self, seat: Seat) -> List<Mark> {
 }
 
 fn marks_near(marks: [Mark], station: F64, reach_m: F64) -> [Mark] {
-  first = marks.partition_point(mark => mark.station < station - reach_m)
-  last = marks.partition_point(mark => mark.station <= station + reach_m)
+  marks_between(marks, station - reach_m, station + reach_m)
+}
+
+fn marks_between(marks: [Mark], low: F64, high: F64) -> [Mark] {
+  first = marks.partition_point(mark => mark.station < low)
+  last = marks.partition_point(mark => mark.station <= high)
   marks[first..last]
 }
 

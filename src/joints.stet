@@ -122,6 +122,11 @@ pub fn Joints.at(self, spot: Spot) -> Joint {
   if @find(spot) is some(mark) { @all[mark.joint] } else { Joint { sides: [spot] } }
 }
 
+// The spot, moved onto the mark that it touches if there is one.
+pub fn Joints.settled(self, spot: Spot) -> Spot {
+  Spot { ..spot, station: @find(spot)?.station else spot.station }
+}
+
 // Returns the mark that a spot touches, adding one if there's none.
 pub fn Joints.mark(edit self, spot: Spot) -> Mark {
   claim has_mark(@marks, spot.line, result) and touches(result, spot)
@@ -148,17 +153,29 @@ pub fn Joints.join_by_fitting(edit self, a: Spot, b: Spot) { _ = @merge(a, b, is
 
 // Whether water could get from one spot to the other within this distance along the lines.
 pub fn Joints.is_within(self, from: Spot, to: Spot, limit_m: F64) -> Bool {
+  @has_route(from, to, limit_m, (_, _) => true)
+}
+
+// The same, where `is_clear` says whether it may go from a spot to a station on the same line.
+pub fn Joints.has_route(
+  self,
+  from: Spot,
+  to: Spot,
+  limit_m: F64,
+  is_clear: fn(Spot, F64) -> Bool,
+) -> Bool {
   var queue = Heap<(F64, Size)>(), visited = Set<Size>()
   var spots: List<Spot> = [from], traveled = 0.0
   loop {
     for spot in spots {
-      if spot.line == to.line and traveled + (spot.station - to.station).abs() <= limit_m {
-        return true
-      }
+      is_in_range = spot.line == to.line and traveled + (spot.station - to.station).abs() <= limit_m
+      if is_in_range and is_clear(spot, to.station) { return true }
 
       for mark in @around(spot) {
         distance = traveled + (mark.station - spot.station).abs()
-        if distance <= limit_m { queue.push((distance, mark.joint), (a, b) => a < b) }
+        if distance <= limit_m and is_clear(spot, mark.station) {
+          queue.push((distance, mark.joint), (a, b) => a < b)
+        }
       }
     }
 

@@ -7,7 +7,7 @@ import ./survey { Point, Survey }
 
 // A gap isn't closed if the pipes already lead round it within this many snap distances. That would
 // only make a tiny loop, which could bypass a valve.
-const detour_limit = 4.0
+pub const detour_limit = 4.0
 
 pub table Outcome     | text: Str {
   ends_joined         | "ends joined"
