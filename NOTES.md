@@ -60,6 +60,7 @@ Repairing:
 repairs.csv:
 - A junction of four or more pipe ends has one `joined with no fitting` row, unless a fitting or a
   tank is within reach. It names all of the pipes and has no gap. Gaps closed there keep their rows.
+  A pipe counts as ending at a junction if it runs on past it by no more than the snap distance.
 - A `cut off from every tank` row gives the narrowest gap to any part with a tank, measured from a
   pipe's end on either side: the cut-off pipe, the other pipe, the gap, and the place on the cut-off
   pipe. With no gap of 50 m or less, it gives one of the part's pipes and a place on it.

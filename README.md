@@ -65,7 +65,7 @@ Darcy-Weisbach can only be approximated in this form, with a fixed friction fact
 | pipe-map.csv | For each stretch of each old pipe, its new pipe or why it was left out. |
 | tap-map.csv | The junction that carries each tap's demand. |
 | unsupplied-taps.csv | The taps without a source, with the reason and the place. |
-| repairs.csv | Each gap that was closed, and each crossing, nearby end and point that was left apart. |
+| repairs.csv | Each gap that was closed, each junction of four or more ends with no fitting or tank, and each crossing, nearby end and point that was left apart. |
 
 ## How far to trust it
 ### Proved

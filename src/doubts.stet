@@ -1,7 +1,7 @@
 // Finds the places where the map doesn't say what a valve or a pump shuts off, which way it faces,
 // or which pipe a tap or a tank is on.
 import vectors { Vec2 }
-import ./joints { Joints, Mark }
+import ./joints { Joints, Mark, nearer_end }
 import ./line_index { LineIndex, Pass, Spot }
 import ./polyline { touching_m }
 import ./repair { detour_limit }
@@ -275,11 +275,6 @@ fn marks_between(marks: [Mark], low: F64, high: F64) -> [Mark] {
   first = marks.partition_point(mark => mark.station < low)
   last = marks.partition_point(mark => mark.station <= high)
   marks[first..last]
-}
-
-fn nearer_end(marks: [Mark], station: F64) -> Mark {
-  last = marks[marks.size - 1]
-  if station <= last.station / 2.0 { marks[0] } else { last }
 }
 
 fn ends_of(marks: [Mark]) -> List<Mark> { [marks[0], marks[marks.size - 1]] }

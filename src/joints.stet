@@ -218,6 +218,11 @@ fn Joints.around(self, spot: Spot) -> [Mark] {
   @marks[spot.line][max(count_before(@marks[spot.line], spot.station) - 1, 0)..].first_items(3)
 }
 
+pub fn nearer_end(marks: [Mark], station: F64) -> Mark {
+  last = marks[marks.size - 1]
+  if station <= last.station / 2.0 { marks[0] } else { last }
+}
+
 fn count_before(marks: [Mark], station: F64) -> Int {
   claim 0 <= result <= marks.size
   claim if is_in_order(marks) {

@@ -1,4 +1,5 @@
 // These tests run the real main on a simulated machine.
+import csv
 import server/scenarios { CommandResult, read_file, run_command, write_file }
 
 const camp: Str = embed "../examples/camp.geojson"
@@ -213,5 +214,38 @@ test "a tap that's equally near a main and a branch past its valve is refused" w
       tap("u", "100,0"),
     ]
     expect run_in_meters(map) == tie_refusal("tap stand9", "main", "b")
+  })
+}
+
+fn saved_repairs() -> List<Text> {
+  table = read_file("out/repairs.csv") else panic("the table was saved")
+  csv.rows(table, ',')[1..].map(row => row.join(","))
+}
+
+test "four ends that meet are listed, unless there's a fitting" with scenarios {
+  with_tool(() => {
+    map = [
+      pipe("w", "0,0", "50,0"),
+      pipe("e", "50,0", "100,0"),
+      pipe("s", "50,-30", "50,0"),
+      pipe("n", "50,0", "50,30"),
+      tank("K", "0,0"),
+      tap("a", "100,0"),
+      tap("b", "50,30"),
+      tap("c", "50,-30"),
+      tap("d", "50,0"),
+    ]
+    summary = """
+      Mapped:  4 junctions, 4 pipes, 4,000 liters a day
+      Reduced: 4 junctions, 4 pipes, 4,000 liters a day
+      Taps without a source: 0 of 4
+      Places to check in repairs.csv:
+      """
+    expect run_in_meters(map) == CommandResult { stdout: "{summary} 1\n" }
+    expect saved_repairs()
+      == ["joined with no fitting,pipe w + pipe e + pipe s + pipe n,,50.000,0.000"]
+
+    fitting = feature("cross", "Point", "50,0", `"kind": "fitting"`)
+    expect run_in_meters(map + [fitting]) == CommandResult { stdout: "{summary} 0\n" }
   })
 }

@@ -1,6 +1,7 @@
 // Decides where the mapped lines are connected, mending near misses.
+import graph
 import vectors { Vec2 }
-import ./joints { Joints }
+import ./joints { Joint, Joints, nearer_end }
 import ./line_index { LineIndex, Pass, Spot }
 import ./polyline { touching_m }
 import ./survey { Point, Survey }
@@ -13,6 +14,7 @@ pub table Outcome     | text: Str {
   ends_joined         | "ends joined"
   branch_joined       | "branch joined"
   joined_at_point     | "joined at a mapped point"
+  bare_junction       | "joined with no fitting"
   end_left_apart      | "nearby end not joined"
   crossing_left_apart | "crossing not joined"
   stray_point         | "no pipe within reach"
@@ -66,6 +68,7 @@ pub fn repair(survey: Survey, index: LineIndex, snap_m: F64) -> Repaired {
   repairer.join_ends()
   for point in survey.points { repairer.join_at(point) }
 
+  repairer.note_bare_junctions()
   repairer.note_ends_left_apart()
   repairer.note_crossings()
   Repaired { joints: repairer.joints, findings: repairer.findings }
@@ -221,6 +224,49 @@ fn Repairer.can_bridge(self, seat: Spot, target: Spot) -> Bool {
   @is_loose(target) or not @capped_ends.has(key_of(end))
 }
 
+// Four ends that meet may really be two pipes that were both cut where they cross.
+fn Repairer.note_bare_junctions(edit self) {
+  var confirmed = Set<EndKey>()
+  for point in @survey.points {
+    if point.item is not :fitting(_) | :tank(_) { continue }
+    for pass in @passes_near(point.position) {
+      if @end_near(pass, point.position) is some(end) { confirmed.add(key_of(end)) }
+    }
+  }
+
+  for junction in @junctions() {
+    ends = junction.flat_map(joint => joint.ends)
+    is_confirmed =
+      junction.any(joint => joint.has_fitting) or ends.any(end => confirmed.has(key_of(end)))
+    if ends.size < 4 or is_confirmed { continue }
+
+    var lines = junction.flat_map(joint => joint.spots()).map(spot => spot.line).sorted()
+    lines.dedup()
+    @findings.push(Finding {
+      outcome: :bare_junction,
+      position: @position(ends[0]),
+      features: lines.map(line => @survey.lines[line].label()),
+      gap_m: none,
+    })
+  }
+}
+
+// The joints, grouped as they'd be seen on the ground. Where ends meet roughly, one is often joined
+// to another's side, just short of its end.
+fn Repairer.junctions(self) -> List<List<Joint>> {
+  var groups = graph.UnionFind()
+  for marks in @joints.marks {
+    for mark in marks {
+      end = nearer_end(marks, mark.station)
+      if (end.station - mark.station).abs() <= @snap_m { _ = groups.union(mark.joint, end.joint) }
+    }
+  }
+
+  var junctions = List.filled(@joints.all.size, List<Joint>())
+  for number, joint in @joints.all { junctions[groups.find(number)].push(joint) }
+  junctions
+}
+
 fn Repairer.note_ends_left_apart(edit self) {
   for end in @all_ends() {
     for pass in @passes_near(@position(end)) {
@@ -237,7 +283,7 @@ fn Repairer.note_crossings(edit self) {
 }
 
 fn Repairer.note(edit self, outcome: Outcome, a: Spot, b: Spot, points: [Text] = []) {
-  features = [a, b].map(spot => "pipe {@survey.lines[spot.line].id}") + points
+  features = [a, b].map(spot => @survey.lines[spot.line].label()) + points
   @findings.push(Finding { outcome, position: @position(a), features, gap_m: @gap(a, b) })
 }
 

@@ -38,6 +38,8 @@ pub fn Point.label(self) -> Text {
   }
 }
 
+pub fn Line.label(self) -> Text { "pipe {@id}" }
+
 // A valve or a pump that names its line can't be in any other.
 pub fn Point.can_sit_on(self, line: Line) -> Bool {
   :device(_, some(line_id)) = @item else return true
