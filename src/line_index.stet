@@ -12,7 +12,18 @@ pub data Pass {
   gap_m: F64,
 }
 
-data Segment { line: Size, from: Vec2<F64>, to: Vec2<F64>, from_station: F64, to_station: F64 }
+// The way from a spot on one line to a spot on another, at least one of which is an end.
+pub data Gap { from: Spot, to: Spot, width_m: F64 }
+
+data Segment {
+  line: Size,
+  from: Vec2<F64>,
+  to: Vec2<F64>,
+  from_station: F64,
+  to_station: F64,
+  is_last: Bool,
+}
+
 data Bounds { low: Vec2<F64>, high: Vec2<F64> }
 
 // A binary tree that's laid out in a list. The middle segment of a range is its root, and the
@@ -21,21 +32,13 @@ pub type LineIndex { segments: List<Segment>, bounds: List<Bounds> }
 
 pub fn LineIndex.new(lines: [Polyline]) -> LineIndex {
   var segments = List<Segment>()
-  for line, shape in lines {
-    for at in 1..shape.vertices.size {
-      segments.push(Segment {
-        line,
-        from: shape.vertices[at - 1].position,
-        to: shape.vertices[at].position,
-        from_station: shape.stations[at - 1],
-        to_station: shape.stations[at],
-      })
-    }
-  }
+  for line, shape in lines { segments.append(segments_of(line, shape)) }
+  index_of(segments)
+}
 
-  var bounds = segments.map(segment => segment.bounds())
-  arrange(edit segments, edit bounds)
-  LineIndex { segments, bounds }
+// An index of some of the same lines, which keep their numbers.
+pub fn LineIndex.only(self, is_kept: fn(Size) -> Bool) -> LineIndex {
+  index_of(@segments.filter(segment => is_kept(segment.line)))
 }
 
 // The passes that come within `reach_m` of a position, nearest first.
@@ -89,6 +92,45 @@ pub fn LineIndex.crossings_near(
     .flat_map(own => others.filter_map(other => own.intersection(other)))
 }
 
+// The narrowest gap from a line that isn't in the index to one that is, if any is within reach.
+pub fn LineIndex.narrowest_gap(self, line: Size, shape: Polyline, reach_m: F64) -> Gap? {
+  var search = GapSearch { reach_m }
+  for segment in segments_of(line, shape) { search.visit(segment, @segments, @bounds) }
+  search.narrowest
+}
+
+// The reach shrinks to each gap that's found, so few segments are visited however many are near.
+type GapSearch { reach_m: F64, narrowest: Gap? = none }
+
+fn GapSearch.visit(edit self, own: Segment, segments: [Segment], bounds: [Bounds]) {
+  if segments.is_empty() or own.distance_to_tree(bounds) > @reach_m { return }
+  middle = segments.size / 2
+  for gap in own.gaps_to(segments[middle]) {
+    if gap.width_m <= @reach_m { self = GapSearch { reach_m: gap.width_m, narrowest: gap } }
+  }
+
+  var halves = [(0, middle), (middle + 1, segments.size)]
+  halves.sort_by(((start, end)) => own.distance_to_tree(bounds[start..end]))
+  for (start, end) in halves { @visit(own, segments[start..end], bounds[start..end]) }
+}
+
+fn segments_of(line: Size, shape: Polyline) -> List<Segment> {
+  List.filled_by(shape.vertices.size - 1, at => Segment {
+    line,
+    from: shape.vertices[at].position,
+    to: shape.vertices[at + 1].position,
+    from_station: shape.stations[at],
+    to_station: shape.stations[at + 1],
+    is_last: at == shape.vertices.size - 2,
+  })
+}
+
+fn index_of(take segments: List<Segment>) -> LineIndex {
+  var bounds = segments.map(segment => segment.bounds())
+  arrange(edit segments, edit bounds)
+  LineIndex { segments, bounds }
+}
+
 fn arrange(edit segments: [Segment], edit bounds: [Bounds]) {
   var whole = (segments.first() else return).bounds()
   for segment in segments { whole = whole.including(segment.bounds()) }
@@ -121,6 +163,30 @@ fn Segment.closest_to(self, position: Vec2<F64>) -> Pass {
   run = @to - @from
   share = ((position - @from).dot(run) / run.length_squared()).clamp(0.0, 1.0)
   Pass { spot: @spot_at(share), gap_m: (@from.mix(@to, share) - position).length() }
+}
+
+fn Segment.gaps_to(self, other: Segment) -> List<Gap> {
+  back = other.gaps_from_ends(self).map(gap => Gap { ..gap, from: gap.to, to: gap.from })
+  @gaps_from_ends(other) + back
+}
+
+// The gaps to another segment from those of this one's ends that are also its line's.
+fn Segment.gaps_from_ends(self, other: Segment) -> List<Gap> {
+  var gaps = List<Gap>()
+  for (is_end, share, position) in [(@from_station == 0.0, 0.0, @from), (@is_last, 1.0, @to)] {
+    if not is_end { continue }
+    pass = other.closest_to(position)
+    gaps.push(Gap { from: @spot_at(share), to: pass.spot, width_m: pass.gap_m })
+  }
+
+  gaps
+}
+
+// No segment of the tree that has these bounds is nearer than this.
+fn Segment.distance_to_tree(self, bounds: [Bounds]) -> F64 {
+  whole = bounds.get(bounds.size / 2) else return F64.infinity()
+  own = @bounds()
+  (whole.low - own.high).max(own.low - whole.high).max(vec2(0.0, 0.0)).length()
 }
 
 fn Segment.intersection(self, other: Segment) -> (Spot, Spot)? {

@@ -33,3 +33,30 @@ test "finds what walking along every line finds" (drawn: List<[Corner; 3]>, cent
     }
   }
 }
+
+// The distance from the nearer end of one line to another line.
+fn distance_from_ends(from: Polyline, to: Polyline) -> F64 {
+  passes =
+    [0.0, from.length()].flat_map(end => LineIndex([to]).passes_near(from.at(end).position, 100.0))
+  passes.map(pass => pass.gap_m).min() else panic("every line is within 100 m")
+}
+
+test "finds the narrowest gap that measuring from every end finds" (
+  drawn: List<[Corner; 4]>,
+  own_corners: [Corner; 4],
+) {
+  own = line_of(own_corners) else return
+  lines = [own] + drawn.filter_map(corners => line_of(corners))
+  found = LineIndex(lines).only(line => line > 0).narrowest_gap(0, own, 2.9)
+  widths =
+    lines[1..].flat_map(other => [distance_from_ends(own, other), distance_from_ends(other, own)])
+  gap = found else {
+    expect widths.all(width => width > 2.9)
+    return
+  }
+
+  expect gap.width_m <= 2.9 and widths.min() == gap.width_m
+  expect gap.from.line == 0 and gap.to.line > 0
+  across = own.at(gap.from.station).position - lines[gap.to.line].at(gap.to.station).position
+  expect (across.length() - gap.width_m).abs() < 1e-9
+}
