@@ -12,7 +12,7 @@ This example has one block whose pipe stops 4 m short of the main, so it prints:
     Mapped:  17 junctions, 15 pipes, 27,155 liters a day
     Reduced: 12 junctions, 9 pipes, 27,155 liters a day
     Taps without a source: 1 of 6
-    Places to check in repairs.csv: 7
+    Places to check in repairs.csv: 8
     Warning: no tank is connected to 2 junctions, so the simulator may refuse the model
 
 | Option | Meaning |
@@ -65,7 +65,7 @@ Darcy-Weisbach can only be approximated in this form, with a fixed friction fact
 | pipe-map.csv | For each stretch of each old pipe, its new pipe or why it was left out. |
 | tap-map.csv | The junction that carries each tap's demand. |
 | unsupplied-taps.csv | The taps without a source, with the reason and the place. |
-| repairs.csv | Each gap that was closed, each junction of four or more ends with no fitting or tank, and each crossing, nearby end and point that was left apart. |
+| repairs.csv | Each gap that was closed, each junction of four or more ends with no fitting or tank, and each crossing, nearby end and point that was left apart. Each part with no tank has a row too, with its narrowest gap to a part that has one, if that's 50 m or less. |
 
 ## How far to trust it
 ### Proved

@@ -1,4 +1,5 @@
 // Builds the full network: places every point, and cuts the lines into pipes at their joints.
+import ./cut_off
 import ./elevation
 import ./equipment { Device, Tank }
 import ./joints { Joints }
@@ -68,7 +69,8 @@ pub fn assemble(survey: Survey, snap_m: F64) -> Assembled {
   proof joints.crossings_have_fittings(repaired.joints)
   var built = build(survey.lines, repaired.joints, seated)
   elevation.estimate_missing(edit built.network)
-  Assembled { network: built.network, findings: repaired.findings, plan: built.plan }
+  findings = repaired.findings + cut_off.findings(survey.lines, index, repaired.joints, seated)
+  Assembled { network: built.network, findings, plan: built.plan }
 }
 
 fn build(lines: [Line], joints: Joints, seated: [Seated]) -> Built {

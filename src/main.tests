@@ -20,7 +20,7 @@ test "the example camp" with scenarios {
       Mapped:  17 junctions, 15 pipes, 27,155 liters a day
       Reduced: 13 junctions, 10 pipes, 27,155 liters a day
       Taps without a source: 1 of 6
-      Places to check in repairs.csv: 7
+      Places to check in repairs.csv: 8
       Warning: no tank is connected to 2 junctions, so the simulator may refuse the model
 
       """
@@ -247,5 +247,33 @@ test "four ends that meet are listed, unless there's a fitting" with scenarios {
 
     fitting = feature("cross", "Point", "50,0", `"kind": "fitting"`)
     expect run_in_meters(map + [fitting]) == CommandResult { stdout: "{summary} 0\n" }
+  })
+}
+
+test "each part with no tank is listed, with its gap if that's near" with scenarios {
+  with_tool(() => {
+    map = [
+      pipe("main", "0,0", "100,0"),
+      tank("K", "0,0"),
+      tap("a", "100,0"),
+      pipe("b", "50,4", "50,40"),
+      pipe("b2", "50,40", "90,40"),
+      tap("t", "90,40"),
+      pipe("far", "300,0", "340,0"),
+      tap("f", "340,0"),
+    ]
+    stdout = """
+      Mapped:  6 junctions, 4 pipes, 3,000 liters a day
+      Reduced: 5 junctions, 3 pipes, 3,000 liters a day
+      Taps without a source: 2 of 3
+      Places to check in repairs.csv: 2
+      Warning: no tank is connected to 4 junctions, so the simulator may refuse the model
+
+      """
+    expect run_in_meters(map) == CommandResult { stdout }
+    expect saved_repairs() == [
+      "cut off from every tank,pipe b + pipe main,4.00,50.000,4.000",
+      "cut off from every tank,pipe far,,300.000,0.000",
+    ]
   })
 }

@@ -10,5 +10,6 @@ grep -qF 'Reduced: 12 junctions, 9 pipes, 27,155 liters a day' summary
 for name in hill-tank block-a-valve booster; do grep -q "^$name " model/model.inp; done
 grep -q '^school,.*trimmed dead end' model/pipe-map.csv
 grep -q 'crossing not joined.*pipe main-2 + pipe clinic' model/repairs.csv
+grep -q 'cut off from every tank.*pipe new-block + pipe main-2.*4\.00' model/repairs.csv
 grep -q '^new-1,4000,' model/unsupplied-taps.csv
 "$PROGRAM" --help | grep -q usage

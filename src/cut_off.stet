@@ -1,0 +1,70 @@
+// Finds the parts of the network that have no tank, and where each is probably broken off.
+import graph
+import ./joints { Joints }
+import ./line_index { Gap, LineIndex, Spot }
+import ./repair { Finding }
+import ./seating { Seated }
+import ./survey { Line }
+
+// A wider gap than this isn't worth pointing to.
+const widest_gap_m = 50.0
+
+// A line of a part that has no tank, and the narrowest gap from it to a part that has one.
+data Break { line: Size, gap: Gap? }
+
+// One finding for each part that has pipes and no tank.
+pub fn findings(
+  lines: [Line],
+  index: LineIndex,
+  joints: Joints,
+  seated: [Seated],
+) -> List<Finding> {
+  tank_lines =
+    seated.filter_map(entry => if entry.point.item is :tank(_) { entry.seat?.line } else { none })
+  breaks_by_part(lines, index, parts_of(joints), tank_lines).map((_, found) => found.finding(lines))
+}
+
+// The number of each line's part. A valve or a pump is inside a line, so it never divides a part.
+fn parts_of(joints: Joints) -> List<Size> {
+  var parts = graph.UnionFind()
+  for joint in joints.all {
+    spots = joint.spots()
+    for spot in spots { _ = parts.union(spots[0].line, spot.line) }
+  }
+
+  parts.labels(joints.marks.size)
+}
+
+fn breaks_by_part(
+  lines: [Line],
+  index: LineIndex,
+  parts: [Size],
+  tank_lines: [Size],
+) -> Map<Size, Break> {
+  fed_parts = Set.of(tank_lines.map(line => parts[line]))
+  var breaks = Map<Size, Break>()
+  if parts.all(part => fed_parts.has(part)) { return breaks }
+
+  fed_lines = index.only(line => fed_parts.has(parts[line]))
+  for line, part in parts {
+    if fed_parts.has(part) { continue }
+    found = Break { line, gap: fed_lines.narrowest_gap(line, lines[line].shape, widest_gap_m) }
+    if breaks.get(part) is some(best) and best.width_m() <= found.width_m() { continue }
+    breaks[part] = found
+  }
+
+  breaks
+}
+
+fn Break.width_m(self) -> F64 { @gap?.width_m else F64.infinity() }
+
+fn Break.finding(self, lines: [Line]) -> Finding {
+  var features: List<Text> = [lines[@line].label()]
+  if @gap is some(gap) { features.push(lines[gap.to.line].label()) }
+  Finding {
+    outcome: :cut_off,
+    position: lines[@line].shape.at(@gap?.from.station else 0.0).position,
+    features,
+    gap_m: @gap?.width_m,
+  }
+}
