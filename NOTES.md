@@ -8,6 +8,9 @@
 - **Should other ties be refused too?** A loose end that's exactly as near to two lines joins the
   one that's read first. A valve that's equally near two pieces of one pipe sits on the first.
   Either can still decide a tap's supply.
+- **Must a valve's pipe survive trimming?** "In a pipe" is taken to mean that it cuts a mapped one.
+  Short dead ends beside it are still trimmed, so a valve on a scrap of pipe can be left with none
+  in model.inp. If the scrap has no tank, it has its row in repairs.csv.
 
 ## Rules that must always hold
 1. The model's total daily demand is the map's, to the liter.

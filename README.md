@@ -70,8 +70,8 @@ Darcy-Weisbach can only be approximated in this form, with a fixed friction fact
 ## How far to trust it
 ### Proved
 These hold for every map that has been read, in every run that finishes. The claims are on `convert`,
-`assemble` and `simplify`, and in src/main.stet. src/rules.stet and src/plan.stet define most
-of their terms. The full network is the one before simplifying.
+`assemble` and `simplify`, and in src/main.stet and src/cut_off.stet. src/rules.stet and
+src/plan.stet define most of their terms. The full network is the one before simplifying.
 
 | What's proved | Where the proof stops |
 |-|-|
@@ -81,6 +81,7 @@ of their terms. The full network is the one before simplifying.
 | Every valve and pump cuts a line within its reach, and the one that it names if it names one. At that place, the only way on along the line is through it. | Choosing the line, which way a pump faces, and that no closed gap leads round it are only tested. |
 | A tap starts on a line within its reach, if there is one. Simplifying moves it only along plain pipes, and never past a valve or a pump. | Which of those lines it starts on is only tested, as is which side of a nearby valve a tap or a branch starts on. |
 | Simplifying takes no tap's source away, and gives none a source. The table that's saved as unsupplied-taps.csv has exactly the taps with no route from a tank in the reduced network. | Its reasons and places, and turning it into CSV, are only tested. |
+| The lines are grouped into exactly the parts that their joints connect. Given the lines that have tanks, each part with none is picked out once, by one of its own lines, and no other part is. | Collecting the tanks' lines, measuring the gap and writing the `cut off from every tank` row are only tested. |
 | Before simplifying, the pipes cover every line from end to end. | Tracing them through simplifying to pipe-map.csv is only tested. |
 | The reduced network is within `--max-junctions`, and a limit that the full network already meets is never refused. | That a tighter limit is met whenever trimming and combining can meet it is only tested. |
 | The command saves only the files that the conversion returned, so nothing is written for a map or a limit that's refused. | The saving itself is only tested. |
@@ -98,8 +99,9 @@ Besides what the table names:
 - That a clear map is accepted, and that an unclear one is refused.
 - That combined pipes lose the same head.
 - That names in model.inp are unique, and that a tank has its node to itself.
-- Converting coordinates, estimating elevations, and the summary and repairs.csv.
+- Converting coordinates, estimating elevations, and the summary and the rest of repairs.csv.
 
 src/convert.tests reads the files back for generated, roughly drawn maps whose connections are
 known. test/large_camp.py does so for a map of 62,500 lines, which takes about a second to convert.
+test/broken_camp.py checks the rows for 19,600 parts with no tank, which take no longer.
 No test loads a model into EPANET itself.

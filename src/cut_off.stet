@@ -26,10 +26,24 @@ pub fn findings(
 
 // The number of each line's part. A valve or a pump is inside a line, so it never divides a part.
 fn parts_of(joints: Joints) -> List<Size> {
+  claim numbers_parts(joints, result)
+
   var parts = graph.UnionFind()
-  for joint in joints.all {
+  for done, joint in joints.all {
+    invariant keeps_zones(joints, parts)
+    invariant every earlier in joints.all[..done] {
+      are_merged(parts, earlier.ends + earlier.sides)
+    }
+
     spots = joint.spots()
-    for spot in spots { _ = parts.union(spots[0].line, spot.line) }
+    for at, spot in spots {
+      invariant keeps_zones(joints, parts) and are_merged(parts, spots[..at])
+      invariant every earlier in joints.all[..done] {
+        are_merged(parts, earlier.ends + earlier.sides)
+      }
+
+      _ = parts.union(spots[0].line, spot.line)
+    }
   }
 
   parts.labels(joints.marks.size)
@@ -41,6 +55,13 @@ fn breaks_by_part(
   parts: [Size],
   tank_lines: [Size],
 ) -> Map<Size, Break> {
+  // Just the parts that have no tank are listed, each by one of its own lines.
+  claim every part in parts {
+    result.has(part) == every line in tank_lines { parts[line] != part }
+  }
+
+  claim every part, found in result { parts.get(found.line) == part }
+
   fed_parts = Set.of(tank_lines.map(line => parts[line]))
   var breaks = Map<Size, Break>()
   if parts.all(part => fed_parts.has(part)) { return breaks }
@@ -66,5 +87,45 @@ fn Break.finding(self, lines: [Line]) -> Finding {
     position: lines[@line].shape.at(@gap?.from.station else 0.0).position,
     features,
     gap_m: @gap?.width_m,
+  }
+}
+
+// No joint leads into or out of this set of lines.
+spec fn is_closed(joints: Joints, zone: Set<Size>) -> Bool {
+  every joint in joints.all {
+    every a in joint.ends + joint.sides {
+      every b in joint.ends + joint.sides { zone.has(a.line) == zone.has(b.line) }
+    }
+  }
+}
+
+// Lines that share a joint have the same number, and lines that have the same number are connected.
+spec fn numbers_parts(joints: Joints, parts: [Size]) -> Bool {
+  parts.size == joints.marks.size
+    and (every joint in joints.all {
+      every a in joint.ends + joint.sides {
+        every b in joint.ends + joint.sides { parts.get(a.line) == parts.get(b.line) }
+      }
+    })
+    and every zone: Set<Size> {
+      if is_closed(joints, zone) {
+        every line, part in parts { zone.has(line) == zone.has(part) }
+      }
+    }
+}
+
+spec fn are_merged(parts: graph.UnionFind, spots: [Spot]) -> Bool {
+  every spot in spots {
+    parts.smallest_in_set(spot.line) == parts.smallest_in_set(spots[0].line)
+  }
+}
+
+spec fn keeps_zones(joints: Joints, parts: graph.UnionFind) -> Bool {
+  every zone: Set<Size> {
+    every line: Size {
+      if is_closed(joints, zone) {
+        Size.of(parts.smallest_in_set(line)) is some(root) and zone.has(root) == zone.has(line)
+      }
+    }
   }
 }
