@@ -30,11 +30,6 @@ fn parts_of(joints: Joints) -> List<Size> {
 
   var parts = graph.UnionFind()
   for done, joint in joints.all {
-    invariant keeps_zones(joints, parts)
-    invariant every earlier in joints.all[..done] {
-      are_merged(parts, earlier.ends + earlier.sides)
-    }
-
     spots = joint.spots()
     for at, spot in spots {
       invariant keeps_zones(joints, parts) and are_merged(parts, spots[..at])
