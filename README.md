@@ -78,7 +78,7 @@ src/plan.stet define most of their terms. The full network is the one before sim
 | The demands in the text of model.inp's junction table add up to exactly the map's. | Reading each tap's liters from GeoJSON is only tested. |
 | Every tank, pump, valve and tap is in the reduced network, with its properties. | Their rows in the files are only tested, as are the pipes'. |
 | Before simplifying, two lines both run on through a joint only if one of the map's fittings has it within reach, and only the mapped lines lead from one joint to another. Simplifying connects nothing by plain pipes that wasn't already. | What's within reach is only tested. So is which line an end is joined to, and so whether a pipe that's drawn in two pieces crosses another or branches from it. |
-| Every valve and pump cuts a line within its reach, and the one that it names if it names one. At that place, the only way on along the line is through it. | Choosing the line, which way a pump faces, and that no closed gap leads round it are only tested. |
+| Before simplifying, every valve and pump cuts a line within its reach, and the one that it names if it names one. At that place, the only way on along the line is through it. | Choosing the line, which way a pump faces, and that no closed gap leads round it are only tested. |
 | A tap starts on a line within its reach, if there is one. Simplifying moves it only along plain pipes, and never past a valve or a pump. | Which of those lines it starts on is only tested, as is which side of a nearby valve a tap or a branch starts on. |
 | Simplifying takes no tap's source away, and gives none a source. The table that's saved as unsupplied-taps.csv has exactly the taps with no route from a tank in the reduced network. | Its reasons and places, and turning it into CSV, are only tested. |
 | The lines are grouped into exactly the parts that their joints connect. Given the lines that have tanks, each part with none is picked out once, by one of its own lines, and no other part is. | Collecting the tanks' lines, measuring the gap and writing the `cut off from every tank` row are only tested. |
