@@ -1,16 +1,7 @@
 # Notes
 
 ## Open questions
-- **Should a tap in the middle of a gap close it?** If it's equally near a branch's loose end and
-  the main, repairing still takes the pipe that's read first as its own. With the main first, the
-  gap is closed and the map is accepted. With the branch first, the gap stays open and the map is
-  refused. A tank there does the same.
-- **Should other ties be refused too?** A loose end that's exactly as near to two lines joins the
-  one that's read first. A valve that's equally near two pieces of one pipe sits on the first.
-  Either can still decide a tap's supply.
-- **Must a valve's pipe survive trimming?** "In a pipe" is taken to mean that it cuts a mapped one.
-  Short dead ends beside it are still trimmed, so a valve on a scrap of pipe can be left with none
-  in model.inp. If the scrap has no tank, it has its row in repairs.csv.
+None.
 
 ## Rules that must always hold
 1. The model's total daily demand is the map's, to the liter.
@@ -25,6 +16,11 @@
    map already meets is never refused.
 8. Every part with pipes and no tank has exactly one `cut off from every tank` row in repairs.csv,
    and no other part has one.
+9. With `--max-shift`, no model is written in which a supplied tap's pressure has shifted by more
+   than that. The bound alone never causes a refusal, and the number of junctions that a refusal
+   gives can be asked for.
+10. Each pressure that's reported is right to 1 cm, and the model's are those of model.inp as it's
+    written.
 
 ## Other rules that a user would notice
 Repairing:
@@ -39,7 +35,10 @@ Repairing:
   nearer to it than to each other. Otherwise they're one pipe passing by.
 - A gap isn't closed if the pipes already lead round it within four snap distances.
 - A closed gap adds nothing to a pipe's length.
-- A point sits on the nearest line.
+- A point sits on the nearest line. A valve that's equally near two pieces of one pipe sits on the
+  one that's read first.
+- A tap or a tank that's exactly in the middle of a branch's gap belongs to the pipe that's read
+  first. With the main first, the gap is closed. With the branch first, the map is refused.
 - A map is refused if a tap or a tank has a pipe within reach and is as near to another, to within
   1 cm, unless the repaired pipes lead from the one spot to the other within four snap distances,
   through no valve or pump. One that's at either spot is in the way. Two parts of one pipe count
@@ -71,6 +70,8 @@ repairs.csv:
 
 Simplifying:
 - A dead end is measured from its farthest tip, so a long one isn't trimmed away piece by piece.
+- Short dead ends beside a valve or a pump are trimmed too, so one on a scrap of pipe can be left
+  with none in model.inp. It's "in a pipe" if it cuts a mapped one.
 - A chain's equivalent has the total length, and a parallel run's has the longer length. Each has
   the roughness of the longer part, and whatever diameter gives the same resistance.
 - To meet a limit, the taps that would move the fewest liter-meters go first, to the nearer
@@ -78,6 +79,22 @@ Simplifying:
   long dead ends always stay.
 - A pipe that returns to its own junction with nothing on it carries no flow, and is left out. A
   ring that's drawn in several pieces becomes a dead end instead.
+
+Pressures:
+- `coefficient` is read only with `--peak`, so a bad one doesn't stop other runs.
+- A junction whose elevation is unknown counts as being at 0, as it's written.
+- Past twice its duty flow, a pump takes head away, as its curve says. One with no supply at its
+  inlet carries nothing.
+- Where nothing is drawn behind pumps, the head is the highest that one of them gives at no flow.
+- Flows count as unsolved if the heads are too large to be worked out to 1 mm.
+- A shift is worked out before the two pressures are rounded, so the columns may differ by 0.01.
+
+With `--max-shift`:
+- A shift is compared with the bound to a thousandth of a millimeter, and may equal it.
+- Steps are tried in the usual order, and each is taken if all taps are then within the bound. A
+  move to the farther neighbor takes its turn by its own liter-meters.
+- Steps that were passed over are tried again until none can be taken or the limit is met.
+- If rounding the numbers in model.inp would break the bound, they're written with more places.
 
 The model:
 - Parts with no tank stay in it, so the simulator may refuse it until the map is mended.
