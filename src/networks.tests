@@ -60,3 +60,65 @@ pub const hazen_williams = Formula {
   diameter_exponent: 4.871,
   roughness_exponent: -1.852,
 }
+
+// A network on rough ground, with pipes of many sizes, loops and up to three tanks. The tree hangs
+// each node from an earlier one, often by a pipe that's short enough to trim. As on a map, each
+// valve has a pipe behind it.
+pub data Camp {
+  tree: [(SmallNode, Run); 9],
+  more_runs: [(SmallNode, SmallNode, Run)?; 4],
+  decimeters_up: [u8; 10],
+  liters: [u16?; 10],
+  more_tanks: [(SmallNode, i8)?; 2],
+}
+
+data Run { is_short: Bool, centimeters: u16, diameter: Diameter, fitted: Fitted? }
+type Fitted = valve(loss_coefficient: u8) | closed_valve
+
+table Diameter | mm: F64 {
+  medium       | 50.0
+  thin         | 20.0
+  wide         | 110.0
+  huge         | 900.0
+}
+
+pub fn Camp.network(self) -> Network {
+  var parts: List<Part> = [:tank(0)]
+  for (node, _) in @more_tanks.filter_map(tank => tank) { parts.push(:tank(node)) }
+  for node, demand in @liters {
+    if demand is some(liters) { parts.push(:tap(node, liters)) }
+  }
+
+  var built = network_of(parts)
+  for node, up in @decimeters_up { built.nodes[node].elevation_m = F64(up) / 10.0 }
+  for (node, rise) in @more_tanks.filter_map(tank => tank) {
+    if edit built.tanks.first_where(placed => placed.node == node) is some(placed) {
+      placed.tank.elevation_m += F64(rise) / 4.0
+    }
+  }
+
+  for at, (parent, run) in @tree { run.lay(edit built, parent % (at + 1), at + 1) }
+  for (from, to, run) in @more_runs.filter_map(run => run) { run.lay(edit built, from, to) }
+  built
+}
+
+fn Run.lay(self, edit built: Network, from: Size, to: Size) {
+  id = "{built.pipes.size}"
+  var start = from
+  if @fitted is some(fitted) {
+    start = built.nodes.size
+    built.nodes.push(built.nodes[from])
+    built.devices.push(between(from, start, match fitted {
+      :valve(loss) => Device { id, mechanism: :valve(Valve { loss_coefficient: F64(loss) }) }
+      :closed_valve => Device { id, mechanism: :valve(Valve {}), is_closed: true }
+    }))
+  }
+
+  length_m = 0.01 + F64(@centimeters % if @is_short { 1200 } else { 30_000 }) / 100.0
+  built.pipes.push(Pipe {
+    from: start,
+    to,
+    dimensions: Dimensions { length_m, diameter_mm: @diameter.mm, roughness: 140.0 },
+    stretches: [Stretch { line_id: id, from_m: 0.0, to_m: length_m }],
+  })
+}

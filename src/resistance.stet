@@ -9,7 +9,7 @@ pub data Dimensions { length_m: F64, diameter_mm: F64, roughness: F64 }
 //
 //     length * flow^flow_exponent * roughness^roughness_exponent / diameter^diameter_exponent
 //
-// The constant factor and the units cancel out when pipes are compared, so they aren't needed.
+// The constant factor and the units cancel out when pipes are compared, so only pressures need them.
 pub data Formula {
   headloss: Text,  // The simulator's name for the formula.
   flow_exponent: F64,
@@ -31,6 +31,11 @@ pub fn read_formula(source: [u8]) -> Formula {
     diameter_exponent: fields.number(document.at("diameter_exponent"), 2.0, 8.0),
     roughness_exponent: fields.number(document.at("roughness_exponent"), -3.0, 3.0),
   }
+}
+
+// What the formula gives for a flow of 1, with the length and the diameter in meters.
+pub fn Formula.at_unit_flow(self, pipe: Dimensions) -> F64 {
+  @resistance(pipe) * F64(1000).pow(@diameter_exponent)
 }
 
 // The same flow passes through both pipes, so their head losses add up.
