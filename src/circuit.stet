@@ -10,8 +10,8 @@ const gravity = 9.81
 // Taps draw `factor` times their average flow, and `coefficient` turns the formula into meters.
 pub data Peak { formula: Formula, coefficient: F64, factor: F64 }
 
-// A pipe or an open valve. It loses `resistance * flow^exponent`.
-pub data Link { from: Size, to: Size, resistance: F64, exponent: F64 }
+// A pipe, an open valve or an open pump. It loses `resistance * flow^exponent`, less `lift_m`.
+pub data Link { from: Size, to: Size, resistance: F64, exponent: F64, lift_m: F64 = 0.0 }
 
 // Nodes keep their positions in the network. One that has no supply has no links and no demand.
 pub data Circuit { links: List<Link>, demands: List<F64>, tank_heads: Map<Size, F64> }
@@ -45,17 +45,26 @@ pub fn Peak.flow_of(self, liters_per_day: Liters) -> F64 {
 }
 
 fn device_link(placed: PlacedDevice) -> Link {
-  :valve(valve) = placed.device.mechanism else panic("pumps aren't solved yet")
-  area = pi * (placed.diameter_mm / 2000.0).powi(2)
-  resistance = valve.loss_coefficient / (2.0 * gravity * area * area)
-  Link { from: placed.from, to: placed.to, resistance, exponent: 2.0 }
+  (resistance, lift_m) = match placed.device.mechanism {
+    :valve(valve) => {
+      area = pi * (placed.diameter_mm / 2000.0).powi(2)
+      (valve.loss_coefficient / (2.0 * gravity * area * area), 0.0)
+    }
+    :pump(pump) => (pump.head_m / 3.0 / (pump.flow_lps / 1000.0).powi(2), pump.head_m * 4.0 / 3.0)
+  }
+
+  Link { from: placed.from, to: placed.to, resistance, exponent: 2.0, lift_m }
 }
+
+pub fn Link.is_pump(self) -> Bool { @lift_m > 0.0 }
 
 pub fn Link.friction(self, flow: F64) -> F64 {
   (@resistance * flow.abs().pow(@exponent)).copysign(flow)
 }
 
-pub fn Link.other_end(self, node: Size) -> Size { if node == @from { @to } else { @from } }
+pub fn Link.other_end(self, node: Size) -> Size {
+  if node == @from { @to } else { @from }
+}
 
 // For each node, the links that end at it.
 pub fn Circuit.links_at_nodes(self) -> List<List<Size>> {

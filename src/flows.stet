@@ -9,7 +9,7 @@ import ./star_mesh { Mesh, Weights }
 
 const settled_m = 1e-8    // Improving stops at this error.
 const tolerable_m = 1e-3  // With a larger one, there's no answer.
-const max_steps = 200     // Real networks take about ten.
+const max_steps = 200     // Real networks take about ten, and a few more for each pump.
 
 // Newton's method divides by each link's slope, which is 0 with no flow or no resistance. These
 // floors affect only how fast it converges.
@@ -22,6 +22,9 @@ pub type Estimate {
   pub readonly heads: List<F64>,
   flows: List<F64>,
   frictions: List<F64>,  // The head that each link loses at its flow.
+  // The pumps that stand still, since they'd run backward. Water can reach every node without them,
+  // so where nothing is drawn, the head is that of a pump that leads there.
+  stalled: Set<Size> = Set(),
   tree: List<Branch>,
   imbalance_m: F64 = 0.0,
   rounding_m: F64 = 0.0,  // What floating point may hide, at heads of this size.
@@ -30,7 +33,7 @@ pub type Estimate {
 // The link by which a node hangs from a tank, or from a node that's earlier in the tree.
 data Branch { node: Size, link: Size }
 
-pub type Solver { circuit: Circuit, links_at: List<List<Size>>, mesh: Mesh }
+pub type Solver { circuit: Circuit, links_at: List<List<Size>>, pumps: List<Size>, mesh: Mesh }
 
 // The circuit with each link's curve replaced by a straight line.
 data Linear { conductances: List<F64>, weights: Weights }
@@ -47,14 +50,24 @@ pub fn Solver.new(take circuit: Circuit) -> Solver {
   grounded =
     List.filled_by(ground, node => if circuit.tank_heads.has(node) { ground } else { Size(node) })
   ends = circuit.links.map(link => (grounded[link.from], grounded[link.to]))
-  Solver { links_at: circuit.links_at_nodes(), mesh: Mesh(ground + 1, ground, ends), circuit }
+  var pumps = List<Size>()
+  for at, link in circuit.links {
+    if link.is_pump() { pumps.push(at) }
+  }
+
+  Solver {
+    links_at: circuit.links_at_nodes(),
+    pumps,
+    mesh: Mesh(ground + 1, ground, ends),
+    circuit,
+  }
 }
 
 pub fn Solver.solve(self) -> Estimate {
   claim if succeeds { result.error_m() <= tolerable_m }
 
   var estimate = @first_estimate()
-  for _ in 0..max_steps {
+  for _ in 0..max_steps + 10 * @pumps.size {
     if estimate.is_settled() { break }
     @improve(edit estimate)
   }
@@ -70,7 +83,7 @@ fn Solver.first_estimate(self) -> Estimate {
     heads: List.filled_by(@circuit.demands.size, node => @circuit.tank_heads.get(node) else 0.0),
     flows: nothing,
     frictions: nothing,
-    tree: @grow_tree(),
+    tree: @grow_tree(Set()),
   }
 
   var flows = copy nothing
@@ -87,7 +100,7 @@ fn Solver.first_estimate(self) -> Estimate {
 }
 
 // The tree takes the links that resist least, since it makes up for rounding in the other flows.
-fn Solver.grow_tree(self) -> List<Branch> {
+fn Solver.grow_tree(self, stalled: Set<Size>) -> List<Branch> {
   var tree = List<Branch>(), is_reached = List.filled(@links_at.size, false)
   var queue = Heap<(F64, Size, Size?)>()
   for tank, _ in @circuit.tank_heads { queue.push((-1.0, tank, none), (a, b) => a.0 < b.0) }
@@ -97,9 +110,11 @@ fn Solver.grow_tree(self) -> List<Branch> {
     for at in @links_at[node] {
       link = @circuit.links[at]
       onward = link.other_end(node)
-      if not is_reached[onward] {
-        queue.push((link.resistance, onward, at), (a, b) => a.0 < b.0)
+      if is_reached[onward] or (link.is_pump() and (node == link.to or stalled.has(at))) {
+        continue
       }
+
+      queue.push((link.resistance, onward, at), (a, b) => a.0 < b.0)
     }
   }
 
@@ -132,13 +147,15 @@ fn Solver.set_flows(self, edit estimate: Estimate, take flows: List<F64>) {
 }
 
 fn Estimate.imbalance(self, link: Link, at: Size) -> F64 {
-  @frictions[at] - (@heads[link.from] - @heads[link.to])
+  @frictions[at] - link.lift_m - (@heads[link.from] - @heads[link.to])
 }
 
 fn Solver.measure(self, edit estimate: Estimate) {
   var imbalance_m = 0.0, heads_m = 0.0
   for at, link in @circuit.links {
-    imbalance_m += estimate.imbalance(link, at).abs()
+    imbalance = estimate.imbalance(link, at)
+    is_held_back = link.is_pump() and imbalance > 0.0 and estimate.stalled.has(at)
+    if not is_held_back { imbalance_m += imbalance.abs() }
     heads_m += estimate.heads[link.from].abs() + estimate.heads[link.to].abs()
   }
 
@@ -150,6 +167,7 @@ fn Solver.measure(self, edit estimate: Estimate) {
 // the step from overshooting.
 fn Solver.linearize(self, estimate: Estimate) -> Linear {
   conductances = List.filled_by(@circuit.links.size, at => {
+    if estimate.stalled.has(at) { return 0.0 }
     link = @circuit.links[at]
     friction =
       max(estimate.frictions[at].abs(), estimate.imbalance(link, at).abs()) + least_friction_m
@@ -179,6 +197,70 @@ fn Solver.improve(self, edit estimate: Estimate) {
 
   @meet_demands(edit flows, estimate.tree)
   for node, edit head in estimate.heads { head += rises[node] }
-  @set_flows(edit estimate, flows)
+  @advance(edit estimate, flows)
+}
+
+// Takes the flows toward a target, but not past where a pump stalls, and not far past the best
+// point on the way. Steps that overshoot could stall and restart the same pumps for ever.
+fn Solver.advance(self, edit estimate: Estimate, target: [F64]) {
+  start = estimate.flows
+  changes = List.filled_by(start.size, at => target[at] - start[at])
+  pull = @pull_along(estimate, changes)
+  var stall = @first_stall(estimate, target)
+  var fraction = stall?.fraction else 1.0
+  loop {
+    var flows = List.filled_by(start.size, at => start[at] + fraction * changes[at])
+    if stall is some(found) { flows[found.pump] = 0.0 }
+    @set_flows(edit estimate, flows)
+    is_overshot = pull > 0.0 and @pull_along(estimate, changes) < -pull / 4.0
+    if not is_overshot or fraction < F64.epsilon() { break }
+    fraction /= 2.0
+    stall = none
+  }
+
+  if stall is some(found) {
+    estimate.stalled.add(found.pump)
+    estimate.tree = found.tree
+  }
+
   @measure(edit estimate)
+  if stall is none { @restart_pumps(edit estimate) }
+}
+
+// How strongly the imbalances favor these changes in the flows. It's 0 at the best point.
+fn Solver.pull_along(self, estimate: Estimate, changes: [F64]) -> F64 {
+  var pull = 0.0
+  for at, link in @circuit.links { pull -= changes[at] * estimate.imbalance(link, at) }
+  pull
+}
+
+// A pump's flow comes to 0 after this fraction of a step. The tree does without it.
+data Stall { pump: Size, fraction: F64, tree: List<Branch> }
+
+// A pump that's the only way to some nodes is left running. It carries their demand and whatever
+// other pumps take from them, so it can't run backward unless one of those does.
+fn Solver.first_stall(self, estimate: Estimate, flows: [F64]) -> Stall? {
+  reversals = @pumps.filter(pump => flows[pump] < 0.0).map(pump => {
+    before = max(estimate.flows[pump], 0.0)
+    (before / (before - flows[pump]), pump)
+  })
+
+  for (fraction, pump) in reversals.sorted_by(reversal => reversal.0) {
+    tree = @grow_tree(Set.of(estimate.stalled.keys() + [pump]))
+    if tree.size == estimate.tree.size { return Stall { pump, fraction, tree } }
+  }
+
+  none
+}
+
+// Restarts the stalled pumps that would push water forward, however the other links settle.
+fn Solver.restart_pumps(self, edit estimate: Estimate) {
+  pushes = Map.of(estimate.stalled.keys(), pump => {
+    (pump, max(-estimate.imbalance(@circuit.links[pump], pump), 0.0))
+  })
+
+  unsettled_m = estimate.imbalance_m - pushes.values().sum()
+  for pump, push in pushes {
+    if push > 0.0 and push > 2.0 * unsettled_m { _ = estimate.stalled.swap_remove(pump) }
+  }
 }

@@ -63,7 +63,7 @@ pub const hazen_williams = Formula {
 
 // A network on rough ground, with pipes of many sizes, loops and up to three tanks. The tree hangs
 // each node from an earlier one, often by a pipe that's short enough to trim. As on a map, each
-// valve has a pipe behind it.
+// valve and pump has a pipe behind it.
 pub data Camp {
   tree: [(SmallNode, Run); 9],
   more_runs: [(SmallNode, SmallNode, Run)?; 4],
@@ -72,14 +72,15 @@ pub data Camp {
   more_tanks: [(SmallNode, i8)?; 2],
 }
 
-data Run { is_short: Bool, centimeters: u16, diameter: Diameter, fitted: Fitted? }
-type Fitted = valve(loss_coefficient: u8) | closed_valve
+pub data Run { is_short: Bool, centimeters: u16, diameter: Diameter, fitted: Fitted? }
+pub type Fitted = valve(loss_coefficient: u8) | closed_valve | pump(Duty)
+pub data Duty { deciliters_per_second: u8, head_m: u8, is_reversed: Bool }
 
-table Diameter | mm: F64 {
-  medium       | 50.0
-  thin         | 20.0
-  wide         | 110.0
-  huge         | 900.0
+pub table Diameter | mm: F64 {
+  medium           | 50.0
+  thin             | 20.0
+  wide             | 110.0
+  huge             | 900.0
 }
 
 pub fn Camp.network(self) -> Network {
@@ -102,13 +103,38 @@ pub fn Camp.network(self) -> Network {
   built
 }
 
+// Puts a pump in each of the pipes that close loops, and in those of the tree that have a duty.
+pub fn Camp.with_pumps(take self, in_tree: [Duty?; 9], in_loops: [Duty; 4]) -> Camp {
+  for at, given in in_tree {
+    if given is some(duty) {
+      @tree[at].1.fitted = :pump(Duty { ..duty, is_reversed: false })
+    }
+  }
+
+  for at, duty in in_loops {
+    if edit @more_runs[at] is some(more) { more.2.fitted = :pump(duty) }
+  }
+
+  self
+}
+
 fn Run.lay(self, edit built: Network, from: Size, to: Size) {
   id = "{built.pipes.size}"
   var start = from
   if @fitted is some(fitted) {
     start = built.nodes.size
     built.nodes.push(built.nodes[from])
-    built.devices.push(between(from, start, match fitted {
+    (inlet, outlet): (Size, Size) = if fitted is :pump(duty) and duty.is_reversed {
+      (start, from)
+    } else {
+      (from, start)
+    }
+
+    built.devices.push(between(inlet, outlet, match fitted {
+      :pump(duty) => {
+        flow_lps = 0.1 + F64(duty.deciliters_per_second) / 10.0
+        Device { id, mechanism: :pump(Pump { flow_lps, head_m: 1.0 + F64(duty.head_m) }) }
+      }
       :valve(loss) => Device { id, mechanism: :valve(Valve { loss_coefficient: F64(loss) }) }
       :closed_valve => Device { id, mechanism: :valve(Valve {}), is_closed: true }
     }))

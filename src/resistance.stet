@@ -9,7 +9,8 @@ pub data Dimensions { length_m: F64, diameter_mm: F64, roughness: F64 }
 //
 //     length * flow^flow_exponent * roughness^roughness_exponent / diameter^diameter_exponent
 //
-// The constant factor and the units cancel out when pipes are compared, so only pressures need them.
+// The constant factor and the units cancel out when pipes are compared, so only pressures need
+// them.
 pub data Formula {
   headloss: Text,  // The simulator's name for the formula.
   flow_exponent: F64,
