@@ -8,7 +8,7 @@ import ./supply
 const gravity = 9.81
 
 // Taps draw `factor` times their average flow, and `coefficient` turns the formula into meters.
-pub data Peak { formula: Formula, coefficient: F64, factor: F64 }
+pub data Peak { factor: F64, coefficient: F64 }
 
 // A pipe, an open valve or an open pump. It loses `resistance * flow^exponent`, less `lift_m`.
 pub data Link { from: Size, to: Size, resistance: F64, exponent: F64, lift_m: F64 = 0.0 }
@@ -16,13 +16,13 @@ pub data Link { from: Size, to: Size, resistance: F64, exponent: F64, lift_m: F6
 // Nodes keep their positions in the network. One that has no supply has no links and no demand.
 pub data Circuit { links: List<Link>, demands: List<F64>, tank_heads: Map<Size, F64> }
 
-pub fn Circuit.of(network: Network, peak: Peak) -> Circuit {
+pub fn Circuit.of(network: Network, formula: Formula, peak: Peak) -> Circuit {
   supplies = supply.of_nodes(network)
   var links = network.pipes.map(pipe => Link {
     from: pipe.from,
     to: pipe.to,
-    resistance: peak.coefficient * peak.formula.at_unit_flow(pipe.dimensions),
-    exponent: peak.formula.flow_exponent,
+    resistance: peak.coefficient * formula.at_unit_flow(pipe.dimensions),
+    exponent: formula.flow_exponent,
   })
 
   links.append(network.devices.filter(placed => not placed.device.is_closed).map(device_link))

@@ -9,6 +9,11 @@ type CubicMeters = Decimal(3)
 const daily_m3_per_lps = 86.4
 const max_comment_bytes = 100  // EPANET refuses very long lines.
 
+// How many decimal places are written. Other numbers are written exactly.
+const meter_places = 3
+const diameter_places = 4
+const duty_places = 4
+
 // One column of a row. Any of these characters would shift the columns after it.
 type Cell = Text
   where not it.is_empty() and not it.has(' ') and not it.has('\n') and not it.has(';')
@@ -57,6 +62,30 @@ pub fn format(network: Network, names: Names, frame: Frame, headloss: Str) -> Te
   with_junctions(network, names, rest)
 }
 
+// The network that the simulator reads from the file, in which some numbers are rounded.
+pub fn as_written(take network: Network) -> Network {
+  for edit node in network.nodes {
+    node.elevation_m = node.elevation_m.map(meters => rounded(meters, meter_places))
+  }
+
+  for edit pipe in network.pipes {
+    pipe.dimensions.length_m = rounded(pipe.dimensions.length_m, meter_places)
+    pipe.dimensions.diameter_mm = rounded(pipe.dimensions.diameter_mm, diameter_places)
+  }
+
+  for edit link in network.devices {
+    if edit link.device.mechanism is :pump(pump) {
+      pump.flow_lps = rounded(pump.flow_lps * daily_m3_per_lps, duty_places) / daily_m3_per_lps
+    }
+  }
+
+  network
+}
+
+fn rounded(value: F64, places: Int) -> F64 {
+  value.to_fixed(places).to_float() else panic("a network's numbers are finite")
+}
+
 fn with_junctions(network: Network, names: Names, rest: Str) -> Text {
   claim lists_demands(result, network.junctions().values())
 
@@ -78,7 +107,7 @@ fn comment(id: Str) -> Text { ";{id.first_bytes(max_comment_bytes)}" }
 fn junction_row(name: Cell, node: Node, liters: Int) -> Text {
   claim has_demand(result, liters) and not result.has('\n')
 
-  elevation: Cell = node.elevation_m.map(meters => meters.to_fixed(3)) else "0"
+  elevation: Cell = node.elevation_m.map(meters => meters.to_fixed(meter_places)) else "0"
   demand: Cell = CubicMeters.units(liters).text()
   row = "{name} {elevation} {demand}"
   proof parts_join(name, ' ', elevation)
@@ -106,7 +135,7 @@ fn pipe_rows(network: Network, names: Names) -> List<Text> {
   List.filled_by(network.pipes.size, at => {
     pipe = network.pipes[at]
     ends = "{names.node(pipe.from)} {names.node(pipe.to)}"
-    size = "{pipe.dimensions.length_m.to_fixed(3)} {pipe.dimensions.diameter_mm.to_fixed(4)}"
+    size = "{pipe.dimensions.length_m.to_fixed(meter_places)} {pipe.dimensions.diameter_mm.to_fixed(diameter_places)}"
     "{names.pipes[at]} {ends} {size} {pipe.dimensions.roughness}"
   })
 }
@@ -129,7 +158,9 @@ fn device_rows(network: Network, names: Names) -> DeviceRows {
         rows.valves.push("{start} {link.diameter_mm} TCV {valve.loss_coefficient} {note}")
       :pump(pump) => {
         rows.pumps.push("{start} HEAD {name} {note}")
-        rows.curves.push("{name} {(pump.flow_lps * daily_m3_per_lps).to_fixed(4)} {pump.head_m}")
+        rows.curves.push(
+          "{name} {(pump.flow_lps * daily_m3_per_lps).to_fixed(duty_places)} {pump.head_m}"
+        )
       }
     }
 

@@ -1,4 +1,6 @@
+import ./equipment { Pump }
 import ./networks { network_of }
+import ./resistance { Dimensions }
 
 test "every kind of part is written" {
   var network =
@@ -50,4 +52,21 @@ test "every kind of part is written" {
     [END]
 
     """
+}
+
+test "the network as it's written has the numbers that are in the file" {
+  var network = network_of([:tank(0), :pump(0, 1), :pipe(1, 2, 80)])
+  network.nodes[2].elevation_m = 12.3456
+  network.pipes[0].dimensions.length_m = 0.0125001
+  network.pipes[0].dimensions.diameter_mm = 1.23456
+  network.devices[0].device.mechanism = :pump(Pump { flow_lps: 0.0010005, head_m: 1.23456 })
+  file = format(network, Names.of(network), :meters, "H-W")
+  written = as_written(network)
+  expect file.contains("J2 12.346 ") and written.nodes[2].elevation_m == 12.346
+  expect file.contains("J2 0.013 1.2346 140")
+  expect written.pipes[0].dimensions
+    == Dimensions { length_m: 0.013, diameter_mm: 1.2346, roughness: 140.0 }
+  expect file.contains("1 0.0864 1.23456")
+  expect written.devices[0].device.mechanism
+    == :pump(Pump { flow_lps: 0.0864 / 86.4, head_m: 1.23456 })
 }

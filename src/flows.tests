@@ -5,7 +5,7 @@ import ./networks { Camp, Duty, Part, Run, hazen_williams, network_of }
 import ./supply
 
 fn solved(whole: Network, factor: F64 = 1.0, coefficient: F64 = 10.667) -> Estimate {
-  Solver(Circuit.of(whole, Peak { formula: hazen_williams, coefficient, factor })).solve()
+  Solver(Circuit.of(whole, hazen_williams, Peak { factor, coefficient })).solve()
 }
 
 test "a pipe loses what the textbook says" {

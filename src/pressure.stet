@@ -1,0 +1,31 @@
+// The taps' pressures at peak, before simplifying and after.
+import ./circuit { Circuit, Peak }
+import ./flows { Solver }
+import ./network { Network, Node }
+import ./resistance { Formula }
+import ./supply
+
+// A supplied tap's pressures.
+pub data Reading { mapped_m: F64, model_m: F64 }
+
+pub fn Reading.shift_m(self) -> F64 { @model_m - @mapped_m }
+
+// Each tap's pressure, or none if it has no supply.
+pub fn at_taps(network: Network, formula: Formula, peak: Peak) -> List<F64?> {
+  heads = Solver(Circuit.of(network, formula, peak)).solve().heads
+  supplies = supply.of_nodes(network)
+  network.taps.map(placed => {
+    if supplies[placed.node] is not :supplied { return none }
+    some(heads[placed.node] - ground_m(network.nodes[placed.node]))
+  })
+}
+
+// An unknown elevation counts as 0, as it does in model.inp.
+pub fn ground_m(node: Node) -> F64 { node.elevation_m else 0.0 }
+
+pub fn readings(mapped: [F64?], model: [F64?]) -> List<Reading?> {
+  List.filled_by(mapped.size, tap => {
+    mapped_m = try mapped[tap]
+    some(Reading { mapped_m, model_m: model[tap] else panic("a tap keeps its supply") })
+  })
+}
