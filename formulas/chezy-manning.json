@@ -1,1 +1,1 @@
-{"headloss": "C-M", "flow_exponent": 2, "diameter_exponent": 5.333, "roughness_exponent": 2}
+{"headloss": "C-M", "coefficient": 10.29, "flow_exponent": 2, "diameter_exponent": 5.333, "roughness_exponent": 2}

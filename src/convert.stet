@@ -1,8 +1,11 @@
 // The whole job, from a checked map to the text of the files. It uses no ports.
 import ./assemble { Assembled, assemble }
+import ./circuit { Peak }
 import ./epanet
+import ./flows { Unsolved }
 import ./names { Names }
 import ./network { Network }
+import ./pressure { Reading }
 import ./reports { Table }
 import ./resistance { Formula }
 import ./rules
@@ -21,7 +24,13 @@ pub data Output {
   unsupplied: Table,
 }
 
-pub fn convert(survey: Survey, formula: Formula, snap_m: F64, goal: Goal) -> Output {
+pub fn convert(
+  survey: Survey,
+  formula: Formula,
+  snap_m: F64,
+  goal: Goal,
+  peak: Peak? = none,
+) -> Output {
   claim if succeeds { rules.has_equipment_of(result.reduced, survey.points) }
 
   // The demands that are written in model.inp add up to the map's.
@@ -52,21 +61,33 @@ pub fn convert(survey: Survey, formula: Formula, snap_m: F64, goal: Goal) -> Out
     result.reduced.junctions().size <= limit
   }
 
-  // A valid map is refused only if it has more junctions than the limit.
+  // A valid map is refused only if it has more junctions than the limit, or flows that can't be
+  // solved.
   claim if assemble(survey, snap_m) returns built {
     if built.network.junctions() returns mapped {
-      succeeds or (goal.max_junctions is some(limit) and mapped.size > limit)
+      succeeds
+        or (goal.max_junctions is some(limit) and mapped.size > limit)
+        or (peak is not none and fails Unsolved)
     }
   }
 
   full = assemble(survey, snap_m)
   model = simplify(full.network, formula, goal)
+  readings: List<Reading?>? = if peak is some(given) {
+    pressure.readings(
+      pressure.at_taps(full.network, formula, given),
+      pressure.at_taps(epanet.as_written(model.network), formula, given),
+    )
+  } else {
+    none
+  }
+
   names = Names.of(model.network)
   unsupplied = reports.unsupplied_taps(full.network, survey.frame)
   files: List<OutputFile> = [
     file("model.inp", epanet.format(model.network, names, survey.frame, formula.headloss)),
     file("pipe-map.csv", reports.pipe_map(model, names).to_csv()),
-    file("tap-map.csv", reports.tap_map(model.network, names).to_csv()),
+    file("tap-map.csv", reports.tap_map(model.network, names, readings).to_csv()),
     file("unsupplied-taps.csv", unsupplied.to_csv()),
     file("repairs.csv", reports.repairs(full.findings, survey.frame).to_csv()),
   ]
@@ -81,7 +102,9 @@ pub fn convert(survey: Survey, formula: Formula, snap_m: F64, goal: Goal) -> Out
   proof rules.same_taps_are_dry(full.network, model.network, full.network.taps.size)
   Output {
     files,
-    summary: summary + warnings(model.network),
+    summary: summary
+      + reports.pressure_lines(model.network, readings else [])
+      + warnings(model.network),
     full,
     reduced: model.network,
     unsupplied,

@@ -6,9 +6,11 @@ import file_changes
 import io
 import json
 import system
+import ./circuit { Peak }
 import ./convert { OutputFile, convert }
+import ./flows { Unsolved }
 import ./geojson
-import ./resistance { read_formula }
+import ./resistance { read_coefficient, read_formula }
 import ./simplify { Goal, TooManyJunctions }
 import ./survey { Drawing, InvalidMap, Survey, Units }
 
@@ -21,6 +23,7 @@ data Options {
   snap: SnapDistance = 1.0,   // the widest gap to close
   trim: TrimDistance = 10.0,  // the longest dead end to trim
   meters: Bool,               // coordinates are meters, not longitude and latitude
+  peak: PeakFactor?,          // report pressures when taps draw this many times their average
 }
 
 Options is cli.Cli {
@@ -28,12 +31,14 @@ Options is cli.Cli {
   formula as "--formula FILE",
   out as "-o --out FOLDER",
   snap as "--snap METERS",
-  trim as "--trim METERS"
+  trim as "--trim METERS",
+  peak as "--peak FACTOR"
 }
 
 type MapFiles = List<cli.File> where it.size > 0
 type SnapDistance = F64 where 0.01 <= it <= 1000.0, "must be from 0.01 to 1000"
 type TrimDistance = F64 where it >= 0.0, "must be 0 or more"
+type PeakFactor = F64 where 1.0 <= it <= 100.0, "must be from 1 to 100"
 
 // Nothing is saved but what `convert` returned, so a refused map or limit leaves no model.
 claim before save(_, files) {
@@ -52,6 +57,9 @@ fn main() -> u8 {
       TooManyJunctions(e) => report(1, [
         "the model still has {e.fewest} junctions, and the limit is {e.allowed}. A larger --trim may help",
       ])
+      Unsolved(_) => report(2, [
+        "the flows at peak can't be solved. Check the demands, the diameters and the formula's coefficient",
+      ])
       BadFile(e) => report(2, [e.message])
       InvalidMap(e) => report(2, e.problems)
       SaveFailed(e) => report(3, [e.message])
@@ -62,13 +70,19 @@ fn main() -> u8 {
 }
 
 fn run(options: Options) {
-  claim before convert(survey, _, _, goal) {
+  claim before convert(survey, _, _, goal, _) {
     goal.max_junctions == options.max_junctions
       and last Survey.of returned checked
       and identical(survey, checked)
   }
 
-  formula = read_json(options.formula, read_formula)
+  (formula, peak) = read_json(options.formula, source => {
+    (
+      read_formula(source),
+      options.peak.map(factor => Peak { factor, coefficient: read_coefficient(source) }),
+    )
+  })
+
   units: Units = if options.meters { :meters } else { :degrees }
   var drawing = Drawing {}
   for map in options.maps {
@@ -76,7 +90,7 @@ fn run(options: Options) {
   }
 
   goal = Goal { trim_m: options.trim, max_junctions: options.max_junctions }
-  output = convert(Survey.of(drawing, units), formula, options.snap, goal)
+  output = convert(Survey.of(drawing, units), formula, options.snap, goal, peak)
   save(options.out.path(), output.files) catch e { fail SaveFailed { message: "{e.unquoted()}" } }
   for line in output.summary { Console.print(line) }
 }

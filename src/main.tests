@@ -277,3 +277,143 @@ test "each part with no tank is listed, with its gap if that's near" with scenar
     ]
   })
 }
+
+fn sized_pipe(id: Str, diameter_mm: Int, coordinates: Str) -> Text {
+  feature(id, "LineString", coordinates, "\"diameter_mm\": {diameter_mm}, \"roughness\": 140")
+}
+
+fn busy_tap(id: Str, at: Str, liters: Int, elevation_m: Int) -> Text {
+  demand = "\"kind\": \"tap\", \"liters_per_day\": {liters}"
+  feature(id, "Point", at, "{demand}, \"elevation_m\": {elevation_m}")
+}
+
+fn saved_taps() -> List<Text> {
+  table = read_file("out/tap-map.csv") else panic("the table was saved")
+  csv.rows(table, ',').map(row => row.join(","))
+}
+
+fn stand_and_hut() -> List<Text> {
+  [
+    sized_pipe("main", 90, "[0,0], [300,0]"),
+    sized_pipe("spur", 20, "[300,0], [300,20]"),
+    tank("K", "0,0"),
+    busy_tap("stand", "300,0", 41_500, 1),
+    busy_tap("hut", "300,20", 200, 2),
+  ]
+}
+
+test "--peak shows what moving a busy tap down a thin spur does" with scenarios {
+  with_tool(() => {
+    stdout = """
+      Mapped:  2 junctions, 2 pipes, 41,700 liters a day
+      Reduced: 1 junction, 1 pipe, 41,700 liters a day
+      Taps without a source: 0 of 2
+      Places to check in repairs.csv: 0
+      Lowest pressure at peak: 30.89 m, at tap hut
+      Largest shift in pressure: 12.11 m, at tap stand
+
+      """
+    expect run_in_meters(stand_and_hut(), "--peak 2 --max-junctions 1") == CommandResult { stdout }
+    expect saved_taps() == [
+      "tap,liters_per_day,junction,mapped_pressure_m,model_pressure_m,shift_m",
+      "stand,41500,J1,31.89,19.78,-12.11",
+      "hut,200,J1,30.89,19.78,-11.11",
+    ]
+  })
+}
+
+test "--peak solves a loop between two tanks, with a valve in it" with scenarios {
+  with_tool(() => {
+    low_tank = `"kind": "tank", "elevation_m": 30, "diameter_m": 5, "height_m": 3, "level_m": 1`
+    map = [
+      sized_pipe("west", 63, "[0,0], [100,0]"),
+      sized_pipe("north", 40, "[100,0], [100,80], [300,80], [300,0]"),
+      sized_pipe("south", 50, "[100,0], [300,0]"),
+      sized_pipe("east", 40, "[300,0], [400,0]"),
+      sized_pipe("shut", 32, "[200,0], [200,-60]"),
+      tank("K", "0,0"),
+      feature("L", "Point", "400,0", low_tank),
+      feature("v", "Point", "150,0", `"kind": "valve", "loss_coefficient": 40`),
+      closed_valve("gate", "200,-30"),
+      busy_tap("off", "200,-60", 50_000, 25),
+      busy_tap("a", "200,80", 29_000, 6),
+      busy_tap("b", "250,0", 20_000, 3),
+    ]
+    stdout = """
+      Mapped:  10 junctions, 10 pipes, 99,000 liters a day
+      Reduced: 10 junctions, 10 pipes, 99,000 liters a day
+      Taps without a source: 1 of 3
+      Places to check in repairs.csv: 1
+      Lowest pressure at peak: 23.63 m, at tap a
+      Largest shift in pressure: 0.00 m, at tap a
+
+      """
+    expect run_in_meters(map, "--peak 4") == CommandResult { stdout }
+    expect saved_taps()[1].starts_with("off,50000,") and saved_taps()[1].ends_with(",,,")
+  })
+}
+
+test "--peak doesn't let a strong pump drive a weak one backward" with scenarios {
+  with_tool(() => {
+    map = [
+      pipe("rise", "0,0", "200,0"),
+      sized_pipe("feed", 50, "[0,100], [200,100], [200,0]"),
+      tank("K", "0,0", elevation_m: 10),
+      tank("L", "0,100", elevation_m: 5),
+      feature("strong", "Point", "20,0", `"kind": "pump", "flow_lps": 2, "head_m": 30`),
+      feature("weak", "Point", "20,100", `"kind": "pump", "flow_lps": 2, "head_m": 9`),
+      busy_tap("top", "200,0", 32_000, 25),
+    ]
+    stdout = """
+      Mapped:  5 junctions, 4 pipes, 32,000 liters a day
+      Reduced: 5 junctions, 4 pipes, 32,000 liters a day
+      Taps without a source: 0 of 1
+      Places to check in repairs.csv: 0
+      Lowest pressure at peak: 19.68 m, at tap top
+      Largest shift in pressure: 0.00 m, at tap top
+
+      """
+    expect run_in_meters(map, "--peak 4") == CommandResult { stdout }
+  })
+}
+
+test "--peak adds its lines before the warnings, and changes no other file" with scenarios {
+  with_tool(() => {
+    others = ["model.inp", "pipe-map.csv", "unsupplied-taps.csv", "repairs.csv"]
+    before = run_command("{usual} --max-junctions 12").stdout
+    saved = others.map(name => read_file("out/{name}"))
+    added = """
+      Lowest pressure at peak: 17.73 m, at tap school
+      Largest shift in pressure: 0.91 m, at tap school
+      Warning
+      """
+    expect run_command("{usual} --max-junctions 12 --peak 4").stdout
+      == before.replace("Warning", added)
+    expect others.map(name => read_file("out/{name}")) == saved
+  })
+}
+
+test "--peak needs a factor in range and a coefficient, which other runs ignore" with scenarios {
+  with_tool(() => {
+    for factor in ["0.99", "100.1", "nan", "high"] {
+      refused = run_command("{usual} --peak {factor}")
+      expect refused.exit_code == 2 and refused.stderr.contains("--peak")
+    }
+
+    for coefficient in ["", `"coefficient": 0,`, `"coefficient": -1,`, `"coefficient": "10",`] {
+      write_file("hw", hazen_williams.replace(`"coefficient": 10.667,`, coefficient))
+      refused = run_command("{usual} --peak 2")
+      expect refused.exit_code == 2 and refused.stderr.contains("coefficient")
+      expect run_command(usual).exit_code == 0
+    }
+  })
+}
+
+test "nothing is written if the flows can't be solved" with scenarios {
+  with_tool(() => {
+    write_file("hw", hazen_williams.replace("10.667", "1e300"))
+    refused = run_in_meters(stand_and_hut(), "--peak 2")
+    expect refused.exit_code == 2 and refused.stderr.contains("can't be solved")
+    expect read_file("out/model.inp") is none
+  })
+}

@@ -3,6 +3,7 @@ import csv
 import ./frame { Frame }
 import ./names { Names }
 import ./network { Network, Stretch }
+import ./pressure { Reading }
 import ./repair { Finding }
 import ./rules
 import ./simplify { Model }
@@ -45,14 +46,42 @@ pub fn pipe_map(model: Model, names: Names) -> Table {
   table
 }
 
-pub fn tap_map(reduced: Network, names: Names) -> Table {
+pub fn tap_map(reduced: Network, names: Names, readings: List<Reading?>? = none) -> Table {
   var table = Table { header: ["tap", "liters_per_day", "junction"], rows: [] }
   for placed in reduced.taps {
     table.rows.push([placed.tap.id, "{placed.tap.liters_per_day}", names.node(placed.node)])
   }
 
+  if readings is some(given) {
+    table.header.extend(["mapped_pressure_m", "model_pressure_m", "shift_m"])
+    for tap, reading in given { table.rows[tap].append(pressure_cells(reading)) }
+  }
+
   table
 }
+
+fn pressure_cells(reading: Reading?) -> List<Text> {
+  found = reading else return ["", "", ""]
+  [found.mapped_m, found.model_m, found.shift_m()].map(meters => as_printed(meters).to_fixed(2))
+}
+
+// The summary's lines on the worst taps. Of those that print the same, the first is named.
+pub fn pressure_lines(reduced: Network, readings: [Reading?]) -> List<Text> {
+  var supplied = List<(Text, Reading)>()
+  for tap, reading in readings {
+    if reading is some(found) { supplied.push((reduced.taps[tap].tap.id, found)) }
+  }
+
+  lowest = supplied.min_by(tap => as_printed(tap.1.mapped_m)) else return []
+  furthest = supplied.min_by(tap => -as_printed(tap.1.shift_m()).abs()) else return []
+  [
+    "Lowest pressure at peak: {as_printed(lowest.1.mapped_m).to_fixed(2)} m, at tap {lowest.0}",
+    "Largest shift in pressure: {as_printed(furthest.1.shift_m()).abs().to_fixed(2)} m, at tap {furthest.0}",
+  ]
+}
+
+// Rounding first also keeps a tiny negative number from printing as -0.00.
+fn as_printed(meters: F64) -> F64 { meters.round_to(2) }
 
 // This takes the full network, where a tap is still in its mapped place and has all of its pipes.
 pub fn unsupplied_taps(full: Network, frame: Frame) -> Table {

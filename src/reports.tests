@@ -1,6 +1,6 @@
 import ./assemble { Assembled, assemble }
 import ./drawings { survey_of }
-import ./networks { hazen_williams }
+import ./networks { hazen_williams, network_of }
 
 fn camp() -> Assembled {
   pipes = "pipe a 0,0 50,0; pipe b 50.4,0 90.4,0; pipe spur 20,0 20,4; "
@@ -34,4 +34,19 @@ test "dry taps and repairs are listed with their places" {
 test "an id can't run as a formula" {
   table = Table { header: ["tap", "x"], rows: [["=1+1", "-5.000"]] }
   expect csv.rows(table.to_csv(), ',')[1] == ["'=1+1", "-5.000"]
+}
+
+test "of pressures that print the same, the first supplied tap's is named" {
+  whole = network_of([:tap(0, 1), :tap(1, 1), :tap(2, 1), :tap(3, 1)])
+  readings: List<Reading?> = [
+    none,
+    Reading { mapped_m: 0.004, model_m: 0.002 },
+    Reading { mapped_m: -0.004, model_m: -1.001 },
+    Reading { mapped_m: 3.0, model_m: 4.004 },
+  ]
+  expect pressure_lines(whole, readings)
+    == ["Lowest pressure at peak: 0.00 m, at tap 1", "Largest shift in pressure: 1.00 m, at tap 2"]
+  expect tap_map(whole, Names.of(whole), readings).lines()
+    == ["0,1,J1,,,", "1,1,J2,0.00,0.00,0.00", "2,1,J3,0.00,-1.00,-1.00", "3,1,J4,3.00,4.00,1.00"]
+  expect pressure_lines(whole, [none, none, none, none]).is_empty()
 }

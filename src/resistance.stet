@@ -34,6 +34,16 @@ pub fn read_formula(source: [u8]) -> Formula {
   }
 }
 
+// The factor that turns the formula into meters of head.
+pub fn read_coefficient(source: [u8]) -> F64 {
+  document = json.parse(source)
+  node = document.at("coefficient")
+  if not node.has_value() { fail node.error("is needed for --peak") }
+  coefficient = node.float()
+  if coefficient <= 0.0 { fail node.error("must be more than 0") }
+  coefficient
+}
+
 // What the formula gives for a flow of 1, with the length and the diameter in meters.
 pub fn Formula.at_unit_flow(self, pipe: Dimensions) -> F64 {
   @resistance(pipe) * F64(1000).pow(@diameter_exponent)

@@ -45,3 +45,7 @@ test "a formula that makes no sense is refused" {
     ..,
   }
 }
+
+test "the shipped formulas have their coefficients" {
+  expect read_coefficient(hazen_williams) == 10.667 and read_coefficient(chezy_manning) == 10.29
+}
