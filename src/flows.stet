@@ -20,6 +20,7 @@ pub data Unsolved {}
 
 pub type Estimate {
   pub readonly heads: List<F64>,
+  demands: List<F64>,
   flows: List<F64>,
   frictions: List<F64>,  // The head that each link loses at its flow.
   // The pumps that stand still, since they'd run backward. Water can reach every node without them,
@@ -40,6 +41,8 @@ data Linear { conductances: List<F64>, weights: Weights }
 
 // No head is further than this from the truth.
 pub fn Estimate.error_m(self) -> F64 { @imbalance_m + @rounding_m }
+
+pub fn Estimate.is_usable(self) -> Bool { @error_m() <= tolerable_m }
 
 // Whether improving it would be in vain, which it also is once a number has overflowed.
 fn Estimate.is_settled(self) -> Bool { not @imbalance_m > settled_m + @rounding_m }
@@ -67,13 +70,47 @@ pub fn Solver.solve(self) -> Estimate {
   claim if succeeds { result.error_m() <= tolerable_m }
 
   var estimate = @first_estimate()
+  @refine(edit estimate, _ => false)
+  if not estimate.is_usable() { fail Unsolved {} }
+  estimate
+}
+
+// Improves an estimate until it's good enough for the caller, or as good as it can be.
+pub fn Solver.refine(self, edit estimate: Estimate, is_enough: fn(Estimate) -> Bool) {
   for _ in 0..max_steps + 10 * @pumps.size {
-    if estimate.is_settled() { break }
+    if estimate.is_settled() or is_enough(estimate) { break }
     @improve(edit estimate)
   }
+}
 
-  if not estimate.error_m() <= tolerable_m { fail Unsolved {} }
-  estimate
+// Draws some flow at `to` that was drawn at `from`. Pipes must lead from the one to the other.
+pub fn Solver.move_demand(self, edit estimate: Estimate, flow: F64, from: Size, to: Size) {
+  estimate.demands[from] -= flow
+  estimate.demands[to] += flow
+
+  // Searching from the far end leaves each node with its next link on the way there.
+  var ways = Map<Size, Size>(), frontier: List<Size> = [to], searched = 0
+  while not ways.has(from) {
+    node = frontier[searched]
+    searched += 1
+    for at in @links_at[node] {
+      onward = @circuit.links[at].other_end(node)
+      if @circuit.links[at].is_pump() or ways.has(onward) { continue }
+      ways[onward] = at
+      frontier.push(onward)
+    }
+  }
+
+  var stop = from
+  while stop != to {
+    at = ways.get(stop) else panic("the search came this way")
+    link = @circuit.links[at]
+    estimate.flows[at] += if stop == link.from { flow } else { -flow }
+    estimate.frictions[at] = link.friction(estimate.flows[at])
+    stop = link.other_end(stop)
+  }
+
+  @measure(edit estimate)
 }
 
 // All of the water goes by the tree.
@@ -81,13 +118,14 @@ fn Solver.first_estimate(self) -> Estimate {
   nothing = List.filled(@circuit.links.size, 0.0)
   var estimate = Estimate {
     heads: List.filled_by(@circuit.demands.size, node => @circuit.tank_heads.get(node) else 0.0),
+    demands: @circuit.demands,
     flows: nothing,
     frictions: nothing,
     tree: @grow_tree(Set()),
   }
 
   var flows = copy nothing
-  @meet_demands(edit flows, estimate.tree)
+  @meet_demands(edit flows, estimate)
   @set_flows(edit estimate, flows)
   for branch in estimate.tree {
     link = @circuit.links[branch.link]
@@ -122,15 +160,15 @@ fn Solver.grow_tree(self, stalled: Set<Size>) -> List<Branch> {
 }
 
 // Sets the flows in the tree so that every node gets its demand, whatever the other links carry.
-fn Solver.meet_demands(self, edit flows: List<F64>, tree: [Branch]) {
-  for branch in tree { flows[branch.link] = 0.0 }
-  var needs = copy @circuit.demands
+fn Solver.meet_demands(self, edit flows: List<F64>, estimate: Estimate) {
+  for branch in estimate.tree { flows[branch.link] = 0.0 }
+  var needs = copy estimate.demands
   for at, link in @circuit.links {
     needs[link.from] += flows[at]
     needs[link.to] -= flows[at]
   }
 
-  for branch in reverse tree {
+  for branch in reverse estimate.tree {
     link = @circuit.links[branch.link]
     need = needs[branch.node]
     flows[branch.link] = if branch.node == link.to { need } else { -need }
@@ -195,7 +233,7 @@ fn Solver.improve(self, edit estimate: Estimate) {
     flows[at] += linear.conductances[at] * (rises[link.from] - rises[link.to])
   }
 
-  @meet_demands(edit flows, estimate.tree)
+  @meet_demands(edit flows, estimate)
   for node, edit head in estimate.heads { head += rises[node] }
   @advance(edit estimate, flows)
 }

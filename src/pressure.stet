@@ -5,6 +5,9 @@ import ./network { Network, Node }
 import ./resistance { Formula }
 import ./supply
 
+// Pressures are worked out a little inexactly, so a shift that equals its bound may seem larger.
+pub const shift_tolerance_m = 1e-6
+
 // A supplied tap's pressures.
 pub data Reading { mapped_m: F64, model_m: F64 }
 
@@ -12,7 +15,10 @@ pub fn Reading.shift_m(self) -> F64 { @model_m - @mapped_m }
 
 // Each tap's pressure, or none if it has no supply.
 pub fn at_taps(network: Network, formula: Formula, peak: Peak) -> List<F64?> {
-  heads = Solver(Circuit.of(network, formula, peak)).solve().heads
+  from_heads(network, Solver(Circuit.of(network, formula, peak)).solve().heads)
+}
+
+pub fn from_heads(network: Network, heads: [F64]) -> List<F64?> {
   supplies = supply.of_nodes(network)
   network.taps.map(placed => {
     if supplies[placed.node] is not :supplied { return none }
