@@ -1,4 +1,5 @@
 // Decides which dead ends to trim and which pipes to combine, least harmful step first.
+import ./gauge { Gauge }
 import ./network { Network, Pipe, Stretch }
 import ./resistance { Dimensions, Formula }
 import ./rules
@@ -36,9 +37,19 @@ type Simplifier {
   combined: List<Pipe>,
   nodes: List<NodeState>,
   omitted: List<Omitted> = [],
+  gauge: Gauge?,
+  // The steps that the gauge refused in this round.
+  passed_over: Set<(Action, Size, Size)> = Set(),
 }
 
-pub fn simplify(original: Network, formula: Formula, goal: Goal) -> Model {
+// With a gauge, only the steps that it allows are taken. They come in the same order whatever the
+// limit, so the count that a refusal gives is a limit that can be met.
+pub fn simplify(
+  original: Network,
+  formula: Formula,
+  goal: Goal,
+  take gauge: Gauge? = none,
+) -> Model {
   claim if succeeds { rules.has_same_equipment(original, result.network) }
   claim if succeeds { rules.taps_pass_no_device(original, result.network) }
   claim if succeeds { rules.taps_keep_their_supply(original, result.network) }
@@ -59,7 +70,7 @@ pub fn simplify(original: Network, formula: Formula, goal: Goal) -> Model {
     }
   }
 
-  var simplifier = Simplifier(original, formula, goal)
+  var simplifier = Simplifier(original, formula, goal, gauge)
   simplifier.take_steps()
   reduced = simplifier.skeleton.network(simplifier.combined)
   fewest = reduced.junctions().size
@@ -74,7 +85,12 @@ pub fn simplify(original: Network, formula: Formula, goal: Goal) -> Model {
   Model { network: reduced, omitted: simplifier.omitted }
 }
 
-fn Simplifier.new(original: Network, formula: Formula, goal: Goal) -> Simplifier {
+fn Simplifier.new(
+  original: Network,
+  formula: Formula,
+  goal: Goal,
+  take gauge: Gauge?,
+) -> Simplifier {
   claim identical(result.skeleton.original, original)
 
   var nodes = List.filled(original.nodes.size, NodeState {})
@@ -88,6 +104,7 @@ fn Simplifier.new(original: Network, formula: Formula, goal: Goal) -> Simplifier
     goal,
     combined: original.pipes,
     nodes,
+    gauge,
   }
 
   for pipe in 0..original.pipes.size { simplifier.attach(pipe) }
@@ -98,6 +115,26 @@ fn Simplifier.take_steps(edit self) {
   claim identical(@skeleton.original, old @skeleton.original)
 
   var junction_count: Int = @skeleton.network(@combined).junctions().size
+  loop {
+    before = junction_count
+    @take_round(edit junction_count)
+
+    // Later moves may have shifted the pressures back, and made room for a step that was refused.
+    if @passed_over.is_empty() or junction_count == before or not @is_too_large(junction_count) {
+      break
+    }
+
+    @passed_over.clear()
+  }
+}
+
+fn Simplifier.is_too_large(self, junction_count: Int) -> Bool {
+  @goal.max_junctions is some(allowed) and junction_count > allowed
+}
+
+fn Simplifier.take_round(edit self, edit junction_count: Int) {
+  claim identical(@skeleton.original, old @skeleton.original)
+
   var queue = Heap<Step>()
   for node in 0..@nodes.size {
     if @step_at(node) is some(step) { queue.push(step, is_sooner) }
@@ -106,8 +143,12 @@ fn Simplifier.take_steps(edit self) {
   while queue.pop(is_sooner) is some(step) {
     // A node is queued again whenever it changes, so an outdated step can be dropped.
     if @step_at(step.node) != step { continue }
-    is_too_large = @goal.max_junctions is some(allowed) and junction_count > allowed
-    if step.action is :join_chain_moving_taps and not is_too_large { break }
+    if step.action is :join_chain_moving_taps and not @is_too_large(junction_count) { break }
+    if not @gauge_accepts(step) {
+      @passed_over.add((step.action, step.node, step.into))
+      if @step_at(step.node) is some(other_way) { queue.push(other_way, is_sooner) }
+      continue
+    }
 
     neighbors = @nodes[step.node].pipe_to.keys()
     @take_step(step)
@@ -115,6 +156,17 @@ fn Simplifier.take_steps(edit self) {
     for neighbor in neighbors {
       if @step_at(neighbor) is some(next) { queue.push(next, is_sooner) }
     }
+  }
+}
+
+// The gauge counts a step that it accepts as taken.
+fn Simplifier.gauge_accepts(edit self, step: Step) -> Bool {
+  edit gauge = @gauge else return true
+  match step.action {
+    :trim => gauge.try_trim(step.node, step.into)
+    :join_chain => true
+    :join_chain_moving_taps =>
+      gauge.try_move(step.node, step.into, @nodes[step.node].liters_per_day)
   }
 }
 
@@ -127,24 +179,34 @@ fn Simplifier.step_at(self, node: Size) -> Step? {
   state = @nodes[node]
   if state.pipe_to.size > 2 { return none }
 
-  choices = state.pipe_to.keys().filter(other => @skeleton.can_merge(node, other))
+  action: Action = if state.pipe_to.size == 1 {
+    :trim
+  } else if @skeleton.has_taps[node] {
+    :join_chain_moving_taps
+  } else {
+    :join_chain
+  }
+
+  choices = state.pipe_to.keys().filter(other => {
+    @skeleton.can_merge(node, other) and not @passed_over.has((action, node, other))
+  })
+
   into = try choices.min_by(neighbor => @length_between(node, neighbor))
   distance = @length_between(node, into)
-  if state.pipe_to.size == 1 {
-    depth = state.trimmed_m + distance
-    if depth <= @goal.trim_m { Step { action: :trim, cost: depth, node, into } } else { none }
-  } else if @skeleton.has_taps[node] {
-    // The extra liter keeps taps that have no demand in order of distance.
-    cost = distance * (F64(state.liters_per_day) + 1.0)
-    Step { action: :join_chain_moving_taps, cost, node, into }
-  } else {
+  cost = match action {
+    :trim => state.trimmed_m + distance
     // Joining the shortest pairs first keeps the skeleton's trails of merged nodes short.
-    cost = state.pipe_to.values().sum(pipe => @dimensions(pipe).length_m)
-    Step { action: :join_chain, cost, node, into }
+    :join_chain => state.pipe_to.values().sum(pipe => @dimensions(pipe).length_m)
+    // The extra liter keeps taps that have no demand in order of distance.
+    :join_chain_moving_taps => distance * (F64(state.liters_per_day) + 1.0)
   }
+
+  if action is :trim and cost > @goal.trim_m { return none }
+  Step { action, cost, node, into }
 }
 
 fn Simplifier.take_step(edit self, step: Step) {
+  if @gauge is not none and step.action is not :trim { @hand_on_trimmed(step.node) }
   shrunk = @detach(step.node, step.into)
   @skeleton.contract(shrunk, step.node)
   @nodes[step.into].liters_per_day += @nodes[step.node].liters_per_day
@@ -156,6 +218,16 @@ fn Simplifier.take_step(edit self, step: Step) {
   } else {
     @nodes[step.into].trimmed_m = max(@nodes[step.into].trimmed_m, step.cost)
     @omit(shrunk, :dead_end)
+  }
+}
+
+// A trim that's passed over can leave a chain in a dead end that's partly trimmed. When a node
+// along it goes, the dead end must still be measured from that node's tips, whichever way it's
+// trimmed.
+fn Simplifier.hand_on_trimmed(edit self, node: Size) {
+  for neighbor in @nodes[node].pipe_to.keys() {
+    beyond_m = @nodes[node].trimmed_m - @length_between(node, neighbor)
+    @nodes[neighbor].trimmed_m = max(@nodes[neighbor].trimmed_m, beyond_m)
   }
 }
 

@@ -1,4 +1,6 @@
-import ./networks { Meters, Part, SmallNode, hazen_williams, network_of }
+import ./circuit { Peak }
+import ./networks { Camp, Meters, Part, SmallNode, hazen_williams, network_of }
+import ./pressure
 import ./supply
 
 fn model_of(
@@ -217,6 +219,80 @@ test "the model conducts water as the whole network does" (sample: Sample) {
     expected = conductances(before, kept)
     for a, row in conductances(after, kept) {
       for b, conductance in row { expect (conductance - expected[a][b]).abs() < 1e-9 }
+    }
+  }
+}
+
+const peak = Peak { factor: 4.0, coefficient: 10.667 }
+
+fn bounded(whole: Network, max_shift_m: F64, max_junctions: Size? = none) -> Model {
+  gauge = Gauge(whole, hazen_williams, peak, max_shift_m)
+  simplify(whole, hazen_williams, Goal { trim_m: 10.0, max_junctions }, gauge)
+}
+
+fn on_slope(parts: [Part], grounds_m: [F64]) -> Network {
+  var whole = network_of(parts)
+  for node, meters in grounds_m { whole.nodes[node].elevation_m = meters }
+  whole
+}
+
+test "a spur is trimmed if its tap is level with its base, whatever is between" {
+  parts: List<Part> = [
+    :tank(0),
+    :pipe(0, 1, 50),
+    :tap(1, 9),
+    :pipe(1, 2, 4),
+    :pipe(2, 3, 4),
+    :tap(3, 9),
+  ]
+  expect bounded(on_slope(parts, [0.0, 0.0, 3.0, 0.0]), 1.0).tap_nodes() == [1, 1]
+  expect bounded(on_slope(parts, [0.0, 0.0, 0.0, 3.0]), 1.0).outline() == ["0-1 50", "1-3 8"]
+}
+
+test "passing over a trim doesn't let a long dead end go" {
+  main: List<Part> = [:tank(0), :pipe(0, 1, 50), :tap(1, 9)]
+  fork: List<Part> = [:pipe(1, 2, 6), :pipe(2, 3, each(1, 3)), :tap(3, 9), :pipe(2, 4, 8)]
+  expect bounded(on_slope(main + fork, [0.0, 0.0, 3.0, 0.0]), 1.0).tap_nodes() == [1, 3]
+}
+
+test "a tap goes to its farther neighbor if the nearer would break the bound" {
+  chain: List<Part> = [:tank(0), :pipe(0, 1, 20), :pipe(1, 2, 20), :pipe(2, 3, 90)]
+  whole = on_slope(chain + [:tap(1, 9), :tap(2, 9), :tap(3, 9)], [0.0, 5.0])
+  expect bounded(whole, 1.0, 2).tap_nodes() == [1, 3, 3]
+  expect bounded(whole, 1.0, 1) fails TooManyJunctions { fewest: 2, allowed: 1 }
+}
+
+// This solves the model itself, and so doesn't share the gauge's shortcuts.
+fn largest_shift(whole: Network, reduced: Network) -> F64 {
+  mapped = pressure.at_taps(whole, hazen_williams, peak)
+  readings = pressure.readings(mapped, pressure.at_taps(reduced, hazen_williams, peak))
+  readings.filter_map(reading => reading?.shift_m().abs()).max() else 0.0
+}
+
+test "every model is within the bound, and the smallest has no harmless move left" (camp: Camp) {
+  set_time_limit(120s)
+  (whole, max_shift_m) = (camp.network(), each(0.01, 0.5, 6.0))
+  var smallest = bounded(whole, max_shift_m).network
+  for limit in reverse 0..smallest.junctions().size {
+    expect largest_shift(whole, smallest) <= max_shift_m + 1e-6
+    smallest = (bounded(whole, max_shift_m, limit) catch TooManyJunctions(refusal) {
+      expect refusal.fewest == smallest.junctions().size
+      break
+    }).network
+  }
+
+  expect largest_shift(whole, smallest) <= max_shift_m + 1e-6
+  for node, _ in smallest.junctions() {
+    if not is_removable(smallest, node) { continue }
+    for pipe in smallest.pipes.filter(pipe => pipe.from == node or pipe.to == node) {
+      into = if pipe.from == node { pipe.to } else { pipe.from }
+      if smallest.tanks.any(placed => placed.node == into) { continue }
+      var moved = copy smallest
+      for edit placed in moved.taps {
+        if placed.node == node { placed.node = into }
+      }
+
+      expect largest_shift(whole, moved) > max_shift_m - 1e-4
     }
   }
 }
