@@ -10,9 +10,16 @@ const daily_m3_per_lps = 86.4
 const max_comment_bytes = 100  // EPANET refuses very long lines.
 
 // How many decimal places are written. Other numbers are written exactly.
-const meter_places = 3
-const diameter_places = 4
-const duty_places = 4
+pub data Places { meters: Int = 3, diameter: Int = 4, duty: Int = 4 }
+
+pub fn Places.with_extra(count: Int) -> Places {
+  usual = Places {}
+  Places {
+    meters: usual.meters + count,
+    diameter: usual.diameter + count,
+    duty: usual.duty + count,
+  }
+}
 
 // One column of a row. Any of these characters would shift the columns after it.
 type Cell = Text
@@ -36,10 +43,16 @@ pub spec fn has_demand(row: [u8], liters: Int) -> Bool {
   cells.size >= 3 and cells[2] == fixed_point_text(liters, 3)
 }
 
-pub fn format(network: Network, names: Names, frame: Frame, headloss: Str) -> Text {
+pub fn format(
+  network: Network,
+  names: Names,
+  frame: Frame,
+  headloss: Str,
+  places: Places = Places {},
+) -> Text {
   claim lists_demands(result, network.junctions().values())
 
-  devices = device_rows(network, names)
+  devices = device_rows(network, names, places)
   nodes = network.junctions().keys() + network.tanks.map(placed => placed.node)
   coordinates =
     nodes.map(node => "{names.node(node)} {frame.format(network.nodes[node].position).join(" ")}")
@@ -49,7 +62,7 @@ pub fn format(network: Network, names: Names, frame: Frame, headloss: Str) -> Te
       "ID Elevation InitLevel MinLevel MaxLevel Diameter MinVol",
       tank_rows(network, names),
     ),
-    section("PIPES", "ID Node1 Node2 Length Diameter Roughness", pipe_rows(network, names)),
+    section("PIPES", "ID Node1 Node2 Length Diameter Roughness", pipe_rows(network, names, places)),
     section("PUMPS", "ID Node1 Node2 Parameters", devices.pumps),
     section("VALVES", "ID Node1 Node2 Diameter Type Setting", devices.valves),
     section("STATUS", "ID Status", devices.statuses),
@@ -59,23 +72,23 @@ pub fn format(network: Network, names: Names, frame: Frame, headloss: Str) -> Te
     "[END]\n",
   ].join("")
 
-  with_junctions(network, names, rest)
+  with_junctions(network, names, places, rest)
 }
 
 // The network that the simulator reads from the file, in which some numbers are rounded.
-pub fn as_written(take network: Network) -> Network {
+pub fn as_written(take network: Network, places: Places = Places {}) -> Network {
   for edit node in network.nodes {
-    node.elevation_m = node.elevation_m.map(meters => rounded(meters, meter_places))
+    node.elevation_m = node.elevation_m.map(meters => rounded(meters, places.meters))
   }
 
   for edit pipe in network.pipes {
-    pipe.dimensions.length_m = rounded(pipe.dimensions.length_m, meter_places)
-    pipe.dimensions.diameter_mm = rounded(pipe.dimensions.diameter_mm, diameter_places)
+    pipe.dimensions.length_m = rounded(pipe.dimensions.length_m, places.meters)
+    pipe.dimensions.diameter_mm = rounded(pipe.dimensions.diameter_mm, places.diameter)
   }
 
   for edit link in network.devices {
     if edit link.device.mechanism is :pump(pump) {
-      pump.flow_lps = rounded(pump.flow_lps * daily_m3_per_lps, duty_places) / daily_m3_per_lps
+      pump.flow_lps = rounded(pump.flow_lps * daily_m3_per_lps, places.duty) / daily_m3_per_lps
     }
   }
 
@@ -86,12 +99,13 @@ fn rounded(value: F64, places: Int) -> F64 {
   value.to_fixed(places).to_float() else panic("a network's numbers are finite")
 }
 
-fn with_junctions(network: Network, names: Names, rest: Str) -> Text {
+fn with_junctions(network: Network, names: Names, places: Places, rest: Str) -> Text {
   claim lists_demands(result, network.junctions().values())
 
   junctions = network.junctions()
-  rows =
-    junctions.map((node, liters) => junction_row(names.node(node), network.nodes[node], liters))
+  rows = junctions.map(
+    (node, liters) => junction_row(names.node(node), network.nodes[node], liters, places)
+  )
   prove every at, liters in junctions.values() { has_demand(rows[at], liters) }
   file = section("JUNCTIONS", "ID Elevation Demand", rows) + rest
   proof section_splits(file, "[JUNCTIONS]", ";ID Elevation Demand", rows, rest)
@@ -104,10 +118,10 @@ fn section(title: Str, columns: Str, rows: [Text]) -> Text {
 
 fn comment(id: Str) -> Text { ";{id.first_bytes(max_comment_bytes)}" }
 
-fn junction_row(name: Cell, node: Node, liters: Int) -> Text {
+fn junction_row(name: Cell, node: Node, liters: Int, places: Places) -> Text {
   claim has_demand(result, liters) and not result.has('\n')
 
-  elevation: Cell = node.elevation_m.map(meters => meters.to_fixed(meter_places)) else "0"
+  elevation: Cell = node.elevation_m.map(meters => meters.to_fixed(places.meters)) else "0"
   demand: Cell = CubicMeters.units(liters).text()
   row = "{name} {elevation} {demand}"
   proof parts_join(name, ' ', elevation)
@@ -131,11 +145,11 @@ fn tank_rows(network: Network, names: Names) -> List<Text> {
   })
 }
 
-fn pipe_rows(network: Network, names: Names) -> List<Text> {
+fn pipe_rows(network: Network, names: Names, places: Places) -> List<Text> {
   List.filled_by(network.pipes.size, at => {
     pipe = network.pipes[at]
     ends = "{names.node(pipe.from)} {names.node(pipe.to)}"
-    size = "{pipe.dimensions.length_m.to_fixed(meter_places)} {pipe.dimensions.diameter_mm.to_fixed(diameter_places)}"
+    size = "{pipe.dimensions.length_m.to_fixed(places.meters)} {pipe.dimensions.diameter_mm.to_fixed(places.diameter)}"
     "{names.pipes[at]} {ends} {size} {pipe.dimensions.roughness}"
   })
 }
@@ -147,7 +161,7 @@ data DeviceRows {
   curves: List<Text> = [],
 }
 
-fn device_rows(network: Network, names: Names) -> DeviceRows {
+fn device_rows(network: Network, names: Names, places: Places) -> DeviceRows {
   var rows = DeviceRows {}
   for at, link in network.devices {
     name = names.devices[at]
@@ -159,7 +173,7 @@ fn device_rows(network: Network, names: Names) -> DeviceRows {
       :pump(pump) => {
         rows.pumps.push("{start} HEAD {name} {note}")
         rows.curves.push(
-          "{name} {(pump.flow_lps * daily_m3_per_lps).to_fixed(duty_places)} {pump.head_m}"
+          "{name} {(pump.flow_lps * daily_m3_per_lps).to_fixed(places.duty)} {pump.head_m}"
         )
       }
     }

@@ -70,3 +70,12 @@ test "the network as it's written has the numbers that are in the file" {
   expect written.devices[0].device.mechanism
     == :pump(Pump { flow_lps: 0.0864 / 86.4, head_m: 1.23456 })
 }
+
+test "more places can be written" {
+  var network = network_of([:tank(0), :pump(0, 1), :pipe(1, 2, 80)])
+  network.nodes[2].elevation_m = 12.3456789
+  file = format(network, Names.of(network), :meters, "H-W", Places.with_extra(3))
+  expect file.contains("J2 12.345679 0.000") and file.contains("J2 80.000000 50.0000000 140")
+  expect file.contains("1 172.8000000 30")
+  expect as_written(network, Places.with_extra(3)).nodes[2].elevation_m == 12.345679
+}
