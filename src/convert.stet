@@ -1,15 +1,14 @@
 // The whole job, from a checked map to the text of the files. It uses no ports.
 import ./assemble { Assembled, assemble }
-import ./circuit { Peak }
+import ./draft { Draft, Study, draft }
 import ./epanet
 import ./flows { Unsolved }
 import ./names { Names }
 import ./network { Network }
-import ./pressure { Reading }
 import ./reports { Table }
 import ./resistance { Formula }
 import ./rules
-import ./simplify { Goal, simplify }
+import ./simplify { Goal }
 import ./supply
 import ./survey { Survey }
 
@@ -29,7 +28,7 @@ pub fn convert(
   formula: Formula,
   snap_m: F64,
   goal: Goal,
-  peak: Peak? = none,
+  study: Study? = none,
 ) -> Output {
   claim if succeeds { rules.has_equipment_of(result.reduced, survey.points) }
 
@@ -67,25 +66,16 @@ pub fn convert(
     if built.network.junctions() returns mapped {
       succeeds
         or (goal.max_junctions is some(limit) and mapped.size > limit)
-        or (peak is not none and fails Unsolved)
+        or (study is not none and fails Unsolved)
     }
   }
 
   full = assemble(survey, snap_m)
-  model = simplify(full.network, formula, goal)
-  readings: List<Reading?>? = if peak is some(given) {
-    pressure.readings(
-      pressure.at_taps(full.network, formula, given),
-      pressure.at_taps(epanet.as_written(model.network), formula, given),
-    )
-  } else {
-    none
-  }
-
+  Draft { model, places, readings } = draft(full.network, formula, goal, study)
   names = Names.of(model.network)
   unsupplied = reports.unsupplied_taps(full.network, survey.frame)
   files: List<OutputFile> = [
-    file("model.inp", epanet.format(model.network, names, survey.frame, formula.headloss)),
+    file("model.inp", epanet.format(model.network, names, survey.frame, formula.headloss, places)),
     file("pipe-map.csv", reports.pipe_map(model, names).to_csv()),
     file("tap-map.csv", reports.tap_map(model.network, names, readings).to_csv()),
     file("unsupplied-taps.csv", unsupplied.to_csv()),

@@ -1,7 +1,7 @@
 import ./drawings { survey_of }
 import ./geojson
 import ./networks { hazen_williams }
-import ./simplify { TooManyJunctions }
+import ./simplify { TooManyJunctions, simplify }
 import ./streets { Link, Streets, Truth }
 import ./survey { Drawing, InvalidMap }
 import ./written { Written }

@@ -8,6 +8,7 @@ import json
 import system
 import ./circuit { Peak }
 import ./convert { OutputFile, convert }
+import ./draft { Study }
 import ./flows { Unsolved }
 import ./geojson
 import ./resistance { read_coefficient, read_formula }
@@ -24,7 +25,8 @@ data Options {
   trim: TrimDistance = 10.0,  // the longest dead end to trim
   meters: Bool,               // coordinates are meters, not longitude and latitude
   peak: PeakFactor?,          // report pressures when taps draw this many times their average
-}
+  max_shift: MaxShift?,       // the most that simplifying may shift a tap's pressure at peak
+} where max_shift is none or peak is not none, "--max-shift needs --peak"
 
 Options is cli.Cli {
   maps as "MAP",
@@ -32,13 +34,15 @@ Options is cli.Cli {
   out as "-o --out FOLDER",
   snap as "--snap METERS",
   trim as "--trim METERS",
-  peak as "--peak FACTOR"
+  peak as "--peak FACTOR",
+  max_shift as "--max-shift METERS"
 }
 
 type MapFiles = List<cli.File> where it.size > 0
 type SnapDistance = F64 where 0.01 <= it <= 1000.0, "must be from 0.01 to 1000"
 type TrimDistance = F64 where it >= 0.0, "must be 0 or more"
 type PeakFactor = F64 where 1.0 <= it <= 100.0, "must be from 1 to 100"
+type MaxShift = F64 where it >= 0.01, "must be 0.01 or more"
 
 // Nothing is saved but what `convert` returned, so a refused map or limit leaves no model.
 claim before save(_, files) {
@@ -54,6 +58,10 @@ fn main() -> u8 {
   options = cli.read<Options>("pipemodel") catch e { return cli.report(e) }
   run(options) catch failure {
     return match failure {
+      TooManyJunctions(e) if options.max_shift is not none => report(1, [
+        "the model still has {e.fewest} junctions within --max-shift, and the limit is {e.allowed}. "
+          + "A larger --max-shift or --trim may help",
+      ])
       TooManyJunctions(e) => report(1, [
         "the model still has {e.fewest} junctions, and the limit is {e.allowed}. A larger --trim may help",
       ])
@@ -90,7 +98,8 @@ fn run(options: Options) {
   }
 
   goal = Goal { trim_m: options.trim, max_junctions: options.max_junctions }
-  output = convert(Survey.of(drawing, units), formula, options.snap, goal, peak)
+  study = peak.map(given => Study { peak: given, max_shift_m: options.max_shift })
+  output = convert(Survey.of(drawing, units), formula, options.snap, goal, study)
   save(options.out.path(), output.files) catch e { fail SaveFailed { message: "{e.unquoted()}" } }
   for line in output.summary { Console.print(line) }
 }

@@ -417,3 +417,77 @@ test "nothing is written if the flows can't be solved" with scenarios {
     expect read_file("out/model.inp") is none
   })
 }
+
+test "a limit that would break --max-shift is refused, with one that can be met" with scenarios {
+  with_tool(() => {
+    expect run_in_meters(stand_and_hut(), "--peak 2 --max-junctions 1 --max-shift 1") == refusal(
+      1,
+      "the model still has 2 junctions within --max-shift, and the limit is 1. "
+        + "A larger --max-shift or --trim may help",
+    )
+    expect read_file("out/model.inp") is none
+    expect run_in_meters(stand_and_hut(), "--peak 2 --max-junctions 2 --max-shift 1").exit_code == 0
+  })
+}
+
+test "--max-shift keeps a spur that climbs, and trims a level one" with scenarios {
+  with_tool(() => {
+    map = [
+      sized_pipe("main", 63, "[0,0,2], [200,0,2]"),
+      sized_pipe("up", 25, "[60,0], [60,8]"),
+      sized_pipe("flat", 25, "[140,0], [140,8]"),
+      tank("K", "0,0"),
+      busy_tap("clinic", "60,8", 3000, 5),
+      busy_tap("school", "140,8", 6000, 2),
+      busy_tap("market", "200,0", 20_000, 2),
+    ]
+    stdout = """
+      Mapped:  5 junctions, 5 pipes, 29,000 liters a day
+      Reduced: 4 junctions, 4 pipes, 29,000 liters a day
+      Taps without a source: 0 of 3
+      Places to check in repairs.csv: 2
+      Lowest pressure at peak: 27.73 m, at tap clinic
+      Largest shift in pressure: 0.15 m, at tap school
+
+      """
+    expect run_in_meters(map, "--peak 4 --max-shift 1") == CommandResult { stdout }
+  })
+}
+
+test "--max-shift meets a limit by a move to the farther neighbor" with scenarios {
+  with_tool(() => {
+    map = [
+      sized_pipe("main", 63, "[0,0], [300,0]"),
+      tank("K", "0,0"),
+      busy_tap("low", "100,0", 9000, 2),
+      busy_tap("ridge", "120,0", 1000, 8),
+      busy_tap("bank", "140,0", 5000, 4),
+      busy_tap("far", "300,0", 8000, 4),
+    ]
+    stdout = """
+      Mapped:  4 junctions, 4 pipes, 23,000 liters a day
+      Reduced: 3 junctions, 3 pipes, 23,000 liters a day
+      Taps without a source: 0 of 4
+      Places to check in repairs.csv: 0
+      Lowest pressure at peak: 24.73 m, at tap ridge
+      Largest shift in pressure: 0.14 m, at tap bank
+
+      """
+    expect run_in_meters(map, "--peak 4 --max-junctions 3 --max-shift 0.5")
+      == CommandResult { stdout }
+  })
+}
+
+test "--max-shift needs --peak, and a bound of at least a centimeter" with scenarios {
+  with_tool(() => {
+    alone = run_command("{usual} --max-shift 1")
+    expect alone.exit_code == 2 and alone.stderr.contains("--max-shift needs --peak")
+    for bound in ["0.009", "-1", "nan", "inf"] {
+      refused = run_command("{usual} --peak 2 --max-shift {bound}")
+      expect refused.exit_code == 2 and refused.stderr.contains("--max-shift")
+    }
+
+    expect read_file("out/model.inp") is none
+    expect run_command("{usual} --peak 1 --max-shift 0.01").exit_code == 0
+  })
+}

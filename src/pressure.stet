@@ -35,3 +35,13 @@ pub fn readings(mapped: [F64?], model: [F64?]) -> List<Reading?> {
     some(Reading { mapped_m, model_m: model[tap] else panic("a tap keeps its supply") })
   })
 }
+
+pub fn are_within(readings: [Reading?], max_shift_m: F64) -> Bool {
+  readings.all(reading => {
+    if reading is some(found) {
+      found.shift_m().abs() <= max_shift_m + shift_tolerance_m
+    } else {
+      true
+    }
+  })
+}
