@@ -34,10 +34,26 @@ pub type Estimate {
 // The link by which a node hangs from a tank, or from a node that's earlier in the tree.
 data Branch { node: Size, link: Size }
 
-pub type Solver { circuit: Circuit, links_at: List<List<Size>>, pumps: List<Size>, mesh: Mesh }
+pub type Solver {
+  circuit: Circuit,
+  links_at: List<List<Size>>,
+  pumps: List<Size>,
+  mesh: Mesh,
+  linear: Linear? = none,
+}
 
-// The circuit with each link's curve replaced by a straight line.
-data Linear { conductances: List<F64>, weights: Weights }
+// The circuit with each link's curve replaced by a straight line. Making one costs more than the
+// rest of a step, so it's kept for as long as its steps do well.
+data Linear { stalled: Set<Size>, conductances: List<F64>, weights: Weights }
+
+// A change in where some water is drawn, with the flow that each link on the way would then carry.
+pub type Move {
+  flow: F64,
+  from: Size,
+  to: Size,
+  new_flows: List<(Size, F64)> = [],
+  pub readonly reach_m: F64 = 0.0,  // It adds no more than this to an estimate's error.
+}
 
 // No head is further than this from the truth.
 pub fn Estimate.error_m(self) -> F64 { @imbalance_m + @rounding_m }
@@ -66,7 +82,7 @@ pub fn Solver.new(take circuit: Circuit) -> Solver {
   }
 }
 
-pub fn Solver.solve(self) -> Estimate {
+pub fn Solver.solve(edit self) -> Estimate {
   claim if succeeds { result.error_m() <= tolerable_m }
 
   var estimate = @first_estimate()
@@ -76,18 +92,21 @@ pub fn Solver.solve(self) -> Estimate {
 }
 
 // Improves an estimate until it's good enough for the caller, or as good as it can be.
-pub fn Solver.refine(self, edit estimate: Estimate, is_enough: fn(Estimate) -> Bool) {
+pub fn Solver.refine(edit self, edit estimate: Estimate, is_enough: fn(Estimate) -> Bool) {
   for _ in 0..max_steps + 10 * @pumps.size {
     if estimate.is_settled() or is_enough(estimate) { break }
+    if not (@linear is some(kept) and kept.stalled == estimate.stalled) {
+      @linear = @linearize(estimate)
+    }
+
+    before_m = estimate.imbalance_m
     @improve(edit estimate)
+    if not estimate.imbalance_m < before_m / 4.0 { @linear = none }
   }
 }
 
-// Draws some flow at `to` that was drawn at `from`. Pipes must lead from the one to the other.
-pub fn Solver.move_demand(self, edit estimate: Estimate, flow: F64, from: Size, to: Size) {
-  estimate.demands[from] -= flow
-  estimate.demands[to] += flow
-
+// Plans to draw some flow at `to` that's now drawn at `from`. Pipes must lead there.
+pub fn Solver.plan_move(self, estimate: Estimate, flow: F64, from: Size, to: Size) -> Move {
   // Searching from the far end leaves each node with its next link on the way there.
   var ways = Map<Size, Size>(), frontier: List<Size> = [to], searched = 0
   while not ways.has(from) {
@@ -101,13 +120,25 @@ pub fn Solver.move_demand(self, edit estimate: Estimate, flow: F64, from: Size, 
     }
   }
 
-  var stop = from
+  var move = Move { flow, from, to }, stop = from
   while stop != to {
     at = ways.get(stop) else panic("the search came this way")
     link = @circuit.links[at]
-    estimate.flows[at] += if stop == link.from { flow } else { -flow }
-    estimate.frictions[at] = link.friction(estimate.flows[at])
+    new_flow = estimate.flows[at] + if stop == link.from { flow } else { -flow }
+    move.new_flows.push((at, new_flow))
+    move.reach_m += (link.friction(new_flow) - estimate.frictions[at]).abs()
     stop = link.other_end(stop)
+  }
+
+  move
+}
+
+pub fn Solver.make_move(self, edit estimate: Estimate, move: Move) {
+  estimate.demands[move.from] -= move.flow
+  estimate.demands[move.to] += move.flow
+  for (at, flow) in move.new_flows {
+    estimate.flows[at] = flow
+    estimate.frictions[at] = @circuit.links[at].friction(flow)
   }
 
   @measure(edit estimate)
@@ -213,11 +244,11 @@ fn Solver.linearize(self, estimate: Estimate) -> Linear {
     1.0 / (link.exponent * friction / flow + least_slope)
   })
 
-  Linear { weights: @mesh.weigh(conductances), conductances }
+  Linear { stalled: estimate.stalled, weights: @mesh.weigh(conductances), conductances }
 }
 
 fn Solver.improve(self, edit estimate: Estimate) {
-  linear = @linearize(estimate)
+  linear = @linear else panic("the circuit was linearized")
 
   // Each link's flow first moves to suit the heads, and then the heads to suit the demands.
   var flows = copy estimate.flows, inflows = List.filled(estimate.heads.size, 0.0)

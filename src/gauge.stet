@@ -22,7 +22,7 @@ data Bound {
 data Span { low_m: F64, high_m: F64 }
 
 pub fn Gauge.new(full: Network, formula: Formula, peak: Peak, max_shift_m: F64) -> Gauge {
-  solver = Solver(Circuit.of(full, formula, peak))
+  var solver = Solver(Circuit.of(full, formula, peak))
   estimate = solver.solve()
   var spans = Map<Size, Span>()
   for tap, mapped in pressure.from_heads(full, estimate.heads) {
@@ -56,9 +56,14 @@ pub fn Gauge.try_trim(edit self, node: Size, into: Size) -> Bool {
 
 // The same for the taps at a node along a chain, which draw these liters. Any head may change.
 pub fn Gauge.try_move(edit self, node: Size, into: Size, liters_per_day: Liters) -> Bool {
-  if not @bound.spans.has(node) { return true }
+  span = @bound.spans.get(node) else return true
+  move = @solver.plan_move(@estimate, @peak.flow_of(liters_per_day), node, into)
+
+  // Most harmful moves can be told from their own taps, without a look at the whole network.
+  if @bound.room_at(@estimate, into, span) < -(@estimate.error_m() + move.reach_m) { return false }
+
   var trial = copy @estimate
-  @solver.move_demand(edit trial, @peak.flow_of(liters_per_day), node, into)
+  @solver.make_move(edit trial, move)
   @solver.refine(
     edit trial,
     estimate => is_clear(@bound.room_after(estimate, node, into), estimate),
