@@ -1,10 +1,11 @@
 // The whole job, from a checked map to the text of the files. It uses no ports.
 import ./assemble { Assembled, assemble }
-import ./draft { Draft, Study, draft }
-import ./epanet
+import ./draft { Draft, Study, draft, keeps_bound, readings_of }
+import ./epanet { Places }
 import ./flows { Unsolved }
 import ./names { Names }
 import ./network { Network }
+import ./pressure { Reading }
 import ./reports { Table }
 import ./resistance { Formula }
 import ./rules
@@ -17,10 +18,13 @@ pub data OutputFile { name: Text, contents: Text }
 pub data Output {
   files: List<OutputFile>,
   summary: List<Text>,
-  // What the files were made from: the network before and after simplifying, and its dry taps.
+  // What the files were made from: the network before and after simplifying, its dry taps, how it
+  // was rounded, and its pressures.
   full: Assembled,
   reduced: Network,
   unsupplied: Table,
+  places: Places,
+  readings: List<Reading?>?,
 }
 
 pub fn convert(
@@ -58,6 +62,26 @@ pub fn convert(
 
   claim if succeeds and goal.max_junctions is some(limit) {
     result.reduced.junctions().size <= limit
+  }
+
+  // The pressures are worked out from the model that's written, and are within any bound.
+  claim if succeeds {
+    result.files[0].contents == epanet.format(
+      result.reduced,
+      Names.of(result.reduced),
+      survey.frame,
+      formula.headloss,
+      result.places,
+    )
+  }
+
+  claim if succeeds and study is some(given) {
+    result.readings is some(readings)
+      and identical(
+        readings,
+        readings_of(result.full.network, result.reduced, result.places, formula, given.peak),
+      )
+      and if given.max_shift_m is some(bound) { keeps_bound(readings, bound) }
   }
 
   // A valid map is refused only if it has more junctions than the limit, or flows that can't be
@@ -98,6 +122,8 @@ pub fn convert(
     full,
     reduced: model.network,
     unsupplied,
+    places,
+    readings,
   }
 }
 

@@ -78,8 +78,9 @@ fn main() -> u8 {
 }
 
 fn run(options: Options) {
-  claim before convert(survey, _, _, goal, _) {
+  claim before convert(survey, _, _, goal, study) {
     goal.max_junctions == options.max_junctions
+      and identical(study?.max_shift_m, options.max_shift)
       and last Survey.of returned checked
       and identical(survey, checked)
   }
