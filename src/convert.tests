@@ -1,3 +1,4 @@
+import ./circuit { Peak }
 import ./drawings { survey_of }
 import ./geojson
 import ./networks { hazen_williams }
@@ -161,21 +162,33 @@ fn Truth.dry_taps(self) -> List<Text> {
 
 test "the files keep every rule, on rough maps whose connections are known" (streets: Streets) {
   set_time_limit(120s)
-  truth = streets.draw()
+  check_files(streets.draw(), none)
+}
+
+test "the files keep every rule with a bound on the pressures too" (streets: Streets) {
+  set_time_limit(120s)
+  peak = Peak { factor: 10.0, coefficient: 10.667 }
+  check_files(streets.draw(), Study { peak, max_shift_m: 0.05 })
+}
+
+fn check_files(truth: Truth, study: Study?) {
   var drawing = Drawing {}
   geojson.read_into(edit drawing, truth.geojson(), :meters)
   survey = Survey.of(drawing, :meters)
 
   var fewest: Size = 0
-  _ = convert(survey, hazen_williams, 1.0, Goal {
-    trim_m: 10.0,
-    max_junctions: 0,
-  }) catch TooManyJunctions(refusal) {
+  _ = convert(
+    survey,
+    hazen_williams,
+    1.0,
+    Goal { trim_m: 10.0, max_junctions: 0 },
+    study,
+  ) catch TooManyJunctions(refusal) {
     fewest = refusal.fewest
   }
 
   for goal in [Goal { trim_m: 0.0 }, Goal { trim_m: 10.0, max_junctions: fewest }] {
-    written = Written.of(convert(survey, hazen_williams, 1.0, goal))
+    written = Written.of(convert(survey, hazen_williams, 1.0, goal, study))
     written.check_consistent()
     shown = shown_by(written)
     expect shown.liters_per_day == truth.liters_per_day
@@ -183,6 +196,15 @@ test "the files keep every rule, on rough maps whose connections are known" (str
     expect shown.dry_taps() == truth.dry_taps()
     expect written.tables["unsupplied-taps.csv"].map(row => row[0]).sorted() == truth.dry_taps()
     if goal.max_junctions is some(limit) { expect written.demands().size == limit }
+
+    max_shift_m = study?.max_shift_m else continue
+    for row in written.tables["tap-map.csv"] {
+      if truth.dry_taps().has(row[0]) {
+        expect row[3..] == ["", "", ""]
+      } else {
+        expect row[5].to_float() is some(shift_m) and shift_m.abs() <= max_shift_m
+      }
+    }
   }
 }
 

@@ -149,5 +149,11 @@ def main():
     model, _ = run_and_check(camp, "--max-junctions", "3000")
     assert len(model.liters) == 3000
 
+    run_and_check(camp, "--peak", "1")
+    for row in read_table("tap-map"):
+        if loss := camp.taps[row["tap"]].head_loss:
+            # This leaves out the spur's loss, which is under a millimeter.
+            assert abs(float(row["mapped_pressure_m"]) - (93 - 10 - loss * 10.667 / 10.67)) < 0.01, row
+
 
 main()
