@@ -23,9 +23,49 @@ This example has one block whose pipe stops 4 m short of the main, so it prints:
 | `--snap METERS` | The widest gap to close, and the farthest that a point may be from its pipe. 1 by default. |
 | `--trim METERS` | The longest dead end to trim. Its taps move to where it branched off. 10 by default. |
 | `--meters` | The coordinates are projected meters, and not longitude and latitude. |
+| `--peak FACTOR` | Report each tap's pressure before and after simplifying, when taps draw this many times their average flow. From 1 to 100. |
+| `--max-shift METERS` | The most that simplifying may shift any supplied tap's pressure, up or down. 0.01 or more. Needs `--peak`. |
 
-It exits with 0 if the model was written, 1 if the limit can't be met, 2 for bad input and 3 if the
-files can't be saved. Nothing is written for 1 or 2.
+It exits with 0 if the model was written, 1 if the limit can't be met, 2 for bad input or flows that
+can't be solved, and 3 if the files can't be saved. Nothing is written for 1 or 2.
+
+## Pressures
+Add `--peak 4` to the example, and two more lines come before the warning:
+
+    Lowest pressure at peak: 17.73 m, at tap school
+    Largest shift in pressure: 0.91 m, at tap school
+
+The first is from before simplifying. To keep the shifts smaller, give a bound:
+
+    tmp/main examples/camp.geojson --formula formulas/hazen-williams.json --max-junctions 12 --out tmp/camp \
+      --peak 4 --max-shift 0.5
+
+It passes over the move that shifted the school's pressure, and meets the limit by another:
+
+    Largest shift in pressure: 0.06 m, at tap a-1
+
+With `--max-junctions 11` it can't meet both. It then exits with 1 and says that it reached 12
+junctions, which is a limit that you can ask for. A smaller model within the bound may still exist.
+If the usual model is within the bound, that's the one that's written.
+
+A tap's pressure is the head at its junction less that junction's elevation, so it's only as good as
+the map's elevations. Supplied taps draw their peak flow even at a negative pressure, and the others
+draw nothing. A tank holds its head at its elevation plus its level. An open valve loses
+`loss_coefficient * velocity^2 / (2 * 9.81)`. An open pump adds
+`head_m * (4 - (flow / flow_lps)^2) / 3`, and never runs backward.
+
+### Getting the same pressures in EPANET
+model.inp has the average demands, with or without `--peak`. In a copy of it:
+1. Add `Demand Multiplier 4` under `[OPTIONS]`, with your own factor, and `Accuracy 0.00001`.
+2. Set the demand to 0 at the junctions of the taps in unsupplied-taps.csv, which tap-map.csv names.
+   Mend or delete any part that has no tank.
+3. Make each tank a reservoir whose head is its elevation plus its level. Otherwise EPANET lets no
+   water into a full tank, or out of an empty one.
+4. Run a single period with demand-driven analysis, which are the defaults.
+
+The pressure at each tap's junction should then be its `model_pressure_m`. EPANET has its own
+constants and doesn't read your formula file, so expect a difference if yours aren't the same, and
+always with `D-W`.
 
 ## Input
 Give it one or more FeatureCollections, such as one for pipes and one for points. Every feature needs
@@ -51,27 +91,32 @@ the line that a valve or a pump is in, and is asked for where that's unclear. An
 none, but `elevation_m: 0` means 0.
 
 A map is refused if a valve or a pump has no pipe within reach, or if a tap or a tank is equally
-near two pipes that aren't joined close by with no valve or pump in between.
+near two pipes that aren't joined close by with no valve or pump in between. An exact tie that
+isn't refused goes to the pipe that's read first.
 
 A formula file says that head loss is proportional to
 `length * flow^flow_exponent * roughness^roughness_exponent / diameter^diameter_exponent`, and its
 `headloss` is EPANET's name for the formula: `H-W`, `C-M` or `D-W`. formulas/ has the first two.
 Darcy-Weisbach can only be approximated in this form, with a fixed friction factor.
 
+`--peak` also needs the file's `coefficient`, a positive number that multiplies the formula to give
+meters of head, with length and diameter in meters and flow in cubic meters a second.
+
 ## Output
 | File | Contents |
 |-|-|
 | model.inp | The reduced model. Demands are in cubic meters a day, to three places. |
 | pipe-map.csv | For each stretch of each old pipe, its new pipe or why it was left out. |
-| tap-map.csv | The junction that carries each tap's demand. |
+| tap-map.csv | The junction that carries each tap's demand. With `--peak`, also `mapped_pressure_m`, `model_pressure_m` and `shift_m` (model less mapped), which are empty for an unsupplied tap. |
 | unsupplied-taps.csv | The taps without a source, with the reason and the place. |
 | repairs.csv | Each gap that was closed, each junction of four or more ends with no fitting or tank, and each crossing, nearby end and point that was left apart. Each part with no tank has a row too, with its narrowest gap to a part that has one, if that's 50 m or less. |
 
 ## How far to trust it
 ### Proved
 These hold for every map that has been read, in every run that finishes. The claims are on `convert`,
-`assemble` and `simplify`, and in src/main.stet and src/cut_off.stet. src/rules.stet and
-src/plan.stet define most of their terms. The full network is the one before simplifying.
+`assemble`, `draft` and `simplify`, and in src/main.stet, src/cut_off.stet and src/pressure.stet.
+src/rules.stet and src/plan.stet define most of their terms. The full network is the one before
+simplifying.
 
 | What's proved | Where the proof stops |
 |-|-|
@@ -83,7 +128,8 @@ src/plan.stet define most of their terms. The full network is the one before sim
 | Simplifying takes no tap's source away, and gives none a source. The table that's saved as unsupplied-taps.csv has exactly the taps with no route from a tank in the reduced network. | Its reasons and places, and turning it into CSV, are only tested. |
 | The lines are grouped into exactly the parts that their joints connect. Given the lines that have tanks, each part with none is picked out once, by one of its own lines, and no other part is. | Collecting the tanks' lines, measuring the gap and writing the `cut off from every tank` row are only tested. |
 | Before simplifying, the pipes cover every line from end to end. | Tracing them through simplifying to pipe-map.csv is only tested. |
-| The reduced network is within `--max-junctions`, and a limit that the full network already meets is never refused. | That a tighter limit is met whenever trimming and combining can meet it is only tested. |
+| The reduced network is within `--max-junctions`, and a limit that the full network already meets is never refused as too small. | That a tighter limit is met whenever trimming and combining can meet it is only tested. |
+| `--peak` alone changes nothing in the reduced network, and nor does a `--max-shift` that the usual model meets. Pressures are worked out for just the supplied taps, from the full network and from the one that model.inp is made of. | That they're right is not proved: see below. Rounding the model just as the file does, and the pressures' columns and lines, are only tested. |
 | The command saves only the files that the conversion returned, so nothing is written for a map or a limit that's refused. | The saving itself is only tested. |
 
 ### Checked on every run
@@ -93,15 +139,28 @@ that they never do.
   and drops a parallel pipe only if its twin stays.
 - Each line has some length, and is cut only between its ends.
 - No column of a junction's row has a space, a line break or a `;` in it.
+- With `--max-shift`, the finished model is rounded as it's written and solved afresh, and no
+  supplied tap's shift is over the bound by more than a thousandth of a millimeter. It's proved that
+  no model is returned without passing this check.
+
+With `--peak`, each set of flows is also checked against every pipe's, valve's and pump's law. If
+the misfits add up to more than 1 mm of head, the flows count as unsolved. That happens with heads
+of many millions of meters.
 
 ### Only tested
 Besides what the table names:
 - That a clear map is accepted, and that an unclear one is refused.
 - That combined pipes lose the same head.
+- That pressures are right to 1 cm. Generated networks are checked against the laws above.
+- That `--max-shift` alone never causes a refusal, that the number in a refusal can be asked for, and
+  that a refusal leaves no harmless move untaken.
 - That names in model.inp are unique, and that a tank has its node to itself.
 - Converting coordinates, estimating elevations, and the summary and the rest of repairs.csv.
 
 src/convert.tests reads the files back for generated, roughly drawn maps whose connections are
 known. test/large_camp.py does so for a map of 62,500 lines, which takes about a second to convert.
 test/broken_camp.py checks the rows for 19,600 parts with no tank, which take no longer.
+test/looped_camp.py solves model.inp itself for two looped camps of 5,000 pipes, which take about
+two seconds each with both options. That time grows with the square of the size if many taps have
+to move, and is over a minute for the 62,500 lines.
 No test loads a model into EPANET itself.

@@ -13,3 +13,7 @@ grep -q 'crossing not joined.*pipe main-2 + pipe clinic' model/repairs.csv
 grep -q 'cut off from every tank.*pipe new-block + pipe main-2.*4\.00' model/repairs.csv
 grep -q '^new-1,4000,' model/unsupplied-taps.csv
 "$PROGRAM" --help | grep -q usage
+
+"$PROGRAM" "$project/examples/camp.geojson" --formula "$project/formulas/hazen-williams.json" \
+  --max-junctions 12 --out model --peak 4 --max-shift 0.5 > summary
+grep -qF 'Largest shift in pressure: 0.06 m, at tap a-1' summary
