@@ -1,7 +1,11 @@
 # Notes
 
 ## Open questions
-None.
+- Should `--drop-cut-off` also leave out a cut-off part that has a tap, a valve or a pump? Its
+  ticket makes no exception, but that would lose demand (rule 1), a valve or a pump (rule 2), or a
+  tap that has to be listed as unsupplied (rule 5). So for now such a part stays whole, even if its
+  only tap draws 0 liters, and the simulator may still refuse the model. Deleting those points from
+  the map lets the part go.
 
 ## Rules that must always hold
 1. The model's total daily demand is the map's, to the liter.
@@ -21,6 +25,8 @@ None.
    gives can be asked for.
 10. Each pressure that's reported is right to 1 cm, and the model's are those of model.inp as it's
     written.
+11. `--drop-cut-off` takes nothing from a part that has a tank, and every meter that it leaves out
+    is in pipe-map.csv as `cut off from every tank`.
 
 ## Other rules that a user would notice
 Repairing:
@@ -96,8 +102,15 @@ With `--max-shift`:
 - Steps that were passed over are tried again until none can be taken or the limit is met.
 - If rounding the numbers in model.inp would break the bound, they're written with more places.
 
+With `--drop-cut-off`:
+- A cut-off part that stays for its tap, valve or pump is simplified as usual. It counts against
+  `--max-junctions` and in the warnings, and not in the `Cut-off parts left out` line.
+- A fitting doesn't keep a part in the model.
+- A ring in a part that's left out is `cut off from every tank` too, and not a `loop with no flow`.
+
 The model:
-- Parts with no tank stay in it, so the simulator may refuse it until the map is mended.
+- Without `--drop-cut-off`, parts with no tank stay in it, so the simulator may refuse it until the
+  map is mended.
 - A tap behind a closed valve or pump is listed as unsupplied, with that reason.
 - A junction with no mapped elevation takes the nearest one along the pipes, or 0 if there's none.
   Both cases are marked in model.inp.
