@@ -9,7 +9,7 @@ import ./pressure { Reading }
 import ./reports { Table }
 import ./resistance { Formula }
 import ./rules
-import ./simplify { Goal }
+import ./simplify { Goal, Model }
 import ./supply
 import ./survey { Survey }
 
@@ -106,12 +106,14 @@ pub fn convert(
     file("repairs.csv", reports.repairs(full.findings, survey.frame).to_csv()),
   ]
 
-  summary: List<Text> = [
+  var summary: List<Text> = [
     "Mapped:  {describe(full.network)}",
     "Reduced: {describe(model.network)}",
     "Taps without a source: {unsupplied.rows.size} of {full.network.taps.size}",
     "Places to check in repairs.csv: {full.findings.size}",
   ]
+
+  if goal.drop_cut_off { summary.push(describe_left_out(model)) }
 
   proof rules.same_taps_are_dry(full.network, model.network, full.network.taps.size)
   Output {
@@ -133,6 +135,12 @@ fn describe(network: Network) -> Text {
   junctions = network.junctions()
   pipes = network.pipes.size.with_noun("pipe", "pipes")
   "{junction_count(junctions.size)}, {pipes}, {junctions.values().sum().with_commas()} liters a day"
+}
+
+fn describe_left_out(model: Model) -> Text {
+  left_out = model.omitted.filter(gone => gone.reason is :cut_off)
+  meters = left_out.sum(gone => gone.stretch.to_m - gone.stretch.from_m).to_fixed(0)
+  "Cut-off parts left out: {model.parts_left_out}, with {meters.with_commas()} m of pipe"
 }
 
 fn warnings(reduced: Network) -> List<Text> {

@@ -23,6 +23,7 @@ data Options {
   max_junctions: Size?,       // the most junctions that the simulator allows
   snap: SnapDistance = 1.0,   // the widest gap to close
   trim: TrimDistance = 10.0,  // the longest dead end to trim
+  drop_cut_off: Bool,         // leave out the parts that have no tank, tap, valve or pump
   meters: Bool,               // coordinates are meters, not longitude and latitude
   peak: PeakFactor?,          // report pressures when taps draw this many times their average
   max_shift: MaxShift?,       // the most that simplifying may shift a tap's pressure at peak
@@ -98,7 +99,12 @@ fn run(options: Options) {
     read_json(map, source => geojson.read_into(edit drawing, source, units))
   }
 
-  goal = Goal { trim_m: options.trim, max_junctions: options.max_junctions }
+  goal = Goal {
+    trim_m: options.trim,
+    max_junctions: options.max_junctions,
+    drop_cut_off: options.drop_cut_off,
+  }
+
   study = peak.map(given => Study { peak: given, max_shift_m: options.max_shift })
   output = convert(Survey.of(drawing, units), formula, options.snap, goal, study)
   save(options.out.path(), output.files) catch e { fail SaveFailed { message: "{e.unquoted()}" } }

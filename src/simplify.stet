@@ -1,19 +1,21 @@
 // Decides which dead ends to trim and which pipes to combine, least harmful step first.
+import ./abandoned { Cleared }
 import ./gauge { Gauge }
 import ./network { Network, Pipe, Stretch }
 import ./resistance { Dimensions, Formula }
 import ./rules
 import ./skeleton { Skeleton }
 
-pub data Goal { trim_m: F64, max_junctions: Size? = none }
+pub data Goal { trim_m: F64, max_junctions: Size? = none, drop_cut_off: Bool = false }
 
 pub table Omission | text: Str {
   dead_end         | "trimmed dead end"
   idle_loop        | "loop with no flow"
+  cut_off          | "cut off from every tank"
 }
 
 pub data Omitted { stretch: Stretch, reason: Omission }
-pub data Model { network: Network, omitted: List<Omitted> }
+pub data Model { network: Network, omitted: List<Omitted>, parts_left_out: Size }
 pub data TooManyJunctions { fewest: Size, allowed: Size }
 
 // The kinds of step, in the order that they're tried. The first two are always taken. The last
@@ -70,7 +72,13 @@ pub fn simplify(
     }
   }
 
-  var simplifier = Simplifier(original, formula, goal, gauge)
+  cleared = if goal.drop_cut_off {
+    abandoned.clear(original)
+  } else {
+    Cleared { network: original }
+  }
+
+  var simplifier = Simplifier(cleared.network, formula, goal, gauge)
   simplifier.take_steps()
   reduced = simplifier.skeleton.network(simplifier.combined)
   fewest = reduced.junctions().size
@@ -82,7 +90,12 @@ pub fn simplify(
     fail TooManyJunctions { fewest, allowed }
   }
 
-  Model { network: reduced, omitted: simplifier.omitted }
+  left_out = cleared.stretches.map(stretch => Omitted { stretch, reason: :cut_off })
+  Model {
+    network: reduced,
+    omitted: simplifier.omitted + left_out,
+    parts_left_out: cleared.part_count,
+  }
 }
 
 fn Simplifier.new(
