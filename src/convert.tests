@@ -171,23 +171,30 @@ test "the files keep every rule with a bound on the pressures too" (streets: Str
   check_files(streets.draw(), Study { peak, max_shift_m: 0.05 })
 }
 
-fn check_files(truth: Truth, study: Study?) {
-  var drawing = Drawing {}
-  geojson.read_into(edit drawing, truth.geojson(), :meters)
-  survey = Survey.of(drawing, :meters)
+test "the files keep every rule when cut-off parts are left out" (streets: Streets) {
+  set_time_limit(120s)
+  check_files(streets.draw(), none, drop_cut_off: true)
+}
 
-  var fewest: Size = 0
-  _ = convert(
-    survey,
-    hazen_williams,
-    1.0,
-    Goal { trim_m: 10.0, max_junctions: 0 },
-    study,
-  ) catch TooManyJunctions(refusal) {
-    fewest = refusal.fewest
+fn Truth.survey(self) -> Survey {
+  var drawing = Drawing {}
+  geojson.read_into(edit drawing, @geojson(), :meters)
+  Survey.of(drawing, :meters)
+}
+
+// The goal that changes the least, and the one with the lowest limit that can be met.
+fn extreme_goals(survey: Survey, study: Study?, drop_cut_off: Bool) -> List<Goal> {
+  var tightest = Goal { trim_m: 10.0, max_junctions: 0, drop_cut_off }
+  _ = convert(survey, hazen_williams, 1.0, tightest, study) catch TooManyJunctions(refusal) {
+    tightest.max_junctions = refusal.fewest
   }
 
-  for goal in [Goal { trim_m: 0.0 }, Goal { trim_m: 10.0, max_junctions: fewest }] {
+  [Goal { trim_m: 0.0, drop_cut_off }, tightest]
+}
+
+fn check_files(truth: Truth, study: Study?, drop_cut_off: Bool = false) {
+  survey = truth.survey()
+  for goal in extreme_goals(survey, study, drop_cut_off) {
     written = Written.of(convert(survey, hazen_williams, 1.0, goal, study))
     written.check_consistent()
     shown = shown_by(written)
@@ -205,6 +212,57 @@ fn check_files(truth: Truth, study: Study?) {
         expect row[5].to_float() is some(shift_m) and shift_m.abs() <= max_shift_m
       }
     }
+  }
+}
+
+// The parts that have nothing but pipes, each as the places in it.
+fn Truth.abandoned_parts(self) -> List<Set<Text>> {
+  steps = both_ways(@pipes + @links.map(link => (link.from, link.to)))
+  in_use = reached(@tanks.values() + @taps.values() + @links.map(link => link.from), steps)
+  var parts = List<Set<Text>>()
+  for place in @lines.values() {
+    if not in_use.has(place) { parts.push_unique(reached([place], steps)) }
+  }
+
+  parts
+}
+
+test "leaving out cut-off parts is like deleting them from the map" (streets: Streets) {
+  set_time_limit(120s)
+  studies: List<Study?> = [
+    none,
+    Study { peak: Peak { factor: 10.0, coefficient: 10.667 }, max_shift_m: 0.05 },
+  ]
+  (truth, study) = (streets.draw(), each(studies))
+  (survey, parts) = (truth.survey(), truth.abandoned_parts())
+  gone = truth.lines.filter((_, place) => parts.any(part => part.has(place)))
+  tidied = Survey { ..survey, lines: survey.lines.filter(line => not gone.has(line.id)) }
+  gone_m = survey.lines.filter(line => gone.has(line.id)).sum(line => line.shape.length())
+  usual = convert(survey, hazen_williams, 1.0, Goal { trim_m: 10.0 })
+
+  for goal in extreme_goals(tidied, study, drop_cut_off: false) {
+    by_hand = convert(tidied, hazen_williams, 1.0, goal, study)
+    output = convert(survey, hazen_williams, 1.0, Goal { ..goal, drop_cut_off: true }, study)
+    expect output.summary
+      == [
+        usual.summary[0],
+        by_hand.summary[1],
+        usual.summary[2],
+        usual.summary[3],
+        "Cut-off parts left out: {parts.size}, with {gone_m.round()} m of pipe",
+      ] + by_hand.summary[4..]
+
+    (written, expected) = (Written.of(output), Written.of(by_hand))
+    expect written.sections == expected.sections
+    expect written.tables["tap-map.csv"] == expected.tables["tap-map.csv"]
+    expect written.tables["repairs.csv"] == Written.of(usual).tables["repairs.csv"]
+
+    rows = written.tables["pipe-map.csv"]
+    expect rows.filter(row => not gone.has(row[0])) == expected.tables["pipe-map.csv"]
+    expect rows.filter(row => gone.has(row[0]))
+      == Written.of(usual).tables["pipe-map.csv"]
+        .filter(row => gone.has(row[0]))
+        .map(row => row[..3] + ["", "cut off from every tank"])
   }
 }
 

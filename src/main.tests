@@ -645,3 +645,19 @@ test "--drop-cut-off keeps a cut-off part for its tap or valve, but not its fitt
       .ends_with("Cut-off parts left out: 1, with 105 m of pipe\n")
   })
 }
+
+test "--drop-cut-off may leave a model with no pipes" with scenarios {
+  with_tool(() => {
+    stdout = """
+      Mapped:  2 junctions, 1 pipe, 0 liters a day
+      Reduced: 0 junctions, 0 pipes, 0 liters a day
+      Taps without a source: 0 of 0
+      Places to check in repairs.csv: 2
+      Cut-off parts left out: 1, with 105 m of pipe
+
+      """
+    options = "--drop-cut-off --max-junctions 0 --peak 2 --max-shift 1"
+    expect run_in_meters([tank("K", "0,0"), old_line()], options) == CommandResult { stdout }
+    expect read_file("out/model.inp") is some(model) and model.starts_with("[TANKS]\n")
+  })
+}

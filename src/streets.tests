@@ -30,6 +30,7 @@ pub data Truth {
   features: List<Text> = [],
   pipes: List<(Text, Text)> = [],
   links: List<Link> = [],
+  lines: Map<Text, Text> = Map(),  // A place along each one.
   tanks: Map<Text, Text> = Map(),  // Each one's place.
   taps: Map<Text, Text> = Map(),
   liters_per_day: Int = 0,
@@ -73,6 +74,7 @@ fn Streets.draw_line(self, edit truth: Truth, street: Int) {
     match kind {
       :gap => {
         truth.add_line(id, start, position)
+        truth.lines[id] = from
         start = @position(street, F64(stop) + 0.5, other_miss)
         truth.pipes.push((from, to))
       }
@@ -92,6 +94,7 @@ fn Streets.draw_line(self, edit truth: Truth, street: Int) {
   }
 
   truth.add_line("street-{street}", start, @position(street, 12.0))
+  truth.lines["street-{street}"] = place(street, 12)
 }
 
 fn Streets.draw_stop(self, edit truth: Truth, street: Int, stop: Int) {
@@ -113,6 +116,7 @@ fn Streets.draw_stop(self, edit truth: Truth, street: Int, stop: Int) {
   if kind is :spur {
     tip = @position(street, F64(stop), aside_m: 2.5)
     truth.add_line(id, position, tip)
+    truth.lines[id] = place(street, stop)
     position = tip
   }
 
