@@ -171,9 +171,12 @@ test "the files keep every rule with a bound on the pressures too" (streets: Str
   check_files(streets.draw(), Study { peak, max_shift_m: 0.05 })
 }
 
-test "the files keep every rule when cut-off parts are left out" (streets: Streets) {
+test "the files keep every rule when cut-off parts are left out" (
+  streets: Streets,
+  is_disused: [Bool; 6],
+) {
   set_time_limit(120s)
-  check_files(streets.draw(), none, drop_cut_off: true)
+  check_files(streets.with_disused(is_disused).draw(), none, drop_cut_off: true)
 }
 
 fn Truth.survey(self) -> Survey {
@@ -227,13 +230,16 @@ fn Truth.abandoned_parts(self) -> List<Set<Text>> {
   parts
 }
 
-test "leaving out cut-off parts is like deleting them from the map" (streets: Streets) {
+test "leaving out cut-off parts is like deleting them from the map" (
+  streets: Streets,
+  is_disused: [Bool; 6],
+) {
   set_time_limit(120s)
   studies: List<Study?> = [
     none,
     Study { peak: Peak { factor: 10.0, coefficient: 10.667 }, max_shift_m: 0.05 },
   ]
-  (truth, study) = (streets.draw(), each(studies))
+  (truth, study) = (streets.with_disused(is_disused).draw(), each(studies))
   (survey, parts) = (truth.survey(), truth.abandoned_parts())
   gone = truth.lines.filter((_, place) => parts.any(part => part.has(place)))
   tidied = Survey { ..survey, lines: survey.lines.filter(line => not gone.has(line.id)) }

@@ -55,6 +55,23 @@ pub fn Streets.draw(self) -> Truth {
   truth
 }
 
+// Clears these streets of everything but gaps, and of their fittings with the other streets.
+pub fn Streets.with_disused(take self, is_disused: [Bool; 6]) -> Streets {
+  for at, edit fitting in @fittings {
+    if is_disused[at / 3] != is_disused[3 + at % 3] { fitting = none }
+  }
+
+  for edit entry in @at_stops {
+    if entry is some(found) and is_disused[found.0] { entry = none }
+  }
+
+  for edit entry in @after_stops {
+    if entry is some(found) and is_disused[found.0] and found.2 is not :gap { entry = none }
+  }
+
+  self
+}
+
 pub fn Truth.geojson(self) -> Text { "\{\"features\": [{@features.join(",")}]}" }
 
 fn Streets.draw_line(self, edit truth: Truth, street: Int) {
