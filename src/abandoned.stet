@@ -7,7 +7,7 @@ import graph
 import ./network { Network, Stretch }
 
 // What's left of a network, and what was taken out.
-pub data Cleared { network: Network, stretches: List<Stretch> = [], part_count: Size = 0 }
+pub data Cleared { network: Network, stretches: List<Stretch>, part_count: Size }
 
 // Nodes keep their positions. One that loses its pipes is no longer a junction.
 pub fn clear(whole: Network) -> Cleared {

@@ -38,18 +38,18 @@ fn part_around(whole: Network, start: Size) -> Set<Size> {
 
 test "just the parts with nothing but pipes go" (parts: [Part?; 10]) {
   whole = network_of(parts.filter_map(part => part))
-  var expected = Cleared { network: Network { ..whole, pipes: [] } }, gone = List<Set<Size>>()
+  var kept = Network { ..whole, pipes: [] }, stretches = List<Stretch>(), gone = List<Set<Size>>()
   for pipe in whole.pipes {
     nodes = part_around(whole, pipe.from)
     if whole.tanks.any(placed => nodes.has(placed.node))
         or whole.taps.any(placed => nodes.has(placed.node))
         or whole.devices.any(link => nodes.has(link.from)) {
-      expected.network.pipes.push(pipe)
+      kept.pipes.push(pipe)
     } else {
-      expected.stretches.extend(pipe.stretches)
+      stretches.extend(pipe.stretches)
       gone.push_unique(nodes)
     }
   }
 
-  expect clear(whole) == Cleared { ..expected, part_count: gone.size }
+  expect clear(whole) == Cleared { network: kept, stretches, part_count: gone.size }
 }

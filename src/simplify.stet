@@ -15,7 +15,7 @@ pub table Omission | text: Str {
 }
 
 pub data Omitted { stretch: Stretch, reason: Omission }
-pub data Model { network: Network, omitted: List<Omitted>, parts_left_out: Size }
+pub data Model { network: Network, omitted: List<Omitted>, parts_left_out: Size = 0 }
 pub data TooManyJunctions { fewest: Size, allowed: Size }
 
 // The kinds of step, in the order that they're tried. The first two are always taken. The last
@@ -72,13 +72,8 @@ pub fn simplify(
     }
   }
 
-  cleared = if goal.drop_cut_off {
-    abandoned.clear(original)
-  } else {
-    Cleared { network: original }
-  }
-
-  var simplifier = Simplifier(cleared.network, formula, goal, gauge)
+  cleared: Cleared? = if goal.drop_cut_off { abandoned.clear(original) } else { none }
+  var simplifier = Simplifier(cleared?.network else original, formula, goal, gauge)
   simplifier.take_steps()
   reduced = simplifier.skeleton.network(simplifier.combined)
   fewest = reduced.junctions().size
@@ -90,12 +85,13 @@ pub fn simplify(
     fail TooManyJunctions { fewest, allowed }
   }
 
-  left_out = cleared.stretches.map(stretch => Omitted { stretch, reason: :cut_off })
-  Model {
-    network: reduced,
-    omitted: simplifier.omitted + left_out,
-    parts_left_out: cleared.part_count,
+  var model = Model { network: reduced, omitted: simplifier.omitted }
+  if cleared is some(taken) {
+    model.omitted.append(taken.stretches.map(stretch => Omitted { stretch, reason: :cut_off }))
+    model.parts_left_out = taken.part_count
   }
+
+  model
 }
 
 fn Simplifier.new(

@@ -1,6 +1,6 @@
 #!/usr/bin/env python3
 """Runs the built program on maps with thousands of parts that have no tank, crowded so that each has
-thousands of pipes within 50 m, and checks every row of repairs.csv."""
+thousands of pipes within 50 m, and checks every row of repairs.csv. Then it leaves them out."""
 import csv
 import json
 import os
@@ -18,6 +18,34 @@ def pipe(name, start, end):
             "properties": {"id": name, "diameter_mm": 50, "roughness": 140}}
 
 
+def run(spacing, *options):
+    started = time.time()
+    done = subprocess.run([os.environ["PROGRAM"], "camp.json", "--meters", "--snap", str(spacing / 4),
+                           "--formula", FORMULA, "-o", "out", *options],
+                          check=True, timeout=30, stdout=subprocess.PIPE, text=True)
+    print(f"{SIDE * SIDE} parts took {time.time() - started:.1f} s")
+    return done.stdout
+
+
+def read_table(name):
+    with open(f"out/{name}.csv") as file:
+        return list(csv.DictReader(file))
+
+
+def check_left_out(spacing):
+    """With no trimming, the scraps would be far over the limit if they stayed."""
+    repairs = read_table("repairs")
+    summary = run(spacing, "--drop-cut-off", "--trim", "0", "--max-junctions", str(2 * SIDE))
+    assert f"Cut-off parts left out: {SIDE * SIDE}, with {SIDE * SIDE * spacing / 2:,.0f} m of pipe" in summary
+    assert "no tank is connected" not in summary
+    assert read_table("repairs") == repairs
+
+    left_out = [row for row in read_table("pipe-map") if not row["new_pipe"]]
+    assert all(row["fate"] == "cut off from every tank" for row in left_out)
+    scraps = [f"{row}-{column}" for row in range(SIDE) for column in range(SIDE)]
+    assert sorted(row["old_pipe"] for row in left_out) == sorted(scraps)
+
+
 def check(spacing):
     """A comb with a tank lies west of x = 0, and each row of scraps runs east from one of its teeth."""
     features, gaps = [TANK, pipe("spine", (-SIDE * spacing, 0), (-SIDE * spacing, SIDE * spacing))], {}
@@ -32,20 +60,15 @@ def check(spacing):
     with open("camp.json", "w") as file:
         json.dump({"features": features}, file)
 
-    started = time.time()
-    subprocess.run([os.environ["PROGRAM"], "camp.json", "--meters", "--snap", str(spacing / 4),
-                    "--formula", FORMULA, "-o", "out"], check=True, timeout=30)
-    print(f"{len(gaps)} parts took {time.time() - started:.1f} s")
-
-    with open("out/repairs.csv") as file:
-        rows = [row for row in csv.DictReader(file) if row["outcome"] == "cut off from every tank"]
-
+    run(spacing)
+    rows = [row for row in read_table("repairs") if row["outcome"] == "cut off from every tank"]
     for row in rows:
         own, *others = row["features"].split(" + ")
         other, x, y = gaps.pop(own)
         assert (others, row["gap_m"]) == (([other], f"{x:.2f}") if x <= 50 else ([], "")), row
         assert (float(row["x"]), float(row["y"])) == (x, y), row
     assert not gaps
+    check_left_out(spacing)
 
 
 check(spacing=0.25)

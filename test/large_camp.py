@@ -149,6 +149,9 @@ def main():
     model, _ = run_and_check(camp, "--max-junctions", "3000")
     assert len(model.liters) == 3000
 
+    # The disused line has a tap, so it has to stay.
+    run_and_check(camp, "--drop-cut-off")
+
     run_and_check(camp, "--peak", "1")
     for row in read_table("tap-map"):
         if loss := camp.taps[row["tap"]].head_loss:
