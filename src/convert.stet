@@ -60,6 +60,16 @@ pub fn convert(
       and result.unsupplied.first_column() == rules.dry_taps(result.reduced)
   }
 
+  // What `drop_cut_off` leaves out is just the abandoned parts, and pipe-map.csv has all of it.
+  claim if succeeds {
+    any model: Model {
+      identical(model.network, result.reduced)
+        and model.leaves_out(result.full.network, goal)
+        and result.files[1].name == "pipe-map.csv"
+        and result.files[1].contents == reports.pipe_map(model, Names.of(result.reduced)).to_csv()
+    }
+  }
+
   claim if succeeds and goal.max_junctions is some(limit) {
     result.reduced.junctions().size <= limit
   }

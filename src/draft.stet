@@ -17,6 +17,7 @@ const max_extra_places = 15
 
 pub fn draft(full: Network, formula: Formula, goal: Goal, study: Study?) -> Draft {
   claim if succeeds { is_simplified(full, result.model.network) }
+  claim if succeeds { result.model.leaves_out(full, goal) }
   claim if succeeds and goal.max_junctions is some(limit) {
     result.model.network.junctions().size <= limit
   }

@@ -81,6 +81,7 @@ fn main() -> u8 {
 fn run(options: Options) {
   claim before convert(survey, _, _, goal, study) {
     goal.max_junctions == options.max_junctions
+      and goal.drop_cut_off == options.drop_cut_off
       and identical(study?.max_shift_m, options.max_shift)
       and last Survey.of returned checked
       and identical(survey, checked)

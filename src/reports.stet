@@ -24,6 +24,11 @@ pub spec fn Table.first_column(self) -> [Text] { @rows.filter_map(row => row.fir
 data Fate { stretch: Stretch, new_pipe: Text = "", how: Text }
 
 pub fn pipe_map(model: Model, names: Names) -> Table {
+  // Every stretch that's left out has a row, with its reason and no new pipe.
+  claim every gone in model.omitted {
+    any row in result.rows { is_row_for(row, gone.stretch, "", gone.reason.text) }
+  }
+
   var fates = model.omitted.map(gone => Fate { stretch: gone.stretch, how: gone.reason.text })
   for at, pipe in model.network.pipes {
     how = if pipe.stretches.size == 1 { "kept" } else { "combined" }
@@ -32,7 +37,11 @@ pub fn pipe_map(model: Model, names: Names) -> Table {
 
   fates.sort_by(fate => (fate.stretch.line_id[..], fate.stretch.from_m))
   var table = Table { header: ["old_pipe", "from_m", "to_m", "new_pipe", "fate"], rows: [] }
-  for fate in fates {
+  for at, fate in fates {
+    invariant table.rows.size == at and every earlier, row in table.rows {
+      is_row_for(row, fates[earlier].stretch, fates[earlier].new_pipe, fates[earlier].how)
+    }
+
     part = fate.stretch
     table.rows.push([
       part.line_id,
@@ -44,6 +53,15 @@ pub fn pipe_map(model: Model, names: Names) -> Table {
   }
 
   table
+}
+
+pub spec fn is_row_for(row: [Text], stretch: Stretch, new_pipe: Str, fate: Str) -> Bool {
+  row.size == 5
+    and row[0] == stretch.line_id
+    and row[1] == stretch.from_m.to_fixed(2)
+    and row[2] == stretch.to_m.to_fixed(2)
+    and row[3] == new_pipe
+    and row[4] == fate
 }
 
 pub fn tap_map(reduced: Network, names: Names, readings: List<Reading?>? = none) -> Table {

@@ -1,6 +1,6 @@
 // The terms in which the rules are claimed. None of this runs.
 import ./equipment { Device, Tank, Tap }
-import ./network { Network, PlacedTap }
+import ./network { Network, PlacedTap, Stretch }
 import ./survey { Point }
 
 // The network has exactly the map's tanks, valves, pumps and taps, with their properties.
@@ -78,6 +78,29 @@ pub spec fn joins_nothing_new(before: Network, after: Network) -> Bool {
   }
 }
 
+pub spec fn is_equipped(network: Network, node: Size) -> Bool {
+  is_tank(network, node)
+    or is_device_side(network, node)
+    or any placed in network.taps { placed.node == node }
+}
+
+// Unlike a Set, this can be built in a proof.
+pub spec data Area { nodes: List<Size> }
+
+// No pipe leads out of the area, and it has no tank, tap, valve or pump.
+pub spec fn has_only_pipes(network: Network, area: Area) -> Bool {
+  (every pipe in network.pipes { area.nodes.has(pipe.from) == area.nodes.has(pipe.to) })
+    and every node in area.nodes { not is_equipped(network, node) }
+}
+
+pub spec fn is_abandoned(network: Network, node: Size) -> Bool {
+  any area: Area { has_only_pipes(network, area) and area.nodes.has(node) }
+}
+
+pub spec fn abandoned_stretches(network: Network) -> [Stretch] {
+  network.pipes.filter(pipe => is_abandoned(network, pipe.from)).flat_map(pipe => pipe.stretches)
+}
+
 pub spec fn is_same_pair(a: Size, b: Size, c: Size, d: Size) -> Bool {
   (a == c and b == d) or (a == d and b == c)
 }
@@ -108,6 +131,16 @@ pub spec fn is_supply_route(network: Network, route: Route, node: Size) -> Bool 
 }
 
 pub spec data Route { stops: List<Size> }
+
+// The route leads from a tank by pipes, valves and pumps, even ones that are closed or face away.
+pub spec fn is_tank_route(network: Network, route: Route) -> Bool {
+  stops = route.stops
+  stops.size > 0 and is_tank(network, stops[0]) and every at in 1..stops.size {
+    stops[at - 1] == stops[at]
+      or has_pipe(network, stops[at - 1], stops[at])
+      or any link in network.devices { is_same_pair(link.from, link.to, stops[at - 1], stops[at]) }
+  }
+}
 
 pub spec fn has_source(network: Network, node: Size) -> Bool {
   any route: Route { is_supply_route(network, route, node) }

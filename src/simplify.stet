@@ -43,6 +43,7 @@ type Simplifier {
   // The steps that the gauge refused in this round.
   passed_over: Set<(Action, Size, Size)> = Set(),
 }
+  claim every gone in @omitted { gone.reason is not :cut_off }
 
 // With a gauge, only the steps that it allows are taken. They come in the same order whatever the
 // limit, so the count that a refusal gives is a limit that can be met.
@@ -56,6 +57,7 @@ pub fn simplify(
   claim if succeeds { rules.taps_pass_no_device(original, result.network) }
   claim if succeeds { rules.taps_keep_their_supply(original, result.network) }
   claim if succeeds { rules.joins_nothing_new(original, result.network) }
+  claim if succeeds { result.leaves_out(original, goal) }
 
   // Only a limit can make it fail, and a model that's returned is within the limit.
   claim if goal.max_junctions is none { succeeds }
@@ -73,6 +75,10 @@ pub fn simplify(
   }
 
   cleared: Cleared? = if goal.drop_cut_off { abandoned.clear(original) } else { none }
+  if cleared is some(taken) {
+    proof abandoned.sources_stay(original, taken.network)
+  }
+
   var simplifier = Simplifier(cleared?.network else original, formula, goal, gauge)
   simplifier.take_steps()
   reduced = simplifier.skeleton.network(simplifier.combined)
@@ -92,6 +98,16 @@ pub fn simplify(
   }
 
   model
+}
+
+// With `drop_cut_off`, no abandoned node is in the model, and just the abandoned stretches are
+// omitted as cut off. Without it, none is.
+pub spec fn Model.leaves_out(self, original: Network, goal: Goal) -> Bool {
+  listed = @omitted.filter(gone => gone.reason is :cut_off).map(gone => gone.stretch)
+  if not goal.drop_cut_off { return listed.is_empty() }
+  identical(listed, rules.abandoned_stretches(original)) and every node: Size {
+    if rules.is_junction(@network, node) { not rules.is_abandoned(original, node) }
+  }
 }
 
 fn Simplifier.new(
@@ -271,6 +287,8 @@ fn Simplifier.absorb(edit self, kept: Size, removed: Size, dimensions: Dimension
 }
 
 fn Simplifier.omit(edit self, pipe: Size, reason: Omission) {
+  proved require reason is not :cut_off
+
   for stretch in @combined[pipe].stretches { @omitted.push(Omitted { stretch, reason }) }
 }
 
