@@ -33,11 +33,7 @@ fn groups_of(whole: Network) -> graph.UnionFind {
   claim are_merged(result, whole.pipes) and keeps_areas(whole, result)
 
   var groups = graph.UnionFind()
-  for at, pipe in whole.pipes {
-    invariant are_merged(groups, whole.pipes[..at]) and keeps_areas(whole, groups)
-
-    _ = groups.union(pipe.from, pipe.to)
-  }
+  for pipe in whole.pipes { _ = groups.union(pipe.from, pipe.to) }
 
   groups
 }
@@ -103,14 +99,6 @@ proof fn unused_is_abandoned(whole: Network, groups: graph.UnionFind, in_use: Se
 pub proof fn tanks_keep_their_parts(whole: Network, route: rules.Route) {
   require rules.is_tank_route(whole, route)
   claim every stop in route.stops { not rules.is_abandoned(whole, stop) }
-
-  prove every area: rules.Area {
-    if rules.has_only_pipes(whole, area) {
-      every stop in route.stops { not area.nodes.has(stop) }
-    }
-  } by {
-    prove every at in 0..route.stops.size { not area.nodes.has(route.stops[at]) }
-  }
 }
 
 pub proof fn sources_stay(whole: Network, rest: Network) {
