@@ -22,12 +22,30 @@ This example has one block whose pipe stops 4 m short of the main, so it prints:
 | `--max-junctions N` | The simulator's limit. Taps along chains are moved to neighboring junctions until it's met. |
 | `--snap METERS` | The widest gap to close, and the farthest that a point may be from its pipe. 1 by default. |
 | `--trim METERS` | The longest dead end to trim. Its taps move to where it branched off. 10 by default. |
+| `--drop-cut-off` | Leave out the parts that are cut off from every tank, unless they have a tap, a valve or a pump. |
 | `--meters` | The coordinates are projected meters, and not longitude and latitude. |
 | `--peak FACTOR` | Report each tap's pressure before and after simplifying, when taps draw this many times their average flow. From 1 to 100. |
 | `--max-shift METERS` | The most that simplifying may shift any supplied tap's pressure, up or down. 0.01 or more. Needs `--peak`. |
 
 It exits with 0 if the model was written, 1 if the limit can't be met, 2 for bad input or flows that
 can't be solved, and 3 if the files can't be saved. Nothing is written for 1 or 2.
+
+## Abandoned lines
+`--drop-cut-off` leaves the parts that repairs.csv calls `cut off from every tank` out of model.inp,
+with their pipes and junctions. It works with every other option, and adds a line after
+`Places to check`, with the parts' mapped length:
+
+    Cut-off parts left out: 2, with 1,235 m of pipe
+
+They go before any tap is moved, and don't count against `--max-junctions`. Each of their stretches
+has the fate `cut off from every tank` in pipe-map.csv, even if it would have been trimmed.
+repairs.csv and the `Mapped:` line don't change, while the `Reduced:` line and the warnings describe
+the model that's written. A pipe that's only behind a closed valve or pump isn't cut off, and stays.
+
+**A cut-off part that has a tap, a valve or a pump stays too,** since the model keeps all of the
+demand and the equipment. The example's block is one. Such a part counts against the limit, and you
+still get the warning that no tank is connected to it. Mend its gap, or delete those points from the
+map if they're disused.
 
 ## Pressures
 Add `--peak 4` to the example, and two more lines come before the warning:
@@ -114,9 +132,9 @@ meters of head, with length and diameter in meters and flow in cubic meters a se
 ## How far to trust it
 ### Proved
 These hold for every map that has been read, in every run that finishes. The claims are on `convert`,
-`assemble`, `draft` and `simplify`, and in src/main.stet, src/cut_off.stet and src/pressure.stet.
-src/rules.stet and src/plan.stet define most of their terms. The full network is the one before
-simplifying.
+`assemble`, `draft` and `simplify`, and in src/main.stet, src/cut_off.stet, src/abandoned.stet,
+src/reports.stet and src/pressure.stet. src/rules.stet and src/plan.stet define most of their terms.
+The full network is the one before simplifying.
 
 | What's proved | Where the proof stops |
 |-|-|
@@ -127,7 +145,8 @@ simplifying.
 | A tap starts on a line within its reach, if there is one. Simplifying moves it only along plain pipes, and never past a valve or a pump. | Which of those lines it starts on is only tested, as is which side of a nearby valve a tap or a branch starts on. |
 | Simplifying takes no tap's source away, and gives none a source. The table that's saved as unsupplied-taps.csv has exactly the taps with no route from a tank in the reduced network. | Its reasons and places, and turning it into CSV, are only tested. |
 | The lines are grouped into exactly the parts that their joints connect. Given the lines that have tanks, each part with none is picked out once, by one of its own lines, and no other part is. | Collecting the tanks' lines, measuring the gap and writing the `cut off from every tank` row are only tested. |
-| Before simplifying, the pipes cover every line from end to end. | Tracing them through simplifying to pipe-map.csv is only tested. |
+| `--drop-cut-off` takes out just the parts of the full network that have no tank, tap, valve or pump, and none of their junctions is in the reduced network. So it takes nothing that's connected to a tank, even through a closed valve or pump. Each stretch that it takes has a row in the table that's saved as pipe-map.csv, with no new pipe and the fate `cut off from every tank`. | That repairs.csv lists those same parts is only tested. So are the summary's count and length, turning the table into CSV, and that the rest is simplified as if they'd never been mapped. |
+| Before simplifying, the pipes cover every line from end to end. | Tracing them through trimming and combining to pipe-map.csv is only tested. |
 | The reduced network is within `--max-junctions`, and a limit that the full network already meets is never refused as too small. | That a tighter limit is met whenever trimming and combining can meet it is only tested. |
 | `--peak` alone changes nothing in the reduced network, and nor does a `--max-shift` that the usual model meets. Pressures are worked out for just the supplied taps, from the full network and from the one that model.inp is made of. | That they're right is not proved: see below. Rounding the model just as the file does, and the pressures' columns and lines, are only tested. |
 | The command saves only the files that the conversion returned, so nothing is written for a map or a limit that's refused. | The saving itself is only tested. |
@@ -159,7 +178,8 @@ Besides what the table names:
 
 src/convert.tests reads the files back for generated, roughly drawn maps whose connections are
 known. test/large_camp.py does so for a map of 62,500 lines, which takes about a second to convert.
-test/broken_camp.py checks the rows for 19,600 parts with no tank, which take no longer.
+test/broken_camp.py checks the rows for 19,600 parts with no tank, and leaves them out, which
+takes no longer.
 test/looped_camp.py solves model.inp itself for two looped camps of 5,000 pipes, which take about
 two seconds each with both options. That time grows with the square of the size if many taps have
 to move, and is over a minute for the 62,500 lines.

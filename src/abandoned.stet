@@ -59,6 +59,7 @@ spec fn are_merged(groups: graph.UnionFind, pipes: [Pipe]) -> Bool {
   }
 }
 
+// No group is partly inside an area that has only pipes.
 spec fn keeps_areas(whole: Network, groups: graph.UnionFind) -> Bool {
   every area: rules.Area {
     every node: Size {
@@ -74,6 +75,7 @@ spec fn is_among(groups: graph.UnionFind, node: Size, roots: Set<Size>) -> Bool 
   Size.of(groups.smallest_in_set(node)) is some(root) and roots.has(root)
 }
 
+// `in_use` has the groups with equipment, and the abandoned pipes are those of all the others.
 proof fn unused_is_abandoned(whole: Network, groups: graph.UnionFind, in_use: Set<Size>) {
   require are_merged(groups, whole.pipes), keeps_areas(whole, groups)
   require every node: Size {
