@@ -131,25 +131,33 @@ meters of head, with length and diameter in meters and flow in cubic meters a se
 
 ## How far to trust it
 ### Proved
-These hold for every map that has been read, in every run that finishes. The claims are on `convert`,
-`assemble`, `draft` and `simplify`, and in src/main.stet, src/cut_off.stet, src/abandoned.stet,
-src/reports.stet and src/pressure.stet. src/rules.stet and src/plan.stet define most of their terms.
-The full network is the one before simplifying.
+The *full network* is the map once it's repaired, and the *reduced network* is what's left after
+simplifying. These rules hold in every run that finishes, but they share three gaps:
+- **Reading** the files and the options is only tested.
+- **Repairing** the map as it was meant is only tested: which lines are within a point's reach, which
+  line an end is joined to, and which way a pump faces. A wrong repair can make a dry tap count as
+  supplied, so check repairs.csv.
+- **Writing** the files and the summary is only tested, except for model.inp's total demand and
+  its number of junctions.
 
 | What's proved | Where the proof stops |
 |-|-|
-| The demands in the text of model.inp's junction table add up to exactly the map's. | Reading each tap's liters from GeoJSON is only tested. |
-| Every tank, pump, valve and tap is in the reduced network, with its properties. | Their rows in the files are only tested, as are the pipes'. |
-| Before simplifying, two lines both run on through a joint only if one of the map's fittings has it within reach, and only the mapped lines lead from one joint to another. Simplifying connects nothing by plain pipes that wasn't already. | What's within reach is only tested. So is which line an end is joined to, and so whether a pipe that's drawn in two pieces crosses another or branches from it. |
-| Before simplifying, every valve and pump cuts a line within its reach, and the one that it names if it names one. At that place, the only way on along the line is through it. | Choosing the line, which way a pump faces, and that no closed gap leads round it are only tested. |
-| A tap starts on a line within its reach, if there is one. Simplifying moves it only along plain pipes, and never past a valve or a pump. | Which of those lines it starts on is only tested, as is which side of a nearby valve a tap or a branch starts on. |
-| Simplifying takes no tap's source away, and gives none a source. The table that's saved as unsupplied-taps.csv has exactly the taps with no route from a tank in the reduced network. | Its reasons and places, and turning it into CSV, are only tested. |
-| The lines are grouped into exactly the parts that their joints connect. Given the lines that have tanks, each part with none is picked out once, by one of its own lines, and no other part is. | Collecting the tanks' lines, measuring the gap and writing the `cut off from every tank` row are only tested. |
-| `--drop-cut-off` takes out just the parts of the full network that have no tank, tap, valve or pump, and none of their junctions is in the reduced network. So it takes nothing that's connected to a tank, even through a closed valve or pump. Each stretch that it takes has a row in the table that's saved as pipe-map.csv, with no new pipe and the fate `cut off from every tank`. | That repairs.csv lists those same parts is only tested. So are the summary's count and length, turning the table into CSV, and that the rest is simplified as if they'd never been mapped. |
-| Before simplifying, the pipes cover every line from end to end. | Tracing them through trimming and combining to pipe-map.csv is only tested. |
-| The reduced network is within `--max-junctions`, and a limit that the full network already meets is never refused as too small. | That a tighter limit is met whenever trimming and combining can meet it is only tested. |
-| `--peak` alone changes nothing in the reduced network, and nor does a `--max-shift` that the usual model meets. Pressures are worked out for just the supplied taps, from the full network and from the one that model.inp is made of. | That they're right is not proved: see below. Rounding the model just as the file does, and the pressures' columns and lines, are only tested. |
-| The command saves only the files that the conversion returned, so nothing is written for a map or a limit that's refused. | The saving itself is only tested. |
+| The demands in model.inp add up to exactly the map's. | That each tap's demand is written at its own junction is only tested. |
+| Every tank, pump, valve and tap is in the reduced network, with its size, settings or demand. | Their places are only tested, as are all elevations but a tank's. A tap that's moved has its new junction's elevation. |
+| In the full network, two lines that both run on past a place are joined there only if a fitting is within reach. Simplifying makes no new connection, and no way round a valve or a pump. | A pipe that's drawn in two pieces is two lines, so it may be joined where they meet on another. |
+| In the full network, each valve and pump cuts a line within its reach, which is the one that it names if it names one. | That it shuts anything off isn't proved, since a repair may lead round it. REVIEWS.md has a map where one does. |
+| A tap starts on a line within its reach, if there is one. Simplifying never moves it past a valve or a pump. | Which line it starts on is only tested, as is which side of a nearby valve a tap or a branch is on. |
+| Simplifying takes no tap's source away, and gives none a source. The rows for unsupplied-taps.csv are exactly the taps that no tank's water can reach in the reduced network. | Their reasons and places are only tested. |
+| The search for cut-off parts finds each part with no tank once, and no other part. | Telling it which lines have tanks, measuring each gap and making the row in repairs.csv are only tested. |
+| `--drop-cut-off` takes out just the parts that have no tank, tap, valve or pump. It takes nothing that's connected to a tank, even through a closed valve or pump. Each stretch that it takes gets a row for pipe-map.csv, as `cut off from every tank`. | That repairs.csv lists those parts too is only tested. So is that the rest is simplified as if they'd never been mapped. |
+| The full network's pipes cover every line from end to end. | Their lengths, diameters and roughness are only tested, as is tracing trimmed and combined pipes to pipe-map.csv. |
+| model.inp has no more junctions than `--max-junctions`. A limit that the full network already meets is never refused as too small. | That a tighter limit is met whenever trimming and combining can meet it is only tested. |
+| `--peak` alone changes nothing in the reduced network, and nor does a `--max-shift` that the usual model meets. Just the supplied taps get pressures, from the full network and from the reduced one. | That the pressures are right isn't proved: see below. That the reduced network is rounded for them just as in model.inp is only tested. |
+| Nothing is written if the map or the limit is refused. | The saving itself is only tested. |
+
+The claims are on `convert`, `assemble`, `draft` and `simplify`, and in src/main.stet,
+src/cut_off.stet, src/abandoned.stet, src/reports.stet and src/pressure.stet. src/rules.stet and
+src/plan.stet define most of their terms.
 
 ### Checked on every run
 The proofs rely on these checks, which stop the program before it writes anything. Only tests show
@@ -167,14 +175,14 @@ the misfits add up to more than 1 mm of head, the flows count as unsolved. That 
 of many millions of meters.
 
 ### Only tested
-Besides what the table names:
+Besides the gaps above:
 - That a clear map is accepted, and that an unclear one is refused.
 - That combined pipes lose the same head.
 - That pressures are right to 1 cm. Generated networks are checked against the laws above.
 - That `--max-shift` alone never causes a refusal, that the number in a refusal can be asked for, and
   that a refusal leaves no harmless move untaken.
 - That names in model.inp are unique, and that a tank has its node to itself.
-- Converting coordinates, estimating elevations, and the summary and the rest of repairs.csv.
+- Converting coordinates, estimating elevations, and the rest of repairs.csv.
 
 src/convert.tests reads the files back for generated, roughly drawn maps whose connections are
 known. test/large_camp.py does so for a map of 62,500 lines, which takes about a second to convert.
