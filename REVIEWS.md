@@ -76,3 +76,75 @@ Each was seen. They follow the written rules, or no rule covers them, but they c
   `--snap 200` on a grid of 50 m blocks took 90 s, but no real map would use it.
 
 No model was loaded into EPANET itself.
+
+## 2027-01-08, second review, of bd54276
+The program is the same as above, and so are the units and the usual tank, pipes and taps. The three
+bugs above weren't tried again. "The main" runs from (0, 0) to a tap at (100, 0), which is at 600 m.
+
+### Bugs, worst first
+**1. A small loop that's drawn exactly is broken open, with no warning.** So a bypass round a valve
+or a pump carries nothing.
+- Input: the main, with a closed valve at (50, 0). A bypass goes round it in three pipes: `up` from
+  (49.5, 0) to (49.5, 0.8), `by` from there to (50.5, 0.8), and `down` from there to (50.5, 0).
+- Right: the tap is supplied, as it is with `--snap 0.5`. Both ends of the bypass are exactly on the
+  main. NOTES.md leaves a *gap* open if the pipes lead round it within four snap distances, but there's
+  no gap here, and it says that things within 1 cm are touching.
+- Seen: exit 0 and `Taps without a source: 1 of 1`. `down` isn't joined to the main, and all three
+  pipes are `trimmed dead end`. repairs.csv has a `branch joined` row for `up`, and nothing on `down`.
+- Fittings at (49.5, 0) and (50.5, 0) don't help, though README.md says that a fitting joins all the
+  lines within its reach.
+- A pressure can be far too high. Put a pump of 1 liter a second at 30 m in the valve's place, and an
+  open valve at (50, 0.8). `--peak 4` gives 62.98 m, and with `--snap 0.5` it gives 23.06 m.
+- The order of the file can decide it. Draw the main as three pipes that meet at the bypass's ends.
+  The tap is dry if they come before the bypass, and supplied if they come after. repairs.csv is empty
+  both times.
+- A larger `--snap` breaks larger loops. A bypass from (48, 0) by (48, 2) and (52, 2) to (52, 0) works
+  by default, and leaves the tap dry with `--snap 3`.
+
+**2. A crossing can be missing from repairs.csv if one line has a vertex exactly on the other.** This
+is rare: 3 of 20,000 such crossings, in meters and in degrees. But a mapper who snaps a vertex to a
+pipe may well mean a joint, and that row is the only sign that none was made.
+- Input: pipe `a` from (38.7, 7455.2) to (-32.4, 7537.5), and pipe `b` through (15.3, 7517.7),
+  (10.26, 7488.12) and (3.5, 7448.7). Each has a tank at its start and a tap at its end.
+- Right: one `crossing not joined` row. README.md says that each crossing that's left apart is listed,
+  and this one is when 10.26 is changed to 10.27.
+- Seen: exit 0 and `Places to check in repairs.csv: 0`.
+
+### For the owner to decide
+Each was seen.
+- **Should a gap that's left open because the pipes lead round it be listed?** Draw bug 1's bypass with
+  both ends 0.1 m short of the main. One is joined and the other isn't, as NOTES.md says, so the tap is
+  dry. repairs.csv has no row for the open one, though README.md promises each nearby end left apart.
+- **Should a bend that touches another pipe be listed?** A pipe through (30, 70), (50, 0.001) and
+  (70, 70) comes within 1 mm of the main. Its only row is `cut off from every tank`, with a gap of
+  48.08 m at a place 13 m from the main, since gaps are measured from ends. With the bend at (50, 0), a
+  crossing is listed too.
+- **Should a valve inside a short bypass be refused?** With one line from (49, 0) by (49, 0.9) and
+  (51, 0.9) to (51, 0), a valve at (50, 0) "could be on either side of a branch". It's 1 m from both
+  tees, which are drawn exactly. Setting its `pipe` doesn't help, but `--snap 0.5` does.
+- **Should a `closed` that isn't read be refused?** `"closed": true` on a pipe, or `"Closed": true` on
+  a valve, is ignored. The tap beyond it counts as supplied, with no warning.
+- **Should a Web Mercator map be refused?** A file whose `crs` says EPSG:3857 gets the advice to use
+  `--meters`, and is then taken at face value. At 36 degrees north, a pipe of about 810 m is 1,000 m.
+- **Is flattening round the first pipe exact enough?** In degrees, a 300 mm pipe runs from a tank at
+  (36, 36) to (36, 36.2), and a usual one on to a tap of 50,000 liters at (36.01, 36.2), at 580 m.
+  `--peak 4` gives 13.72 m or 13.79 m, by which pipe is first. Pressures are meant to be right to 1 cm.
+- **Should two runs at once into one folder take turns?** In 116 of 300 tries with two maps, the folder
+  was left with some files from each, and both runs exited with 0.
+
+### What else was tried
+- 7,000 exactly drawn lattices with valves and pumps, whose connections are known. All 3,000 with loops
+  of over 4 m were right. Of the 4,000 with smaller loops, 284 had a wrong list of unsupplied taps, and
+  1,380 were refused. That fits bug 1, though only a few were looked into. In 108 of them a dry tap
+  counted as supplied. In the two of those that were traced, an end that bug 1 left loose was joined to
+  another pipe.
+- 10,000 exactly drawn manifolds with no loops, with pipes down to 0.2 m. All were right.
+- 3,000 rough camps with service pipes and the Chezy-Manning formula, each also turned, shuffled,
+  partly reversed, cut into MultiLineStrings and put in degrees, some across the date line. Supply was
+  the same and pressures agreed. `--max-shift` held and never refused alone, and each refusal's number
+  could be asked for.
+- Odd numbers, ids and repeated keys in the JSON, and model.inp with some extreme sizes.
+- Grids of 4,900 to 57,000 lines with about 500 pumps, 22,000 valves or 2,000 tanks, a tree of 20,000
+  service pipes, and 50,000 taps moved along one line. None took much over 10 s.
+
+No model was loaded into EPANET itself.
