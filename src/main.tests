@@ -661,3 +661,75 @@ test "--drop-cut-off may leave a model with no pipes" with scenarios {
     expect read_file("out/model.inp") is some(model) and model.starts_with("[TANKS]\n")
   })
 }
+
+// A tank with a head of 623 m, and a tap 100 m away and 23 m below that.
+fn tank_and_stand() -> List<Text> { [tank("K", "0,0", 620), tap("stand", "100,0", "600")] }
+
+fn small_bypass() -> List<Text> {
+  [
+    pipe("up", "49.5,0", "49.5,0.8"),
+    pipe("by", "49.5,0.8", "50.5,0.8"),
+    pipe("down", "50.5,0.8", "50.5,0"),
+  ]
+}
+
+test "a small bypass supplies the tap past a closed valve" with scenarios {
+  with_tool(() => {
+    map = tank_and_stand()
+      + [pipe("main", "0,0", "100,0"), closed_valve("gate7", "50,0")]
+      + small_bypass()
+    stdout = """
+      Mapped:  7 junctions, 7 pipes, 1,000 liters a day
+      Reduced: 5 junctions, 5 pipes, 1,000 liters a day
+      Taps without a source: 0 of 1
+      Places to check in repairs.csv: 2
+      Lowest pressure at peak: 23.00 m, at tap stand
+      Largest shift in pressure: 0.00 m, at tap stand
+
+      """
+    for snap in ["", "--snap 0.5", "--snap 3"] {
+      expect run_in_meters(map, "--peak 4 {snap}") == CommandResult { stdout }
+    }
+  })
+}
+
+test "a small bypass works whether it's read before its main's pieces or after" with scenarios {
+  with_tool(() => {
+    pieces: List<Text> = [
+      pipe("m1", "0,0", "49.5,0"),
+      pipe("m2", "49.5,0", "50.5,0"),
+      pipe("m3", "50.5,0", "100,0"),
+    ]
+    stdout = """
+      Mapped:  7 junctions, 7 pipes, 1,000 liters a day
+      Reduced: 5 junctions, 5 pipes, 1,000 liters a day
+      Taps without a source: 0 of 1
+      Places to check in repairs.csv: 0
+
+      """
+    for pipes in [pieces + small_bypass(), small_bypass() + pieces] {
+      expect run_in_meters(pipes + tank_and_stand() + [closed_valve("gate7", "50,0")])
+        == CommandResult { stdout }
+    }
+  })
+}
+
+test "a small open bypass takes away a pump's lift" with scenarios {
+  with_tool(() => {
+    map = tank_and_stand() + small_bypass() + [
+      pipe("main", "0,0", "100,0"),
+      feature("booster", "Point", "50,0", `"kind": "pump", "flow_lps": 1, "head_m": 30`),
+      feature("gate7", "Point", "50,0.8", `"kind": "valve"`),
+    ]
+    stdout = """
+      Mapped:  9 junctions, 8 pipes, 1,000 liters a day
+      Reduced: 7 junctions, 6 pipes, 1,000 liters a day
+      Taps without a source: 0 of 1
+      Places to check in repairs.csv: 2
+      Lowest pressure at peak: 23.06 m, at tap stand
+      Largest shift in pressure: 0.00 m, at tap stand
+
+      """
+    expect run_in_meters(map, "--peak 4") == CommandResult { stdout }
+  })
+}
