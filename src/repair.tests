@@ -1,3 +1,4 @@
+import ./blocks { Blocks, Corner, crossings }
 import ./drawings { survey_of }
 
 fn repaired(sketch: Str) -> Repaired {
@@ -171,4 +172,43 @@ test "four ends that meet roughly are reported once if they're joined" (misses: 
   are_all_joined = starts.all(start => joints.is_within(starts[0], start, 1e9))
   expect bare_junctions(sketch) == if are_all_joined { ["w s e n"] } else { [] }
   expect bare_junctions("{sketch}; {each("fitting", "tank")} p 0,0").is_empty()
+}
+
+test "exactly drawn loops are joined just where they meet, however they're drawn" (blocks: Blocks) {
+  lines = blocks.lines()
+  if lines.is_empty() { return }
+  survey = survey_of(blocks.sketch())
+  var joints = repair(survey, survey.index(), each(0.5, 1.0, 3.0)).joints
+
+  var joint_at = Map<Corner, Size>()
+  for line, corners in lines {
+    for at, corner in corners {
+      joint = joints.mark(Spot { line, station: survey.lines[line].shape.stations[at] }).joint
+      expect joint_at.get_or_insert(corner, joint) == joint
+    }
+  }
+
+  // A fitting may also join a line that's only within its reach.
+  if crossings(lines).is_empty() { expect Set.of(joint_at.values()).size == joint_at.size }
+}
+
+test "pieces that overlap exactly are joined once, and make no loop" (
+  overlap: Overlap,
+  is_first: Bool,
+) {
+  a = each("pipe a -20,0 {overlap}e-2,0", "pipe a {overlap}e-2,0 -20,0")
+  b = each("pipe b 0,0 20,0", "pipe b 20,0 0.01,0 0,0", "pipe b 0,0 20,0.05")
+  joints = repaired(if is_first { "{a}; {b}" } else { "{b}; {a}" }).joints
+  expect joints.all.count(joint => joint.spot_count() > 1) == 1
+}
+
+type Overlap = Int where 0 <= it <= 199  // In centimeters.
+
+test "a gap stays open if the pipes lead round it within four snap distances" {
+  expect findings_in("pipe main -9,0 9,0; pipe by 0,0 0,0.8 1,0.8 1,0.1") == "branch_joined by main"
+}
+
+test "a branch that overshoots a fitting is joined once, by its end" {
+  tip = each("0,20 0,-0.5", "-20,20 0.8,-0.8")
+  expect findings_in("pipe a -9,0 9,0; pipe b {tip}; fitting f 0,0") == "branch_joined b a"
 }
