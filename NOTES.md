@@ -27,6 +27,7 @@
     written.
 11. `--drop-cut-off` takes nothing from a part that has a tank, and every meter that it leaves out
     is in pipe-map.csv as `cut off from every tank`.
+12. An exactly drawn loop keeps its connections, in any order of the file.
 
 ## Other rules that a user would notice
 Repairing:
@@ -39,7 +40,9 @@ Repairing:
   straight, and are less than half as far from each other as from any other line.
 - Where a pipe's two pieces meet on another line, they're branches of it if they touch it or are
   nearer to it than to each other. Otherwise they're one pipe passing by.
-- A gap isn't closed if the pipes already lead round it within four snap distances.
+- An end that's drawn on a pipe joins it there, however small a loop that makes. So does a fitting
+  that's drawn on a crossing, unless a closed gap leads round it, as where a branch overshoots.
+- Pieces that lie on each other for up to two snap distances aren't a loop, and are joined once.
 - A closed gap adds nothing to a pipe's length.
 - A point sits on the nearest line. A valve that's equally near two pieces of one pipe sits on the
   one that's read first.

@@ -103,6 +103,10 @@ A fitting joins all the lines within its reach. A roughly drawn junction may nee
 look like two pipes that pass each other. Only a tank is a source, and an empty one counts too, so
 map a borehole as a tank.
 
+An end that's drawn on another pipe, to within 1 cm, joins it there. A real gap stays open if the
+pipes already lead round it within four snap distances, so **a small, roughly drawn bypass needs a
+smaller `--snap`.**
+
 A pump pushes in the direction that its line was drawn, unless it's `reversed`. `pipe` is the id of
 the line that a valve or a pump is in, and is asked for where that's unclear. Any point may have
 `elevation_m`, and a third coordinate serves too, on a line or a point. One of exactly 0 counts as

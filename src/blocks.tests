@@ -17,6 +17,7 @@ pub fn Blocks.lines(self) -> List<List<Corner>> {
     [a, b, c, d] = [0, 1, 4, 5].map(step => {
       Corner { x: at % 3 + step % 4, y: at / 3 + step / 4 }
     }) else panic("four")
+
     for side in [(a, b), (a, c), (b, d), (c, d)] { sides.push_unique(side) }
   }
 

@@ -49,6 +49,14 @@ pub fn Polyline.outward(self, end_station: F64) -> Vec2<F64> {
   @heading(end_station).scale(if end_station == 0.0 { -1.0 } else { 1.0 })
 }
 
+// The stretch between two stations, cut at each vertex.
+pub fn Polyline.straight_parts(self, low: F64, high: F64) -> List<(F64, F64)> {
+  first = @segment_at(low)
+  List.filled_by(@segment_at(high) + 1 - first, at => {
+    (max(low, @stations[first + at]), min(high, @stations[first + at + 1]))
+  })
+}
+
 fn Polyline.segment_at(self, station: F64) -> Int {
   @stations[1..@stations.size - 1].partition_point(start => start <= station)
 }

@@ -11,6 +11,7 @@ test "stations follow the bends, and skip repeated vertices" {
   expect line.at(5.0) == vertex(5.0, 0.0, 15.0)
   expect line.at(10.0) == corner
   expect line.at(12.0) == vertex(10.0, 2.0)
+  expect line.straight_parts(4.0, 11.0) == [(4.0, 10.0), (10.0, 11.0)]
   expect line.heading(0.0) == vec2(1.0, 0.0) and line.heading(14.0) == vec2(0.0, 1.0)
 }
 

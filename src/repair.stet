@@ -67,6 +67,7 @@ pub fn repair(survey: Survey, index: LineIndex, snap_m: F64) -> Repaired {
   var repairer = Repairer { survey, index, snap_m, joints }
   repairer.find_terminals()
   repairer.join_ends()
+  for point in survey.points { repairer.join_crossing_at(point) }
   for point in survey.points { repairer.join_at(point) }
 
   repairer.note_bare_junctions()
@@ -88,24 +89,30 @@ fn Repairer.find_terminals(edit self) {
 }
 
 fn Repairer.join_ends(edit self) {
-  var candidates = List<Candidate>()
-  for end in @all_ends() {
-    for target in @passes_near(@position(end)) { candidates.push(Candidate { end, target }) }
-  }
-
-  candidates.sort_by(candidate => candidate.target.gap_m)
-
-  @join_touching(candidates)
+  @join_touching(@candidates(@all_ends(), touching_m))
 
   // An end that was drawn touching another line isn't a near miss.
-  candidates.retain(candidate => @is_loose(candidate.end))
+  candidates = @candidates(@all_ends().filter(end => @is_loose(end)), @snap_m)
   @join_nearest(candidates)
   @join_clusters(candidates)
 }
 
+// The lines within reach of each end, nearest first.
+fn Repairer.candidates(self, ends: [Spot], reach_m: F64) -> List<Candidate> {
+  var candidates = List<Candidate>()
+  for end in ends {
+    for target in @index.passes_near(@position(end), reach_m) {
+      candidates.push(Candidate { end, target })
+    }
+  }
+
+  candidates.sort_by(candidate => candidate.target.gap_m)
+  candidates
+}
+
 fn Repairer.join_touching(edit self, candidates: [Candidate]) {
   for candidate in candidates {
-    if candidate.target.gap_m > touching_m { continue }
+    if @is_one_place(candidate.end, candidate.target.spot) { continue }
     landing = @landing(candidate)
     if (landing.station - candidate.target.spot.station).abs() <= touching_m {
       @connect(candidate.end, landing)
@@ -118,7 +125,10 @@ fn Repairer.join_nearest(edit self, candidates: [Candidate]) {
   for candidate in candidates {
     is_finished = @terminals.get(key_of(candidate.end)) is some(distance)
       and distance + touching_m < candidate.target.gap_m
-    if @is_loose(candidate.end) and not is_finished { @connect(candidate.end, @landing(candidate)) }
+    if not @is_loose(candidate.end) or is_finished { continue }
+    landing = @landing(candidate)
+    if @is_needless(candidate.end, landing, candidate.target.gap_m) { continue }
+    @connect(candidate.end, landing)
   }
 }
 
@@ -138,9 +148,8 @@ fn Repairer.join_clusters(edit self, candidates: [Candidate]) {
     other = @end_near(candidate.target, @position(candidate.end)) else continue
     joint = @joints.at(candidate.end)
     is_only_misses = joint.sides.is_empty() and joint.ends.all(end => missed.has(key_of(end)))
-    if (is_only_misses and not @is_loose(other)) or missed.has(key_of(other)) {
-      @connect(candidate.end, other)
-    }
+    is_cluster = (is_only_misses and not @is_loose(other)) or missed.has(key_of(other))
+    if is_cluster and not @is_joined(candidate.end, other) { @connect(candidate.end, other) }
   }
 }
 
@@ -162,11 +171,13 @@ fn Repairer.landing(self, candidate: Candidate) -> Spot {
   target = candidate.target
   other = @end_near(target, @position(candidate.end)) else return target.spot
   if not @is_loose(other) or @terminals.has(key_of(other)) { return target.spot }
-  is_mutual = @passes_near(@position(other)).first_where(pass => not @is_joined(other, pass.spot))
-      is some(back)
-    and back.spot.line == candidate.end.line
-    and not is_drawn_as_tee(target.gap_m, back.gap_m)
-  if is_mutual { other } else { target.spot }
+  back = @passes_near(@position(other))
+      .first_where(pass => not @is_needless(other, pass.spot, pass.gap_m))
+    else return target.spot
+  is_drawn_as_loop =
+    max(target.gap_m, back.gap_m) <= touching_m and not @is_overlapped(target.spot, other.station)
+  is_mutual = back.spot.line == candidate.end.line and not is_drawn_as_tee(target.gap_m, back.gap_m)
+  if is_mutual and not is_drawn_as_loop { other } else { target.spot }
 }
 
 // Of two ends that are near each other's lines, one touches and the other is plainly farther off.
@@ -174,13 +185,54 @@ fn is_drawn_as_tee(gap_m: F64, other_gap_m: F64) -> Bool {
   min(gap_m, other_gap_m) <= touching_m and (gap_m - other_gap_m).abs() > touching_m
 }
 
+// Whether an end that's this far from a line is as good as joined to it. Any short way round will
+// do for a gap, but not for an end that's drawn on the line.
+fn Repairer.is_needless(self, end: Spot, target: Spot, gap_m: F64) -> Bool {
+  if gap_m > touching_m { @is_joined(end, target) } else { @is_one_place(end, target) }
+}
+
+// Whether two spots are already joined, right there or nearby along pieces that overlap.
+fn Repairer.is_one_place(self, a: Spot, b: Spot) -> Bool {
+  @joints.has_route(a, b, detour_limit * @snap_m, (from, to) => @is_overlapped(from, to))
+}
+
+// Whether a line is drawn over, all the way from a spot to a station. A part that's too short to
+// tell counts as drawn over.
+fn Repairer.is_overlapped(self, from: Spot, to: F64) -> Bool {
+  shape = @survey.lines[from.line].shape
+  shape.straight_parts(min(from.station, to), max(from.station, to)).all(((start, end)) => {
+    end - start <= 2.0 * touching_m
+      or @index.passes_near(shape.at((start + end) / 2.0).position, touching_m).size > 1
+  })
+}
+
 fn Repairer.connect(edit self, end: Spot, target: Spot) {
-  if @is_joined(end, target) or not @joints.join(end, target) { return }
+  if not @joints.join(end, target) { return }
   if not @is_end(target) {
     @note(:branch_joined, end, target)
   } else if @gap(end, target) > touching_m {
     @note(:ends_joined, end, target)
   }
+}
+
+// A fitting that's drawn on a crossing joins it there, however small a loop that makes. But a
+// branch that only overshoots has already been joined by its end.
+fn Repairer.join_crossing_at(edit self, point: Point) {
+  proved require any mapped in @survey.points { identical(mapped, point) }
+
+  if point.item is not :fitting(_) { return }
+  seat = (@passes_near(point.position).first() else return).spot
+  for pass in @index.passes_near(point.position, touching_m) {
+    if @is_one_place(seat, pass.spot) or @is_joined_only_by_a_gap(seat, pass.spot) { continue }
+    @joints.join_by_fitting(pass.spot, seat)
+    @note(:joined_at_point, seat, pass.spot, [point.label()])
+  }
+}
+
+fn Repairer.is_joined_only_by_a_gap(self, a: Spot, b: Spot) -> Bool {
+  @is_joined(a, b) and not @joints.has_route(a, b, detour_limit * @snap_m, (from, _) => {
+    @joints.at(from).spots().all(spot => @gap(from, spot) <= touching_m)
+  })
 }
 
 // A point sits on the nearest line that it can, and some kinds join others in their reach to it.

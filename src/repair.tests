@@ -212,3 +212,18 @@ test "a branch that overshoots a fitting is joined once, by its end" {
   tip = each("0,20 0,-0.5", "-20,20 0.8,-0.8")
   expect findings_in("pipe a -9,0 9,0; pipe b {tip}; fitting f 0,0") == "branch_joined b a"
 }
+
+test "two lines that end on each other make a loop, unless they overlap" {
+  expect findings_in("pipe a -9,0 0.8,0; pipe b 0,0 0.4,0.5 0.8,0 9,0")
+    == "branch_joined a b, branch_joined b a"
+  expect findings_in("pipe a -9,0 0.3,0 0.3,0.3; pipe b 0,0 0.3,0 0.3,9") == "ends_joined a b"
+}
+
+test "a line that doubles back along itself makes no loop" {
+  expect findings_in("pipe a -9,0 0,0 -{each("0.015", "0.5", "1.5")},0") == ""
+}
+
+test "a small loop is closed where two of its pieces overlap" {
+  sketch = "pipe main -9,0 9,0; pipe a 0,0 0,0.8 0.6,0.8; pipe b 0.4,0.8 1,0.8 1,0"
+  expect findings_in(sketch) == "branch_joined a main, branch_joined b main, ends_joined a b"
+}
