@@ -733,3 +733,35 @@ test "a small open bypass takes away a pump's lift" with scenarios {
     expect run_in_meters(map, "--peak 4") == CommandResult { stdout }
   })
 }
+
+// A main in two pieces, with a third drawn roughly beside their joint.
+fn pieces_with_a_stub() -> List<Text> {
+  tank_and_stand()
+    + [pipe("a", "0,0", "49.8,0"), pipe("b", "50,0", "100,0"), pipe("s", "49.7,0.3", "50.3,0.3")]
+}
+
+test "a closed valve that the pipes lead past is refused" with scenarios {
+  with_tool(() => {
+    for at in ["49.9,0.3", "50.1,0.3"] {
+      refused = run_in_meters(pieces_with_a_stub() + [closed_valve("gate7", at)])
+      expect refused.exit_code == 2 and refused.stdout == ""
+      expect refused.stderr.starts_with("pipemodel: valve gate7 is on ")
+      expect read_file("out/model.inp") is none
+    }
+  })
+}
+
+test "a valve that names its pipe and shuts off nothing is listed" with scenarios {
+  with_tool(() => {
+    stdout = """
+      Mapped:  6 junctions, 5 pipes, 1,000 liters a day
+      Reduced: 4 junctions, 3 pipes, 1,000 liters a day
+      Taps without a source: 0 of 1
+      Places to check in repairs.csv: 3
+
+      """
+    valve = closed_valve("gate7", "49.9,0.35", line_id: `"s"`)
+    expect run_in_meters(pieces_with_a_stub() + [valve]) == CommandResult { stdout }
+    expect saved_repairs()[2] == "shuts off nothing,valve gate7,,49.900,0.350"
+  })
+}
