@@ -63,7 +63,11 @@ Repairing:
   - A branch's side is unclear if the valve or pump is at its joint, or is between there and where
     the lines cross, up to four snap distances away.
 - A valve or a pump has to name its pipe if it would shut off nothing because it's on an empty stub
-  just past a branch, or where two pieces of a pipe overlap. It's then left as it was drawn.
+  just past a branch, or where two pieces of a pipe overlap. So does one with only an empty dead end
+  on one side, if a tip of that is within the snap distance of another line. It's then left as it
+  was drawn.
+  - A dead end is empty if it has no tap or tank. It may have several pieces, rings, valves or pumps.
+  - Its own lines don't count as other lines, and nor does the one that the valve or pump is in.
 - A valve and a tap or a tank may share a pipe's loose end. The valve is then on the pipe's side.
 - Longitudes and latitudes are flattened around the start of the first pipe. A pipe that goes over
   100 km from there is refused, since its length would be wrong.

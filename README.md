@@ -116,6 +116,12 @@ A map is refused if a valve or a pump has no pipe within reach, or if a tap or a
 near two pipes that aren't joined close by with no valve or pump in between. An exact tie that
 isn't refused goes to the pipe that's read first.
 
+A valve or a pump is refused too if it seems to shut off nothing: it's where two pieces of a pipe
+overlap, or it has only an empty dead end on one side, whose tip is within the snap distance of
+another line. Setting its `pipe` lifts that refusal, and repairs.csv then lists it as
+`shuts off nothing`. **A piece that's joined at both ends is still a bypass,** so a valve or a pump
+on it or beside it can be led round with no warning.
+
 A formula file says that head loss is proportional to
 `length * flow^flow_exponent * roughness^roughness_exponent / diameter^diameter_exponent`, and its
 `headloss` is EPANET's name for the formula: `H-W`, `C-M` or `D-W`. formulas/ has the first two.
@@ -131,7 +137,7 @@ meters of head, with length and diameter in meters and flow in cubic meters a se
 | pipe-map.csv | For each stretch of each old pipe, its new pipe or why it was left out. |
 | tap-map.csv | The junction that carries each tap's demand. With `--peak`, also `mapped_pressure_m`, `model_pressure_m` and `shift_m` (model less mapped), which are empty for an unsupplied tap. |
 | unsupplied-taps.csv | The taps without a source, with the reason and the place. |
-| repairs.csv | Each gap that was closed, each junction of four or more ends with no fitting or tank, and each crossing, nearby end and point that was left apart. Each part with no tank has a row too, with its narrowest gap to a part that has one, if that's 50 m or less. |
+| repairs.csv | Each gap that was closed, each junction of four or more ends with no fitting or tank, and each crossing, nearby end and point that was left apart. Each part with no tank has a row too, with its narrowest gap to a part that has one, if that's 50 m or less. So does each valve or pump that `shuts off nothing`, with its mapped place and no gap. |
 
 ## How far to trust it
 ### Proved
@@ -149,7 +155,7 @@ simplifying. These rules hold in every run that finishes, but they share three g
 | The demands in model.inp add up to exactly the map's. | That each tap's demand is written at its own junction is only tested. |
 | Every tank, pump, valve and tap is in the reduced network, with its size, settings or demand. | Their places are only tested, as are all elevations but a tank's. A tap that's moved has its new junction's elevation. |
 | In the full network, two lines that both run on past a place are joined there only if a fitting is within reach. Simplifying makes no new connection, and no way round a valve or a pump. | A pipe that's drawn in two pieces is two lines, so it may be joined where they meet on another. |
-| In the full network, each valve and pump cuts a line within its reach, which is the one that it names if it names one. | That it shuts anything off isn't proved, since a repair may lead round it. REVIEWS.md has a map where one does. |
+| In the full network, each valve and pump cuts a line within its reach, which is the one that it names if it names one. | That it shuts anything off isn't proved, since a repair may lead round it. Finding those on an empty dead end or an overlap is only tested. |
 | A tap starts on a line within its reach, if there is one. Simplifying never moves it past a valve or a pump. | Which line it starts on is only tested, as is which side of a nearby valve a tap or a branch is on. |
 | Simplifying takes no tap's source away, and gives none a source. The rows for unsupplied-taps.csv are exactly the taps that no tank's water can reach in the reduced network. | Their reasons and places are only tested. |
 | The search for cut-off parts finds each part with no tank once, and no other part. | Telling it which lines have tanks, measuring each gap and making the row in repairs.csv are only tested. |

@@ -1,10 +1,11 @@
 // Builds the full network: places every point, and cuts the lines into pipes at their joints.
 import ./cut_off
+import ./doubts { Inspector }
 import ./elevation
 import ./equipment { Device, Tank }
-import ./joints { Joints }
+import ./joints { Joints, Piece }
 import ./network { Network, Node, Pipe, PlacedDevice, PlacedTank, PlacedTap, Stretch }
-import ./plan { Piece, Plan, Site }
+import ./plan { Plan, Site }
 import ./repair { Finding, fittings_are_mapped, repair }
 import ./resistance { Dimensions }
 import ./rules
@@ -69,7 +70,9 @@ pub fn assemble(survey: Survey, snap_m: F64) -> Assembled {
   proof joints.crossings_have_fittings(repaired.joints)
   var built = build(survey.lines, repaired.joints, seated)
   elevation.estimate_missing(edit built.network)
-  findings = repaired.findings + cut_off.findings(survey.lines, index, repaired.joints, seated)
+  findings = repaired.findings
+    + Inspector { survey, index, joints: repaired.joints, snap_m }.findings(seated)
+    + cut_off.findings(survey.lines, index, repaired.joints, seated)
   Assembled { network: built.network, findings, plan: built.plan }
 }
 

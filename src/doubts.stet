@@ -1,10 +1,11 @@
 // Finds the places where the map doesn't say what a valve or a pump shuts off, which way it faces,
 // or which pipe a tap or a tank is on.
 import vectors { Vec2 }
+import ./dead_ends { DeadEnds }
 import ./joints { Joints, Mark, nearer_end }
 import ./line_index { LineIndex, Pass, Spot }
 import ./polyline { touching_m }
-import ./repair { detour_limit }
+import ./repair { Finding, detour_limit }
 import ./seating { Seat, Seated }
 import ./survey { Point, Survey }
 
@@ -69,7 +70,17 @@ pub fn Inspector.problems_among(self, seated: [Seated]) -> List<Text> {
   @unclear_sides(seated, devices_at)
     + @unclear_pipes(seated, devices_at)
     + @unclear_branches(seated)
-    + @idle_devices(seated)
+    + @idle_devices(seated, names_pipe: false).map(((point, why)) => "{point.label()} {why.text}")
+}
+
+// The valves and pumps that are accepted only because they name their pipes.
+pub fn Inspector.findings(self, seated: [Seated]) -> List<Finding> {
+  @idle_devices(seated, names_pipe: true).map(((point, _)) => Finding {
+    outcome: :idle_device,
+    position: point.position,
+    features: [point.label()],
+    gap_m: none,
+  })
 }
 
 type DevicesByJoint = Map<Size, List<(Point, Seat)>>
@@ -188,31 +199,41 @@ fn Inspector.splits_a_crossing(self, seat: Seat) -> Bool {
   })
 }
 
-// Complains of each valve and pump that would shut off nothing. It may be a washout, or it may
-// belong between two pipes, one of which was drawn too long.
-fn Inspector.idle_devices(self, seated: [Seated]) -> List<Text> {
+table Idleness | text: Str {
+  past_branch  | "is on a stub just past a branch. Move it, or set its `pipe`"
+  in_overlap   | "is where two pipes overlap. Shorten one, or set its `pipe`"
+  on_dead_end  | "is on an empty stub that ends near another pipe. Move it, or set its `pipe`"
+}
+
+// Of the valves and pumps that name their pipes, or of the rest, those that would shut off nothing.
+// One may be a washout, or it may belong between two pipes, one of which was drawn too long.
+fn Inspector.idle_devices(self, seated: [Seated], names_pipe: Bool) -> List<(Point, Idleness)> {
+  devices = seated.filter(entry => {
+    entry.point.item is :device(_, line_id) and (line_id is not none) == names_pipe
+  })
+
+  if devices.is_empty() { return [] }
+
   served_joints = Set.of(seated.filter_map(entry => {
     if entry.point.item is :tap(_) | :tank(_) { entry.seat?.mark.joint } else { none }
   }))
 
-  var problems = List<Text>()
-  for entry in seated {
-    if entry.point.item is not :device(_, none) { continue }
+  dead_ends = DeadEnds(@survey.lines, @index, @joints, served_joints, @snap_m)
+  var idle = List<(Point, Idleness)>()
+  for entry in devices {
     seat = entry.seat else continue
     stub = @stub_near(seat)
     if stub.has(seat.mark) and @leads_nowhere(stub, served_joints) {
-      problems.push(
-        "{entry.point.label()} is on a stub just past a branch. Move it, or set its `pipe`"
-      )
+      idle.push((entry.point, :past_branch))
     } else if @overlaps_at(seat)
         .any(overlap => overlap.is_bypassed or @leads_nowhere(overlap.marks, served_joints)) {
-      problems.push(
-        "{entry.point.label()} is where two pipes overlap. Shorten one, or set its `pipe`"
-      )
+      idle.push((entry.point, :in_overlap))
+    } else if dead_ends.is_beside(seat) {
+      idle.push((entry.point, :on_dead_end))
     }
   }
 
-  problems
+  idle
 }
 
 fn Inspector.leads_nowhere(self, marks: [Mark], served_joints: Set<Size>) -> Bool {

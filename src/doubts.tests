@@ -20,7 +20,8 @@ data Piece { from: Place?, to: Place, device: (Kind, Percent)? }
 
 // Each device has the same id as its piece, and names it unless it's the one that's `unnamed`.
 fn Repair.sketch(self, unnamed: Str = "") -> Text {
-  var sketch = "pipe a -20,0 0,0; pipe b {F64(@gap) / 20.0},0 20,0", last = vec2(0.0, 0.3)
+  var sketch = "pipe a -20,0 0,0; pipe b {F64(@gap) / 20.0},0 20,0"
+  var last = Place { x: 0, y: 3 }.position()
   if @is_in_use { sketch.add("; tank k -20,0; tap t 20,0") }
   if @tap is some(place) { sketch.add("; tap u {written(place.position())}") }
   for at, piece in @pieces {

@@ -14,6 +14,9 @@ pub type Joint {
 // A station where a line has a joint.
 pub data Mark { station: F64, joint: Size }
 
+// The part of a line between its mark number `end` and the one before.
+pub data Piece { line: Size, end: Size }
+
 pub type Joints {
   // For each line, its marks in order of station. The first and the last are its ends.
   pub readonly marks: List<List<Mark>>,
@@ -150,6 +153,31 @@ pub fn Joints.mark(edit self, spot: Spot) -> Mark {
 pub fn Joints.join(edit self, a: Spot, b: Spot) -> Bool { @merge(a, b, is_fitting: false) }
 
 pub fn Joints.join_by_fitting(edit self, a: Spot, b: Spot) { _ = @merge(a, b, is_fitting: true) }
+
+// The piece that starts at a marked spot or, at the line's far end, the last piece.
+pub fn Joints.piece_from(self, spot: Spot) -> Piece {
+  marks = @marks[spot.line]
+  Piece { line: spot.line, end: min(count_before(marks, spot.station) + 1, marks.size - 1) }
+}
+
+pub fn Joints.ends_of(self, piece: Piece) -> (Mark, Mark) {
+  (@marks[piece.line][piece.end - 1], @marks[piece.line][piece.end])
+}
+
+// Each piece that leaves a joint, with the joint at its other end.
+pub fn Joints.exits(self, joint: Size) -> List<(Piece, Size)> {
+  var exits = List<(Piece, Size)>()
+  for Spot { line, station } in @all[joint].spots() {
+    marks = @marks[line]
+    at = count_before(marks, station)
+    if at > 0 { exits.push((Piece { line, end: at }, marks[at - 1].joint)) }
+    if at + 1 < marks.size {
+      exits.push((Piece { line, end: at + 1 }, marks[at + 1].joint))
+    }
+  }
+
+  exits
+}
 
 // Whether water could get from one spot to the other within this distance along the lines.
 pub fn Joints.is_within(self, from: Spot, to: Spot, limit_m: F64) -> Bool {

@@ -1,5 +1,5 @@
 // The terms in which the full network is claimed to match the map. None of this runs.
-import ./joints { Joints, has_mark }
+import ./joints { Joints, Piece, has_mark }
 import ./network { Network, Pipe }
 import ./seating { Seat, Seated }
 import ./survey { Line }
@@ -10,9 +10,6 @@ pub type Site =
   | beside(joint: Size)                // A tank that has a connector to the joint.
   | behind(joint: Size, device: Size)  // The side of a device that faces away from the joint.
   | stray                              // A point that has no pipe within reach.
-
-// The part of a line between its mark number `end` and the one before.
-pub data Piece { line: Size, end: Size }
 
 // Ties each part of a network to the place on the map that it came from.
 pub spec data Plan {

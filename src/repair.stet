@@ -18,6 +18,7 @@ pub table Outcome     | text: Str {
   end_left_apart      | "nearby end not joined"
   crossing_left_apart | "crossing not joined"
   stray_point         | "no pipe within reach"
+  idle_device         | "shuts off nothing"
   cut_off             | "cut off from every tank"
 }
 

@@ -119,3 +119,23 @@ test "tied taps and tanks are listed with the other unclear places" {
       tied,
     ].join("; ")
 }
+
+const joined_pieces = "pipe a -20,0 -0.2,0; pipe b 0,0 20,0; tank k -20,0"
+
+test "a valve before an empty dead end is refused, whatever shape that has" {
+  beyond = each(
+    "",
+    "; pipe t 0.3,0.3 0.6,0.3",
+    "; pipe t 0.3,0.3 0.6,0.3; pipe ring 0.3,0.3 0,30 9,30 0.3,0.3; pipe spur 5,30 5,60",
+    "; valve w 0.05,0.3 s",
+  )
+  expect seats_in("{joined_pieces}; pipe s -0.3,0.3 0.3,0.3{beyond}; valve v -0.1,0.3")
+    == "valve v is on an empty stub that ends near another pipe. Move it, or set its `pipe`"
+}
+
+test "a dead end isn't in doubt if it has a tap, or its tip is near only its own pipes" {
+  expect seats_in("{joined_pieces}; pipe s -0.3,0.3 0.3,0.3; valve v -0.1,0.3; tap t 0.3,0.3")
+    == "a 0, s 0.2, s 0.6"
+  washout = "pipe s 5,0 5,3; pipe t 5,3 5,3.3; pipe u 5,3.3 5,3.6"
+  expect seats_in("{joined_pieces}; {washout}; valve v 5,2.5") == "a 0, s 2.5"
+}
