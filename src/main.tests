@@ -765,3 +765,25 @@ test "a valve that names its pipe and shuts off nothing is listed" with scenario
     expect saved_repairs()[2] == "shuts off nothing,valve gate7,,49.900,0.350"
   })
 }
+
+test "a tap takes the nearest height along its pipe, even part way along a line" with scenarios {
+  with_tool(() => {
+    stdout = """
+      Mapped:  1 junction, 1 pipe, 1,000 liters a day
+      Reduced: 1 junction, 1 pipe, 1,000 liters a day
+      Taps without a source: 0 of 1
+      Places to check in repairs.csv: 0
+      Lowest pressure at peak: 3.99 m, at tap stand
+      Largest shift in pressure: 0.00 m, at tap stand
+
+      """
+    for vertices in [
+      "[0,0,600], [499,0,619], [500,0,0]",
+      "[0,0,600], [500,0,0], [500,0,619]",
+      "[0,0,0], [1,0,600], [499,0,619], [500,0,0]",
+    ] {
+      map = [tank("K", "0,0", 620), sized_pipe("main", 50, vertices), tap("stand", "500,0", "null")]
+      expect run_in_meters(map, "--peak 4") == CommandResult { stdout }
+    }
+  })
+}
