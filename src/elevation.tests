@@ -1,3 +1,6 @@
+import ./assemble { assemble }
+import ./drawings { drawing_of }
+import ./survey { Survey }
 import ./networks { network_of }
 
 test "a node takes the nearest elevation along its pipes, if there is one" {
@@ -8,4 +11,48 @@ test "a node takes the nearest elevation along its pipes, if there is one" {
   nodes = network.nodes[..6]
   expect nodes.map(node => node.elevation_m) == [500.0, 500.0, 480.0, 480.0, 480.0, none]
   expect nodes.map(node => node.is_elevation_estimated) == [false, true, true, true, false, false]
+}
+
+type Height = Int where 1 <= it <= 9
+type Station = Int where 0 <= it <= 12
+
+// Of the vertices of a straight pipe, which may repeat, the nearest that has a height.
+fn nearest_height(vertices: [(Station, Height?)], tap: Station) -> F64? {
+  offers = vertices.filter_map(((at, height)) => some(((at - tap).abs(), -(try height))))
+  offers.min().map(((_, depth)) => F64(-depth))
+}
+
+test "a tap is between its neighbors' heights, or takes the nearest, or the highest on a tie" (
+  inner: [(Station, Height?); 4],
+  ends: [Height?; 2],
+  taps: [Station; 3],
+  is_reversed: Bool,
+) {
+  var vertices: List<(Station, Height?)> = [(0, ends[0])]
+  vertices.append(inner.sorted_by(vertex => vertex.0))
+  vertices.push((12, ends[1]))
+  if is_reversed { vertices.reverse() }
+
+  // A step of 0.7 m makes ties inexact.
+  var sketch = "pipe a {vertices.map(vertex => "{F64(vertex.0) * 0.7},0").join(" ")}"
+  for id, at in taps { sketch.add("; tap {id} {F64(at) * 0.7},0") }
+  var drawing = drawing_of(sketch)
+  for at, (_, height) in vertices {
+    drawing.lines[0].vertices[at].elevation_m = height.map(meters => F64(meters))
+  }
+
+  built = assemble(Survey.of(drawing, :meters), 1.0).network
+  for id, at in taps {
+    found = built.nodes[built.taps[id].node].elevation_m
+    before = vertices.filter(vertex => vertex.0 <= at).map(vertex => vertex.0).max() else 0
+    after = vertices.filter(vertex => vertex.0 >= at).map(vertex => vertex.0).min() else 12
+    low = vertices.filter_map(vertex => if vertex.0 == before { vertex.1 } else { none }).first()
+    high = vertices.filter_map(vertex => if vertex.0 == after { vertex.1 } else { none }).first()
+    if before < after and low is some(from) and high is some(to) {
+      expected = F64(from) + F64((to - from) * (at - before)) / F64(after - before)
+      expect found is some(meters) and (meters - expected).abs() < 1e-9
+    } else {
+      expect found == nearest_height(vertices, at)
+    }
+  }
 }
