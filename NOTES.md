@@ -119,8 +119,11 @@ The model:
 - Without `--drop-cut-off`, parts with no tank stay in it, so the simulator may refuse it until the
   map is mended.
 - A tap behind a closed valve or pump is listed as unsupplied, with that reason.
-- A junction with no mapped elevation takes the nearest one along the pipes, or 0 if there's none.
-  Both cases are marked in model.inp.
+- Between two neighboring vertices that both have heights, a line slopes evenly. A vertex that's
+  repeated has the highest of its heights, though the slopes beside it go by the first.
+- A junction with no mapped elevation takes the nearest one along the pipes, which is another
+  junction's or any vertex's, or 0 if there's none. Both cases are marked in model.inp. Of those
+  that are equally near, to the millimeter, it takes the highest.
 - A tank that shares its place with a tap or another tank is connected by an added 0.1 m pipe.
 - A valve is a throttle control valve with its pipe's diameter.
 - Tanks, valves and pumps keep their ids as names where EPANET allows. Otherwise they're numbered,

@@ -69,7 +69,7 @@ pub fn assemble(survey: Survey, snap_m: F64) -> Assembled {
   seated = seat_points(survey, index, edit repaired.joints, snap_m)
   proof joints.crossings_have_fittings(repaired.joints)
   var built = build(survey.lines, repaired.joints, seated)
-  elevation.estimate_missing(edit built.network)
+  elevation.estimate_missing(edit built.network, survey.lines)
   findings = repaired.findings
     + Inspector { survey, index, joints: repaired.joints, snap_m }.findings(seated)
     + cut_off.findings(survey.lines, index, repaired.joints, seated)
@@ -283,11 +283,11 @@ spec fn Layout.is_laid(self, pipe: Pipe, joints: Joints, piece: Piece) -> Bool {
 fn Layout.joint_node(edit self, seat: Seat) -> Size {
   claim (old @sites).is_prefix_of(@sites) and @sites.get(result) == :joint(seat.mark.joint)
 
-  vertex = @lines[seat.line].shape.at(seat.mark.station)
+  (shape, station) = (@lines[seat.line].shape, seat.mark.station)
   node = @joint_nodes.get(seat.mark.joint)
-    else @add(Node { position: vertex.position }, proof_only(:joint(seat.mark.joint)))
+    else @add(Node { position: shape.at(station).position }, proof_only(:joint(seat.mark.joint)))
   @joint_nodes[seat.mark.joint] = node
-  if @nodes[node].elevation_m is none { @nodes[node].elevation_m = vertex.elevation_m }
+  if @nodes[node].elevation_m is none { @nodes[node].elevation_m = shape.elevation_at(station) }
   node
 }
 

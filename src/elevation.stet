@@ -1,9 +1,11 @@
 // Fills in the elevations that the map doesn't give. Lines are often drawn without any, and a tap
 // that was moved to a junction at sea level would seem to have a huge pressure.
 import ./network { Network }
+import ./survey { Line }
 
-// Gives each such node the elevation of the nearest one along the pipes that has one.
-pub fn estimate_missing(edit network: Network) {
+// Gives each such node the nearest elevation along the pipes, which is another node's or a
+// vertex's.
+pub fn estimate_missing(edit network: Network, lines: [Line]) {
   claim identical(network, Network { ..old network, nodes: network.nodes })
 
   var neighbors = List.filled(network.nodes.size, List<(Size, F64)>())
@@ -20,11 +22,16 @@ pub fn estimate_missing(edit network: Network) {
     }
   }
 
+  for offer in offers_from_vertices(network, lines) { queue.push(offer, is_nearer) }
+
   while queue.pop(is_nearer) is some(offer) {
     if replace(edit is_settled[offer.node], true) { continue }
     edit settled = network.nodes[offer.node]
-    settled.is_elevation_estimated = settled.elevation_m is none
-    settled.elevation_m = offer.elevation_m
+    if settled.elevation_m is none {
+      settled.elevation_m = offer.elevation_m
+      settled.is_elevation_estimated = true
+    }
+
     for (node, length) in neighbors[offer.node] {
       queue.push(Offer { ..offer, node, distance: offer.distance + length }, is_nearer)
     }
@@ -34,4 +41,27 @@ pub fn estimate_missing(edit network: Network) {
 // An elevation that was mapped at this distance from a node.
 data Offer { node: Size, elevation_m: F64, distance: F64 }
 
-fn is_nearer(a: Offer, b: Offer) -> Bool { a.distance < b.distance }
+// Of two that are equally near, to the millimeter, the higher comes first.
+fn is_nearer(a: Offer, b: Offer) -> Bool {
+  ((a.distance * 1000.0).round(), -a.elevation_m) < ((b.distance * 1000.0).round(), -b.elevation_m)
+}
+
+// For each end of each pipe, the nearest height that was drawn along it.
+fn offers_from_vertices(network: Network, lines: [Line]) -> List<Offer> {
+  var numbers = Map<Text, Size>(), offers = List<Offer>()
+  for number, line in lines { numbers[line.id] = number }
+
+  for pipe in network.pipes {
+    [stretch] = pipe.stretches else continue
+    line = lines[numbers.get(stretch.line_id) else panic("a stretch is of a mapped line")]
+    heights = line.shape.heights_between(stretch.from_m, stretch.to_m)
+    for (node, station) in [(pipe.from, stretch.from_m), (pipe.to, stretch.to_m)] {
+      nearest = heights.min_by(height => ((height.station - station).abs(), -height.elevation_m))
+        else continue
+      distance = (nearest.station - station).abs()
+      offers.push(Offer { node, elevation_m: nearest.elevation_m, distance })
+    }
+  }
+
+  offers
+}

@@ -7,7 +7,8 @@ test "a node takes the nearest elevation along its pipes, if there is one" {
   var network = network_of([:pipe(0, 1, 10), :pipe(1, 2, 30), :valve(2, 3), :pipe(3, 4, 35)])
   network.nodes[0].elevation_m = 500.0
   network.nodes[4].elevation_m = 480.0
-  estimate_missing(edit network)
+  for edit pipe in network.pipes { pipe.stretches = [] }  // These pipes are of no mapped line.
+  estimate_missing(edit network, [])
   nodes = network.nodes[..6]
   expect nodes.map(node => node.elevation_m) == [500.0, 500.0, 480.0, 480.0, 480.0, none]
   expect nodes.map(node => node.is_elevation_estimated) == [false, true, true, true, false, false]
@@ -55,4 +56,14 @@ test "a tap is between its neighbors' heights, or takes the nearest, or the high
       expect found == nearest_height(vertices, at)
     }
   }
+}
+
+test "a vertex's height reaches a tap through a branch and a valve" {
+  var drawing =
+    drawing_of("pipe a 0,0 49,0 90,0; pipe b 50,0 50,20; valve v 50,5; tap t 50,20; tap u 40,0")
+  drawing.lines[0].vertices[1].elevation_m = 619.0
+  drawing.points[2].elevation_m = 600.0
+  built = assemble(Survey.of(drawing, :meters), 1.0).network
+  expect built.taps.map(placed => built.nodes[placed.node].elevation_m) == [619.0, 600.0]
+  expect built.taps.map(placed => built.nodes[placed.node].is_elevation_estimated) == [true, false]
 }

@@ -6,21 +6,35 @@ pub const touching_m = 0.01
 
 pub data Vertex { position: Vec2<F64>, elevation_m: F64? = none }
 
-pub type Polyline { pub readonly vertices: List<Vertex>, pub readonly stations: List<F64> }
-  where vertices.size >= 2 and stations.size == vertices.size
+// An elevation that was mapped at a vertex.
+pub data Height { station: F64, elevation_m: F64 }
 
-// Repeated vertices are dropped. Returns none if the line is too short to have two separate ends.
+pub type Polyline {
+  pub readonly vertices: List<Vertex>,
+  pub readonly stations: List<F64>,
+  heights: List<Height>,  // All that were drawn, in order, even on a repeated vertex.
+} where vertices.size >= 2 and stations.size == vertices.size
+
+// A repeated vertex is kept once, with the first elevation that it's given. Returns none if the
+// line is too short to have two separate ends.
 pub fn Polyline.of(drawn: [Vertex]) -> Polyline? {
   var vertices: List<Vertex> = [try drawn.first()], stations: List<F64> = [0.0], length = 0.0
+  var heights = List<Height>()
   for vertex in drawn {
-    station = length + (vertex.position - vertices[vertices.size - 1].position).length()
-    if station == length { continue }
+    edit last = vertices[vertices.size - 1]
+    station = length + (vertex.position - last.position).length()
+    if vertex.elevation_m is some(elevation_m) { heights.push(Height { station, elevation_m }) }
+    if station == length {
+      last.elevation_m = last.elevation_m else vertex.elevation_m
+      continue
+    }
+
     vertices.push(vertex)
     stations.push(station)
     length = station
   }
 
-  if length > touching_m { Polyline { vertices, stations } } else { none }
+  if length > touching_m { Polyline { vertices, stations, heights } } else { none }
 }
 
 pub fn Polyline.length(self) -> F64 { @stations[@stations.size - 1] }
@@ -36,6 +50,18 @@ pub fn Polyline.at(self, station: F64) -> Vertex {
     position: from.position.mix(to.position, share),
     elevation_m: interpolate(from.elevation_m, to.elevation_m, share),
   }
+}
+
+// The heights from one station to another, including both.
+pub fn Polyline.heights_between(self, low: F64, high: F64) -> [Height] {
+  first = @heights.partition_point(height => height.station < low)
+  @heights[first..@heights.partition_point(height => height.station <= high)]
+}
+
+// The same as `at` gives, except that a repeated vertex has the highest of its elevations.
+pub fn Polyline.elevation_at(self, station: F64) -> F64? {
+  @heights_between(station, station).map(height => height.elevation_m).max()
+    else @at(station).elevation_m
 }
 
 // The direction in which the line was drawn, as a unit vector.
