@@ -787,3 +787,22 @@ test "a tap takes the nearest height along its pipe, even part way along a line"
     }
   })
 }
+
+test "taps that share a junction have the pressure of the highest" with scenarios {
+  with_tool(() => {
+    (high, low) = (tap("high", "100.5,0.5", "622"), tap("low", "100.5,-0.5", "616"))
+    for (taps, first) in [([high, low], "high"), ([low, high], "low")] {
+      stdout = """
+        Mapped:  1 junction, 1 pipe, 2,000 liters a day
+        Reduced: 1 junction, 1 pipe, 2,000 liters a day
+        Taps without a source: 0 of 2
+        Places to check in repairs.csv: 0
+        Lowest pressure at peak: 0.99 m, at tap {first}
+        Largest shift in pressure: 0.00 m, at tap {first}
+
+        """
+      map = [tank("K", "0,0", 620), pipe("main", "0,0", "100,0"), taps[0], taps[1]]
+      expect run_in_meters(map, "--peak 4") == CommandResult { stdout }
+    }
+  })
+}
