@@ -64,6 +64,9 @@ pub fn assemble(survey: Survey, snap_m: F64) -> Assembled {
   // Each valve and pump is in a pipe, and no pipe runs past one.
   claim if succeeds { result.plan.devices_cut_their_lines(result.network) }
 
+  // No tap's pressure is worked out from below its own elevation.
+  claim if succeeds { result.plan.keeps_taps_up(result.network) }
+
   index = survey.index()
   var repaired = repair(survey, index, snap_m)
   seated = seat_points(survey, index, edit repaired.joints, snap_m)

@@ -1,3 +1,4 @@
+import random
 import ./assemble { assemble }
 import ./drawings { drawing_of }
 import ./survey { Survey }
@@ -66,4 +67,36 @@ test "a vertex's height reaches a tap through a branch and a valve" {
   built = assemble(Survey.of(drawing, :meters), 1.0).network
   expect built.taps.map(placed => built.nodes[placed.node].elevation_m) == [619.0, 600.0]
   expect built.taps.map(placed => built.nodes[placed.node].is_elevation_estimated) == [true, false]
+}
+
+fn highest(heights: [Height?]) -> F64? {
+  heights.filter_map(height => height).max().map(meters => F64(meters))
+}
+
+test "a junction takes the highest of its taps, or else of its other points, or else of its lines" (
+  taps: [Height?; 2],
+  others: [Height?; 2],
+  lines: [Height?; 3],
+  tank: Height,
+  seed: u64,
+) {
+  var drawing = drawing_of(
+    "pipe a -9,0 -0.4,0; pipe b 0,0 0,9; pipe c 9,0 0.4,0; "
+      + "tap t 0,-0.2; tap u 0,-0.5; fitting f 0,0; valve v 0,0 b; tank k 0,-0.5"
+  )
+  for at, height in taps[..] + others + [some(tank)] {
+    drawing.points[at].elevation_m = highest([height])
+  }
+
+  for line, vertex in [1, 0, 1] {
+    drawing.lines[line].vertices[vertex].elevation_m = highest([lines[line]])
+  }
+
+  var rng = random.new(seed)
+  rng.shuffle(edit drawing.points)
+  rng.shuffle(edit drawing.lines)
+  built = assemble(Survey.of(drawing, :meters), 1.0).network
+  expected = highest(taps) else highest(others) else highest(lines)
+  expect built.taps.all(placed => built.nodes[placed.node].elevation_m == expected)
+  expect built.nodes[built.devices[0].to].elevation_m == (highest([others[1]]) else expected)
 }

@@ -1,6 +1,6 @@
 // The terms in which the full network is claimed to match the map. None of this runs.
 import ./joints { Joints, Piece, has_mark }
-import ./network { Network, Pipe }
+import ./network { Network, Node, Pipe }
 import ./seating { Seat, Seated }
 import ./survey { Line }
 
@@ -94,6 +94,22 @@ pub spec fn is_at_seat(sites: [Site], node: Size, entry: Seated) -> Bool {
   seat = entry.seat else return sites.get(node) == :stray
   sites.get(node) == :joint(seat.mark.joint)
     or (is_tank(entry) and sites.get(node) == :beside(seat.mark.joint))
+}
+
+// No tap's node is below the elevation that was mapped for the tap, or has none.
+pub spec fn Plan.keeps_taps_up(self, network: Network) -> Bool {
+  are_high_enough(network.nodes, network.taps.map(placed => placed.node), @seated.filter(is_tap))
+}
+
+pub spec fn are_high_enough(nodes: [Node], tap_nodes: [Size], taps: [Seated]) -> Bool {
+  tap_nodes.size == taps.size and every at, node in tap_nodes {
+    nodes.get(node) is some(found) and is_no_lower(found.elevation_m, taps[at].point.elevation_m)
+  }
+}
+
+pub spec fn is_no_lower(ground_m: F64?, mapped_m: F64?) -> Bool {
+  own = mapped_m else return true
+  ground_m is some(ground) and not ground < own
 }
 
 // The seat of each valve and pump, in order.
