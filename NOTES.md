@@ -28,6 +28,7 @@
 11. `--drop-cut-off` takes nothing from a part that has a tank, and every meter that it leaves out
     is in pipe-map.csv as `cut off from every tank`.
 12. An exactly drawn loop keeps its connections, in any order of the file.
+13. No tap's `mapped_pressure_m` is worked out from below its own mapped elevation.
 
 ## Other rules that a user would notice
 Repairing:
@@ -119,6 +120,8 @@ The model:
 - Without `--drop-cut-off`, parts with no tank stay in it, so the simulator may refuse it until the
   map is mended.
 - A tap behind a closed valve or pump is listed as unsupplied, with that reason.
+- A valve or a pump adds a second junction at its place. That has the valve's or pump's own
+  elevation, or else the first junction's.
 - Between two neighboring vertices that both have heights, a line slopes evenly. A vertex that's
   repeated has the highest of its heights, though the slopes beside it go by the first.
 - A junction with no mapped elevation takes the nearest one along the pipes, which is another

@@ -67,8 +67,13 @@ junctions, which is a limit that you can ask for. A smaller model within the bou
 If the usual model is within the bound, that's the one that's written.
 
 A tap's pressure is the head at its junction less that junction's elevation, so it's only as good as
-the map's elevations. Supplied taps draw their peak flow even at a negative pressure, and the others
-draw nothing. A tank holds its head at its elevation plus its level. An open valve loses
+the map's elevations. A junction takes the highest elevation of the taps that are mapped there, so
+**a lower tap that shares it has its pressure understated.** Failing that, it takes the highest of
+its other points', apart from tanks, and then of its lines'. A tap that's moved changes no
+junction's elevation.
+
+Supplied taps draw their peak flow even at a negative pressure, and the others draw nothing.
+A tank holds its head at its elevation plus its level. An open valve loses
 `loss_coefficient * velocity^2 / (2 * 9.81)`. An open pump adds
 `head_m * (4 - (flow / flow_lps)^2) / 3`, and never runs backward.
 

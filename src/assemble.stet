@@ -20,6 +20,7 @@ data Built { network: Network, plan: ProofOnly<Plan> }
 
 type Layout {
   lines: [Line],
+  elevations: [F64?],  // For each joint.
   nodes: List<Node> = [],
   pipes: List<Pipe> = [],
   joint_nodes: Map<Size, Size> = Map(),
@@ -32,6 +33,9 @@ type Layout {
 }
   claim @sites.size == @nodes.size and @seats.size <= @nodes.size
   claim every joint, node in @joint_nodes { @sites.get(node) == :joint(joint) }
+  claim every joint, node in @joint_nodes {
+    identical(@nodes.get(node).map(it => it.elevation_m), @elevations.get(joint))
+  }
   claim every seat: Seat {
     if @inner_nodes.get(key_of(seat)) is some(node) {
       is_outlet(@sites, @seats, @seats.size, seat, node)
@@ -91,11 +95,18 @@ fn build(lines: [Line], joints: Joints, seated: [Seated]) -> Built {
   claim result.plan.covers_lines(result.network, lines)
   claim result.plan.keeps_joints_apart(result.network)
   claim result.plan.keeps_seats(result.network)
+  claim result.plan.keeps_taps_up(result.network)
   claim result.plan.devices_cut_their_lines(result.network)
 
   tap_seats =
     seated.filter_map(entry => if entry.point.item is :tap(_) { entry.seat } else { none })
-  var layout = Layout { lines, occupied_joints: Set.of(tap_seats.map(seat => seat.mark.joint)) }
+  elevations = elevation.at_joints(lines, joints, seated)
+  var layout = Layout {
+    lines,
+    elevations,
+    occupied_joints: Set.of(tap_seats.map(seat => seat.mark.joint)),
+  }
+
   var tanks = List<PlacedTank>(), taps = List<PlacedTap>(), devices = List<PlacedDevice>()
   spec points = seated.map(entry => entry.point)
   for at, entry in seated {
@@ -113,6 +124,12 @@ fn build(lines: [Line], joints: Joints, seated: [Seated]) -> Built {
       tanks.map(placed => placed.node),
       seated[..at].filter(plan.is_tank),
     )
+    invariant identical(layout.elevations, elevations)
+    invariant plan.are_high_enough(
+      layout.nodes,
+      taps.map(placed => placed.node),
+      seated[..at].filter(plan.is_tap),
+    )
     invariant identical(layout.seats, plan.device_seats(seated[..at]))
     invariant are_in_series(layout.sites, layout.seats, devices)
 
@@ -129,6 +146,11 @@ fn build(lines: [Line], joints: Joints, seated: [Seated]) -> Built {
     plan: proof_only(Plan { joints, seated, sites: layout.sites, pieces }),
     network: Network { nodes: layout.nodes, pipes: layout.pipes, tanks, taps, devices },
   }
+}
+
+// Nodes have only been added.
+spec fn Layout.adds_to(self, before: Layout) -> Bool {
+  before.sites.is_prefix_of(@sites) and before.nodes.is_prefix_of(@nodes)
 }
 
 spec fn Layout.has_only_connectors(self) -> Bool {
@@ -164,26 +186,26 @@ spec fn is_in_series(sites: [Site], seats: [Seat?], device: Int, outer: Size, in
     and own == device
 }
 
-// Returns the point's node, which takes the point's elevation if it has one.
+// Returns the point's node.
 fn Layout.place(edit self, entry: Seated) -> Size {
-  claim (old @sites).is_prefix_of(@sites)
+  claim @adds_to(old self)
   claim @sites.get(result)
     == if entry.seat is some(seat) { :joint(seat.mark.joint) } else { :stray }
+  claim @nodes.get(result) is some(node)
+    and if entry.seat is some(seat) {
+      identical(some(node.elevation_m), @elevations.get(seat.mark.joint))
+    } else {
+      identical(node.elevation_m, entry.point.elevation_m)
+    }
 
   point = entry.point
-  node = if entry.seat is some(seat) {
-    @joint_node(seat)
-  } else {
-    @add(Node { position: point.position }, proof_only(:stray))
-  }
-
-  if point.elevation_m is not none { @nodes[node].elevation_m = point.elevation_m }
-  node
+  if entry.seat is some(seat) { return @joint_node(seat) }
+  @add(Node { position: point.position, elevation_m: point.elevation_m }, proof_only(:stray))
 }
 
 // A tank's elevation isn't given to its node, since it may stand on a tower.
 fn Layout.place_tank(edit self, entry: Seated) -> Size {
-  claim (old @sites).is_prefix_of(@sites)
+  claim @adds_to(old self)
   claim if plan.is_tank(entry) { plan.is_at_seat(@sites, result, entry) }
   claim if (old self).has_only_connectors() { @has_only_connectors() }
 
@@ -200,14 +222,15 @@ fn Layout.place_tank(edit self, entry: Seated) -> Size {
 
 fn Layout.place_device(edit self, entry: Seated, device: Device) -> PlacedDevice {
   proved require entry.seat is not none
-  claim (old @sites).is_prefix_of(@sites)
+  claim @adds_to(old self)
   claim identical(@seats, old @seats + [entry.seat])
   claim is_in_series(@sites, @seats, @seats.size - 1, result.from, result.to)
     or is_in_series(@sites, @seats, @seats.size - 1, result.to, result.from)
 
   seat = entry.seat else panic("a valve or a pump with no seat was refused")
-  node = @place(entry)
-  inner = @add(@nodes[node], proof_only(:behind(seat.mark.joint, @seats.size)))
+  joint = @nodes[@place(entry)]
+  own = Node { ..joint, elevation_m: entry.point.elevation_m else joint.elevation_m }
+  inner = @add(own, proof_only(:behind(seat.mark.joint, @seats.size)))
   outer = @inner_node(seat)
   @inner_nodes[key_of(seat)] = inner
   @seats = proof_only(@seats + [entry.seat])
@@ -221,16 +244,16 @@ fn Layout.place_device(edit self, entry: Seated, device: Device) -> PlacedDevice
 
 fn Layout.cut_lines(edit self, joints: Joints) -> ProofOnly<List<Piece?>> {
   proved require @has_only_connectors()
-  claim (old @sites).is_prefix_of(@sites)
+  claim @adds_to(old self)
   claim @has_laid(joints, result)
   claim every line, marks in joints.marks { has_pieces(result, line, marks.size) }
 
   spec var pieces: List<Piece?> = @pipes.map(_ => none)
   for line, marks in joints.marks {
-    invariant (old @sites).is_prefix_of(@sites) and @has_laid(joints, pieces)
+    invariant @adds_to(old self) and @has_laid(joints, pieces)
 
     for end in 1..marks.size {
-      invariant (old @sites).is_prefix_of(@sites) and @has_laid(joints, pieces)
+      invariant @adds_to(old self) and @has_laid(joints, pieces)
       invariant has_pieces(pieces, line, end)
 
       piece = Piece { line, end }
@@ -244,7 +267,7 @@ fn Layout.cut_lines(edit self, joints: Joints) -> ProofOnly<List<Piece?>> {
 }
 
 fn Layout.pipe_for(edit self, joints: Joints, piece: Piece) -> Pipe {
-  claim (old @sites).is_prefix_of(@sites)
+  claim @adds_to(old self)
   claim @is_laid(result, joints, piece)
 
   (line, marks) = (piece.line, joints.marks[piece.line])
@@ -284,18 +307,18 @@ spec fn Layout.is_laid(self, pipe: Pipe, joints: Joints, piece: Piece) -> Bool {
 }
 
 fn Layout.joint_node(edit self, seat: Seat) -> Size {
-  claim (old @sites).is_prefix_of(@sites) and @sites.get(result) == :joint(seat.mark.joint)
+  claim @adds_to(old self) and @sites.get(result) == :joint(seat.mark.joint)
 
-  (shape, station) = (@lines[seat.line].shape, seat.mark.station)
-  node = @joint_nodes.get(seat.mark.joint)
-    else @add(Node { position: shape.at(station).position }, proof_only(:joint(seat.mark.joint)))
-  @joint_nodes[seat.mark.joint] = node
-  if @nodes[node].elevation_m is none { @nodes[node].elevation_m = shape.elevation_at(station) }
+  joint = seat.mark.joint
+  if @joint_nodes.get(joint) is some(node) { return node }
+  position = @lines[seat.line].shape.at(seat.mark.station).position
+  node = @add(Node { position, elevation_m: @elevations[joint] }, proof_only(:joint(joint)))
+  @joint_nodes[joint] = node
   node
 }
 
 fn Layout.inner_node(edit self, seat: Seat) -> Size {
-  claim (old @sites).is_prefix_of(@sites) and is_outlet(@sites, @seats, @seats.size, seat, result)
+  claim @adds_to(old self) and is_outlet(@sites, @seats, @seats.size, seat, result)
 
   @inner_nodes.get(key_of(seat)) else @joint_node(seat)
 }

@@ -1,12 +1,65 @@
-// Fills in the elevations that the map doesn't give. Lines are often drawn without any, and a tap
-// that was moved to a junction at sea level would seem to have a huge pressure.
+// Decides each junction's elevation, and fills in those that the map doesn't give. Lines are often
+// drawn without any, and a tap that was moved to a junction at sea level would seem to have a huge
+// pressure.
+import ./joints { Joints }
 import ./network { Network }
+import ./plan
+import ./seating { Seated }
 import ./survey { Line }
 
-// Gives each such node the nearest elevation along the pipes, which is another node's or a
+// Each joint has the highest elevation of its taps, so that none seems to have more pressure than
+// it does. Failing that, it has the highest of its other points', and then of its lines'.
+pub fn at_joints(lines: [Line], joints: Joints, seated: [Seated]) -> List<F64?> {
+  claim reach_their_taps(result, seated)
+
+  unknown: List<F64?> = List.filled(joints.all.size, none)
+  var of_taps = copy unknown, of_others = copy unknown, of_lines = copy unknown
+  for at, entry in seated {
+    invariant reach_their_taps(of_taps, seated[..at])
+
+    joint = (entry.seat else continue).mark.joint
+    match entry.point.item {
+      :tap(_) => raise(edit of_taps[joint], entry.point.elevation_m)
+      :device(_, _) | :fitting(_) => raise(edit of_others[joint], entry.point.elevation_m)
+      :tank(_) => {}  // It may stand on a tower.
+    }
+  }
+
+  for line, marks in joints.marks {
+    for mark in marks {
+      raise(edit of_lines[mark.joint], lines[line].shape.elevation_at(mark.station))
+    }
+  }
+
+  List.filled_by(
+    joints.all.size,
+    joint => of_taps[joint] else of_others[joint] else of_lines[joint],
+  )
+}
+
+spec fn reach_their_taps(elevations: [F64?], seated: [Seated]) -> Bool {
+  every entry in seated {
+    if plan.is_tap(entry) and entry.seat is some(seat) {
+      elevations.get(seat.mark.joint) is some(ground_m)
+        and plan.is_no_lower(ground_m, entry.point.elevation_m)
+    }
+  }
+}
+
+fn raise(edit highest_m: F64?, elevation_m: F64?) {
+  given = elevation_m else return
+  if highest_m is some(known) and not known < given { return }
+  highest_m = given
+}
+
+// Gives each node that has none the nearest elevation along the pipes, which is another node's or a
 // vertex's.
 pub fn estimate_missing(edit network: Network, lines: [Line]) {
   claim identical(network, Network { ..old network, nodes: network.nodes })
+  claim network.nodes.size == (old network).nodes.size
+  claim every at, node in (old network).nodes {
+    if node.elevation_m is not none { identical(network.nodes[at], node) }
+  }
 
   var neighbors = List.filled(network.nodes.size, List<(Size, F64)>())
   pipes = network.pipes.map(pipe => (pipe.from, pipe.to, pipe.dimensions.length_m))
