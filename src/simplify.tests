@@ -296,3 +296,58 @@ test "every model is within the bound, and the smallest has no harmless move lef
     }
   }
 }
+
+// A tree of short pipes with up to three more, which close rings.
+data Thicket {
+  tree: [(SmallNode, Stride); 9],
+  more_pipes: [(SmallNode, SmallNode, Stride)?; 3],
+  taps: [SmallNode?; 3],
+}
+
+type Stride = Int where 1 <= it <= 9
+
+fn Thicket.parts(self) -> List<Part> {
+  var parts: List<Part> = [:tank(0)]
+  for at, (parent, meters) in @tree { parts.push(:pipe(parent % (at + 1), at + 1, meters)) }
+  for (from, to, meters) in @more_pipes.filter_map(pipe => pipe) {
+    parts.push(:pipe(from, to, meters))
+  }
+
+  for node in @taps.filter_map(tap => tap) { parts.push(:tap(node, 9)) }
+  parts
+}
+
+// How far the farthest node of a network is from what's left of it, by the shortest way.
+fn farthest_trimmed(whole: Network, model: Model) -> F64 {
+  var distances = List.filled(whole.nodes.size, F64.infinity())
+  for placed in whole.tanks { distances[placed.node] = 0.0 }
+  for pipe in whole.pipes {
+    if model.omitted.any(gone => pipe.stretches.has(gone.stretch)) { continue }
+    distances[pipe.from] = 0.0
+    distances[pipe.to] = 0.0
+  }
+
+  for _ in whole.nodes {
+    for pipe in whole.pipes {
+      for (from, to) in [(pipe.from, pipe.to), (pipe.to, pipe.from)] {
+        distances[to] = min(distances[to], distances[from] + pipe.dimensions.length_m)
+      }
+    }
+  }
+
+  distances.max() else 0.0
+}
+
+test "nothing is trimmed that's farther than --trim from what's left" (thicket: Thicket) {
+  whole = on_slope(thicket.parts(), [0.0, 0.0, 3.0, 0.0, 3.0, 0.0, 0.0, 3.0])
+  for model in models_of(thicket.parts()) + [bounded(whole, 1.0)] {
+    expect farthest_trimmed(whole, model) <= 10.0
+  }
+}
+
+test "a tip past a ring is measured by the shorter way round" {
+  main: List<Part> = [:tank(0), :pipe(0, 1, 50), :tap(1, 9)]
+  ring: List<Part> = [:pipe(1, 2, 3), :pipe(2, 3, 3), :pipe(3, 1, 8)]
+  expect model_of(main + ring + [:pipe(2, 4, 7)]).outline() == ["0-1 50"]
+  expect model_of(main + ring + [:pipe(2, 4, 8)]).outline() == ["0-1 50", "1-3 8"]
+}
