@@ -29,6 +29,7 @@
     is in pipe-map.csv as `cut off from every tank`.
 12. An exactly drawn loop keeps its connections, in any order of the file.
 13. No tap's `mapped_pressure_m` is worked out from below its own mapped elevation.
+14. A dead end is measured from its farthest tip, rings or not.
 
 ## Other rules that a user would notice
 Repairing:
@@ -83,7 +84,9 @@ repairs.csv:
 - Closed valves and pumps count as connections within a part.
 
 Simplifying:
-- A dead end is measured from its farthest tip, so a long one isn't trimmed away piece by piece.
+- A long dead end isn't trimmed away piece by piece, though its last pieces may go. No tip goes
+  that's farther than `--trim` from what's left, by the shortest way. A ring's parallel run counts
+  with its longer length, so a dead end with a ring may stay though its tips are nearer than that.
 - Short dead ends beside a valve or a pump are trimmed too, so one on a scrap of pipe can be left
   with none in model.inp. It's "in a pipe" if it cuts a mapped one.
 - A chain's equivalent has the total length, and a parallel run's has the longer length. Each has

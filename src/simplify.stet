@@ -37,6 +37,7 @@ type Simplifier {
   formula: Formula,
   goal: Goal,
   combined: List<Pipe>,
+  absorbed: List<List<Size>>,  // For each pipe, the others that have been combined into it.
   nodes: List<NodeState>,
   omitted: List<Omitted> = [],
   gauge: Gauge?,
@@ -128,6 +129,7 @@ fn Simplifier.new(
     formula,
     goal,
     combined: original.pipes,
+    absorbed: List.filled(original.pipes.size, []),
     nodes,
     gauge,
   }
@@ -219,7 +221,7 @@ fn Simplifier.step_at(self, node: Size) -> Step? {
   into = try choices.min_by(neighbor => @length_between(node, neighbor))
   distance = @length_between(node, into)
   cost = match action {
-    :trim => state.trimmed_m + distance
+    :trim => @dead_end_length(node, into)
     // Joining the shortest pairs first keeps the skeleton's trails of merged nodes short.
     :join_chain => state.pipe_to.values().sum(pipe => @dimensions(pipe).length_m)
     // The extra liter keeps taps that have no demand in order of distance.
@@ -231,7 +233,6 @@ fn Simplifier.step_at(self, node: Size) -> Step? {
 }
 
 fn Simplifier.take_step(edit self, step: Step) {
-  if @gauge is not none and step.action is not :trim { @hand_on_trimmed(step.node) }
   shrunk = @detach(step.node, step.into)
   @skeleton.contract(shrunk, step.node)
   @nodes[step.into].liters_per_day += @nodes[step.node].liters_per_day
@@ -246,14 +247,40 @@ fn Simplifier.take_step(edit self, step: Step) {
   }
 }
 
-// A trim that's passed over can leave a chain in a dead end that's partly trimmed. When a node
-// along it goes, the dead end must still be measured from that node's tips, whichever way it's
-// trimmed.
-fn Simplifier.hand_on_trimmed(edit self, node: Size) {
-  for neighbor in @nodes[node].pipe_to.keys() {
-    beyond_m = @nodes[node].trimmed_m - @length_between(node, neighbor)
-    @nodes[neighbor].trimmed_m = max(@nodes[neighbor].trimmed_m, beyond_m)
+// The length of the dead end whose last pipe runs from `base` to `tip`. If that pipe is a combined
+// one, the farthest tip may have been trimmed off part way along it, or off one side of a ring.
+fn Simplifier.dead_end_length(self, tip: Size, base: Size) -> F64 {
+  pipe = @pipe_between(tip, base)
+  var length_m = @nodes[tip].trimmed_m + @dimensions(pipe).length_m
+  if length_m > @goal.trim_m or @absorbed[pipe].is_empty() { return length_m }
+
+  parts = (@absorbed[pipe] + [pipe]).map(part => @skeleton.original.pipes[part])
+  for node, distance in distances_along(parts, base) {
+    if node != base { length_m = max(length_m, distance + @nodes[node].trimmed_m) }
   }
+
+  length_m
+}
+
+// How far each end of these pipes is from `start`, by the shortest way along them.
+fn distances_along(pipes: [Pipe], start: Size) -> Map<Size, F64> {
+  var neighbors = Map<Size, List<(Size, F64)>>()
+  for pipe in pipes {
+    neighbors.get_or_insert(pipe.from, []).push((pipe.to, pipe.dimensions.length_m))
+    neighbors.get_or_insert(pipe.to, []).push((pipe.from, pipe.dimensions.length_m))
+  }
+
+  var queue = Heap<(F64, Size)>(), distances = Map<Size, F64>()
+  queue.push((0.0, start), (a, b) => a < b)
+  while queue.pop((a, b) => a < b) is some((distance, node)) {
+    if distances.has(node) { continue }
+    distances[node] = distance
+    for (next, length_m) in neighbors.get(node) else panic("the node is an end of a pipe") {
+      queue.push((distance + length_m, next), (a, b) => a < b)
+    }
+  }
+
+  distances
 }
 
 // Records a pipe at both of its ends, unless it's a loop or runs beside another.
@@ -277,13 +304,18 @@ fn Simplifier.detach(edit self, a: Size, b: Size) -> Size {
 }
 
 fn Simplifier.absorb(edit self, kept: Size, removed: Size, dimensions: Dimensions) {
-  var stretches = replace(edit @combined[removed].stretches, [])
-  edit pipe = @combined[kept]
-  pipe.dimensions = dimensions
+  stretches = replace(edit @combined[removed].stretches, [])
+  absorbed = replace(edit @absorbed[removed], [])
+  @combined[kept].dimensions = dimensions
+  pool(edit @combined[kept].stretches, stretches)
+  pool(edit @absorbed[kept], absorbed)
+  @absorbed[kept].push(removed)
+}
 
-  // Always moving the shorter list keeps a long chain from taking quadratic time.
-  if stretches.size > pipe.stretches.size { swap(edit stretches, edit pipe.stretches) }
-  pipe.stretches.append(stretches)
+// Always moving the shorter list keeps a long chain from taking quadratic time.
+fn pool<T>(edit items: List<T>, take more: List<T>) {
+  if more.size > items.size { swap(edit more, edit items) }
+  items.append(more)
 }
 
 fn Simplifier.omit(edit self, pipe: Size, reason: Omission) {
@@ -294,8 +326,12 @@ fn Simplifier.omit(edit self, pipe: Size, reason: Omission) {
 
 fn Simplifier.dimensions(self, pipe: Size) -> Dimensions { @combined[pipe].dimensions }
 
+fn Simplifier.pipe_between(self, a: Size, b: Size) -> Size {
+  @nodes[a].pipe_to.get(b) else panic("the nodes are neighbors")
+}
+
 fn Simplifier.length_between(self, a: Size, b: Size) -> F64 {
-  @dimensions(@nodes[a].pipe_to.get(b) else panic("the nodes are neighbors")).length_m
+  @dimensions(@pipe_between(a, b)).length_m
 }
 
 // Whether nothing is left at a node, as when a stray scrap of pipe has been trimmed away.
