@@ -208,19 +208,22 @@ table Idleness | text: Str {
 // Of the valves and pumps that name their pipes, or of the rest, those that would shut off nothing.
 // One may be a washout, or it may belong between two pipes, one of which was drawn too long.
 fn Inspector.idle_devices(self, seated: [Seated], names_pipe: Bool) -> List<(Point, Idleness)> {
-  devices = seated.filter(entry => {
-    entry.point.item is :device(_, line_id) and (line_id is not none) == names_pipe
-  })
-
-  if devices.is_empty() { return [] }
-
   served_joints = Set.of(seated.filter_map(entry => {
     if entry.point.item is :tap(_) | :tank(_) { entry.seat?.mark.joint } else { none }
   }))
 
-  dead_ends = DeadEnds(@survey.lines, @index, @joints, served_joints, @snap_m)
+  dead_ends = DeadEnds {
+    lines: @survey.lines,
+    index: @index,
+    joints: @joints,
+    served_joints,
+    snap_m: @snap_m,
+  }
+
   var idle = List<(Point, Idleness)>()
-  for entry in devices {
+  for entry in seated {
+    :device(_, line_id) = entry.point.item else continue
+    if (line_id is not none) != names_pipe { continue }
     seat = entry.seat else continue
     stub = @stub_near(seat)
     if stub.has(seat.mark) and @leads_nowhere(stub, served_joints) {
