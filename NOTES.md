@@ -1,11 +1,7 @@
 # Notes
 
 ## Open questions
-- Should `--drop-cut-off` also leave out a cut-off part that has a tap, a valve or a pump? Its
-  ticket makes no exception, but that would lose demand (rule 1), a valve or a pump (rule 2), or a
-  tap that has to be listed as unsupplied (rule 5). So for now such a part stays whole, even if its
-  only tap draws 0 liters, and the simulator may still refuse the model. Deleting those points from
-  the map lets the part go.
+None.
 
 ## Rules that must always hold
 1. The model's total daily demand is the map's, to the liter.
@@ -114,8 +110,9 @@ With `--max-shift`:
 - If rounding the numbers in model.inp would break the bound, they're written with more places.
 
 With `--drop-cut-off`:
-- A cut-off part that stays for its tap, valve or pump is simplified as usual. It counts against
-  `--max-junctions` and in the warnings, and not in the `Cut-off parts left out` line.
+- A cut-off part with a tap, a valve or a pump stays whole, even if its only tap draws 0 liters.
+  It's simplified as usual. It counts against `--max-junctions` and in the warnings, and not in the
+  `Cut-off parts left out` line.
 - A fitting doesn't keep a part in the model.
 - A ring in a part that's left out is `cut off from every tank` too, and not a `loop with no flow`.
 

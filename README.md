@@ -21,7 +21,7 @@ This example has one block whose pipe stops 4 m short of the main, so it prints:
 | `--out FOLDER` | Where to write. An earlier run's files are replaced. Required. |
 | `--max-junctions N` | The simulator's limit. Taps along chains are moved to neighboring junctions until it's met. |
 | `--snap METERS` | The widest gap to close, and the farthest that a point may be from its pipe. 1 by default. |
-| `--trim METERS` | The longest dead end to trim. Its taps move to where it branched off. 10 by default. |
+| `--trim METERS` | The longest dead end to trim, measured from its farthest tip. Its taps move to where it branched off. 10 by default. |
 | `--drop-cut-off` | Leave out the parts that are cut off from every tank, unless they have a tap, a valve or a pump. |
 | `--meters` | The coordinates are projected meters, and not longitude and latitude. |
 | `--peak FACTOR` | Report each tap's pressure before and after simplifying, when taps draw this many times their average flow. From 1 to 100. |
@@ -115,7 +115,8 @@ smaller `--snap`.**
 A pump pushes in the direction that its line was drawn, unless it's `reversed`. `pipe` is the id of
 the line that a valve or a pump is in, and is asked for where that's unclear. Any point may have
 `elevation_m`, and a third coordinate serves too, on a line or a point. One of exactly 0 counts as
-none, but `elevation_m: 0` means 0.
+none, but `elevation_m: 0` means 0. A junction with no elevation takes the nearest along the pipes,
+which may be any vertex's, and the highest on a tie.
 
 A map is refused if a valve or a pump has no pipe within reach, or if a tap or a tank is equally
 near two pipes that aren't joined close by with no valve or pump in between. An exact tie that
@@ -158,7 +159,8 @@ simplifying. These rules hold in every run that finishes, but they share three g
 | What's proved | Where the proof stops |
 |-|-|
 | The demands in model.inp add up to exactly the map's. | That each tap's demand is written at its own junction is only tested. |
-| Every tank, pump, valve and tap is in the reduced network, with its size, settings or demand. | Their places are only tested, as are all elevations but a tank's. A tap that's moved has its new junction's elevation. |
+| Every tank, pump, valve and tap is in the reduced network, with its size, settings or demand. | Their places are only tested. |
+| In the full network, a tap that has a mapped elevation is at a junction that's no lower. | That the junction has just the highest of its taps' is only tested, as are all other elevations but a tank's, and taking the junction's from the head to give a pressure. A tap that's moved has its new junction's elevation. |
 | In the full network, two lines that both run on past a place are joined there only if a fitting is within reach. Simplifying makes no new connection, and no way round a valve or a pump. | A pipe that's drawn in two pieces is two lines, so it may be joined where they meet on another. |
 | In the full network, each valve and pump cuts a line within its reach, which is the one that it names if it names one. | That it shuts anything off isn't proved, since a repair may lead round it. Finding those on an empty dead end or an overlap is only tested. |
 | A tap starts on a line within its reach, if there is one. Simplifying never moves it past a valve or a pump. | Which line it starts on is only tested, as is which side of a nearby valve a tap or a branch is on. |
@@ -192,6 +194,8 @@ of many millions of meters.
 ### Only tested
 Besides the gaps above:
 - That a clear map is accepted, and that an unclear one is refused.
+- That an exactly drawn loop keeps its connections, in any order of the file.
+- That no dead end is trimmed from farther out than `--trim`.
 - That combined pipes lose the same head.
 - That pressures are right to 1 cm. Generated networks are checked against the laws above.
 - That `--max-shift` alone never causes a refusal, that the number in a refusal can be asked for, and
@@ -202,7 +206,7 @@ Besides the gaps above:
 src/convert.tests reads the files back for generated, roughly drawn maps whose connections are
 known. test/large_camp.py does so for a map of 62,500 lines, which takes about a second to convert.
 test/broken_camp.py checks the rows for 19,600 parts with no tank, and leaves them out, which
-takes no longer.
+takes no longer. test/many_valves.py has 20,000 valves in small bypasses and on stubs.
 test/looped_camp.py solves model.inp itself for two looped camps of 5,000 pipes, which take about
 two seconds each with both options. That time grows with the square of the size if many taps have
 to move, and is over a minute for the 62,500 lines.
