@@ -40,6 +40,7 @@ Repairing:
   nearer to it than to each other. Otherwise they're one pipe passing by.
 - An end that's drawn on a pipe joins it there, however small a loop that makes. So does a fitting
   that's drawn on a crossing, unless a closed gap leads round it, as where a branch overshoots.
+- An end that's drawn on a crossing with no fitting joins only the line that's read first (rule 3).
 - Pieces that lie on each other for up to two snap distances aren't a loop, and are joined once.
 - A closed gap adds nothing to a pipe's length.
 - A point sits on the nearest line. A valve that's equally near two pieces of one pipe sits on the

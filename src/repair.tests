@@ -227,3 +227,8 @@ test "a small loop is closed where two of its pieces overlap" {
   sketch = "pipe main -9,0 9,0; pipe a 0,0 0,0.8 0.6,0.8; pipe b 0.4,0.8 1,0.8 1,0"
   expect findings_in(sketch) == "branch_joined a main, branch_joined b main, ends_joined a b"
 }
+
+test "an end that's drawn on a crossing with no fitting joins only the first line" {
+  expect findings_in("pipe a -9,0 9,0; pipe b 0,-9 0,9; pipe c 0,0 9,9")
+    == "branch_joined c a, end_left_apart c b, crossing_left_apart a b, crossing_left_apart b c"
+}
