@@ -122,9 +122,9 @@ A map is refused if a valve or a pump has no pipe within reach, or if a tap or a
 near two pipes that aren't joined close by with no valve or pump in between. An exact tie that
 isn't refused goes to the pipe that's read first.
 
-A valve or a pump is refused too if it seems to shut off nothing: it's where two pieces of a pipe
-overlap, or it has only an empty dead end on one side, whose tip is within the snap distance of
-another line. Setting its `pipe` lifts that refusal, and repairs.csv then lists it as
+A valve or a pump is refused too if it seems to shut off nothing: it's on an empty stub just past a
+branch, it's where two pieces of a pipe overlap, or it has only an empty dead end on one side, whose
+tip is within the snap distance of another line. Setting its `pipe` lifts that refusal, and repairs.csv then lists it as
 `shuts off nothing`. **A piece that's joined at both ends is still a bypass,** so a valve or a pump
 on it or beside it can be led round with no warning.
 
@@ -134,7 +134,8 @@ A formula file says that head loss is proportional to
 Darcy-Weisbach can only be approximated in this form, with a fixed friction factor.
 
 `--peak` also needs the file's `coefficient`, a positive number that multiplies the formula to give
-meters of head, with length and diameter in meters and flow in cubic meters a second.
+meters of head, with length and diameter in meters and flow in cubic meters a second. Other runs
+don't read it.
 
 ## Output
 | File | Contents |
