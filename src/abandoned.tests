@@ -1,4 +1,4 @@
-import ./networks { Part, network_of }
+import ./fixtures/networks { Part, network_of }
 
 // The ids of the pipes that go, and how many parts they make.
 fn taken_from(parts: [Part]) -> (List<Text>, Size) {

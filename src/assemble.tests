@@ -1,4 +1,4 @@
-import ./drawings { survey_of }
+import ./fixtures/drawings { survey_of }
 import ./supply
 import ./survey { InvalidMap }
 

@@ -1,11 +1,11 @@
 import ./circuit { Peak }
-import ./drawings { survey_of }
+import ./fixtures/drawings { survey_of }
+import ./fixtures/networks { hazen_williams }
+import ./fixtures/streets { Link, Streets, Truth }
+import ./fixtures/written { Written }
 import ./geojson
-import ./networks { hazen_williams }
 import ./simplify { TooManyJunctions, simplify }
-import ./streets { Link, Streets, Truth }
 import ./survey { Drawing, InvalidMap }
-import ./written { Written }
 
 // In steps of 0.3 m, so that things often touch, overlap and just miss each other.
 type Coordinate = Int where 0 <= it <= 12

@@ -1,6 +1,6 @@
 import vectors { Vec2, vec2 }
 import ./assemble { assemble }
-import ./drawings { survey_of }
+import ./fixtures/drawings { survey_of }
 import ./network { Network }
 import ./reports
 import ./survey { InvalidMap }

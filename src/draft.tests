@@ -1,4 +1,4 @@
-import ./networks { Camp, hazen_williams, network_of }
+import ./fixtures/networks { Camp, hazen_williams, network_of }
 import ./simplify { TooManyJunctions }
 
 const peak = Peak { factor: 20.0, coefficient: 10.667 }

@@ -1,8 +1,8 @@
 import random
 import ./assemble { assemble }
-import ./drawings { drawing_of }
+import ./fixtures/drawings { drawing_of }
+import ./fixtures/networks { network_of }
 import ./survey { Survey }
-import ./networks { network_of }
 
 test "a node takes the nearest elevation along its pipes, if there is one" {
   var network = network_of([:pipe(0, 1, 10), :pipe(1, 2, 30), :valve(2, 3), :pipe(3, 4, 35)])

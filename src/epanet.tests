@@ -1,5 +1,5 @@
 import ./equipment { Pump }
-import ./networks { network_of }
+import ./fixtures/networks { network_of }
 import ./resistance { Dimensions }
 
 test "every kind of part is written" {

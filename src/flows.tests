@@ -1,7 +1,7 @@
 import ./circuit { Peak }
 import ./equipment { Pump }
+import ./fixtures/networks { Camp, Duty, Part, Run, hazen_williams, network_of }
 import ./network { Network }
-import ./networks { Camp, Duty, Part, Run, hazen_williams, network_of }
 import ./supply
 
 fn solved(whole: Network, factor: F64 = 1.0, coefficient: F64 = 10.667) -> Estimate {
@@ -14,7 +14,7 @@ test "a pipe loses what the textbook says" {
   expect heads[..2].map(head => head.to_fixed(3)) == ["22.000", "19.533"]
 }
 
-// Checks the answer against the laws, in the ticket's words. They allow only one set of flows.
+// Checks the answer against the laws of pipes, valves and pumps, which allow only one set of flows.
 fn check_laws(whole: Network, factor: F64) {
   estimate = solved(whole, factor)
   heads = estimate.heads

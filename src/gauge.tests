@@ -1,4 +1,4 @@
-import ./networks { Part, hazen_williams, network_of }
+import ./fixtures/networks { Part, hazen_williams, network_of }
 
 // The head is 22 m at the tank, and falls by 2.47 m to node 1 and by 0.68 m more to node 2.
 fn line(max_shift_m: F64, more: [Part] = [], grounds_m: [F64] = []) -> Gauge {

@@ -1,5 +1,5 @@
 import ./assemble { assemble }
-import ./drawings { survey_of }
+import ./fixtures/drawings { survey_of }
 
 test "ids are kept where they can be, and names never collide" {
   sketch = "pipe a 0,0 9,0; tank j1 0,0; valve P1 2,0; pump P1 4,0; valve [END] 6,0; valve D1 7,0"

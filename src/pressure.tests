@@ -1,4 +1,4 @@
-import ./networks { Part, hazen_williams, network_of }
+import ./fixtures/networks { Part, hazen_williams, network_of }
 
 fn shown(whole: Network) -> List<Text> {
   at_taps(whole, hazen_williams, Peak { factor: 4.0, coefficient: 10.667 })

@@ -1,5 +1,5 @@
-import ./blocks { Blocks, Corner, crossings }
-import ./drawings { survey_of }
+import ./fixtures/blocks { Blocks, Corner, crossings }
+import ./fixtures/drawings { survey_of }
 
 fn repaired(sketch: Str) -> Repaired {
   survey = survey_of(sketch)

@@ -1,6 +1,6 @@
 import ./assemble { Assembled, assemble }
-import ./drawings { survey_of }
-import ./networks { hazen_williams, network_of }
+import ./fixtures/drawings { survey_of }
+import ./fixtures/networks { hazen_williams, network_of }
 
 fn camp() -> Assembled {
   pipes = "pipe a 0,0 50,0; pipe b 50.4,0 90.4,0; pipe spur 20,0 20,4; "

@@ -1,4 +1,4 @@
-import ./drawings { survey_of }
+import ./fixtures/drawings { survey_of }
 import ./repair { repair }
 
 // Each point's line and station, or else the problems.

@@ -1,5 +1,5 @@
 import ./circuit { Peak }
-import ./networks { Camp, Meters, Part, SmallNode, hazen_williams, network_of }
+import ./fixtures/networks { Camp, Meters, Part, SmallNode, hazen_williams, network_of }
 import ./pressure
 import ./supply
 

@@ -1,6 +1,6 @@
 import sim
 import tasks
-import ./networks { Part, network_of }
+import ./fixtures/networks { Part, network_of }
 
 test "taps and other pipes follow a node that's merged" {
   original = network_of([:pipe(0, 1, 5), :pipe(1, 2, 5), :pipe(2, 3, 5), :tap(2, 40)])

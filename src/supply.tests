@@ -1,4 +1,4 @@
-import ./networks { network_of }
+import ./fixtures/networks { network_of }
 
 test "water passes pipes and open valves either way, and pumps forward" {
   supply = of_nodes(network_of([:tank(0), :pipe(1, 0, 5), :valve(2, 1), :pump(2, 3)]))

@@ -1,4 +1,4 @@
-import ./drawings { drawing_of }
+import ./fixtures/drawings { drawing_of }
 
 fn problems_in(drawing: Drawing, units: Units = :meters) -> List<Text> {
   _ = Survey.of(drawing, units) catch e { return e.problems }
