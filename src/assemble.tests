@@ -1,4 +1,4 @@
-import ./fixtures/drawings { survey_of }
+import ./fixtures/drawings { at_cm, meters, survey_of }
 import ./supply
 import ./survey { InvalidMap }
 
@@ -32,10 +32,6 @@ test "a valve just past a tee shuts off only its branch" {
 
 type Jitter = Int where -30 <= it <= 30
 
-fn near_origin(jitter: (Jitter, Jitter)) -> Text {
-  "{F64(jitter.0) / 100.0},{F64(jitter.1) / 100.0}"
-}
-
 fn has_touching_lines(survey: Survey) -> Bool {
   index = survey.index()
   vertices = survey.lines.flat_map(line => line.shape.vertices)
@@ -49,8 +45,8 @@ test "however two ends miss at a valve, it shuts off what's beyond" (
   is_corner: Bool,
 ) {
   far = if is_corner { "0,20" } else { "20,0" }
-  sketch = "tank k -20,0; pipe a -20,0 {near_origin(a)}; pipe b {near_origin(b)} {far}; "
-    + "valve v {near_origin(valve)}; tap t {far}"
+  sketch = "tank k -20,0; pipe a -20,0 {at_cm(a.0, a.1)}; pipe b {at_cm(b.0, b.1)} {far}; "
+    + "valve v {at_cm(valve.0, valve.1)}; tap t {far}"
   with_valve_open = supplied_taps(sketch) catch _ {
     // An end that's drawn on the other pipe's side makes a tee, where the valve may be unclear.
     expect has_touching_lines(survey_of(sketch))
@@ -88,8 +84,6 @@ test "taps and tanks that are far from any pipe are kept, but valves and pumps a
   }
 }
 
-fn meters(centimeters: Int) -> F64 { F64(centimeters) / 100.0 }
-
 type Clearance = Int where 30 <= it <= 95
 type Nudge = Int where 0 <= it <= 10
 
@@ -121,7 +115,7 @@ test "a device that names a branch feeds it from any main within its reach" (
   aside: Jitter,
 ) {
   sketch = "tank k -20,0; pipe main -20,0 20,0; pipe b 0,{meters(from_main + from_branch)} 0,20; "
-    + "{each("valve", "pump")} d {meters(aside)},{meters(from_main)} b; tap far 20,0; tap t 0,20"
+    + "{each("valve", "pump")} d {at_cm(aside, from_main)} b; tap far 20,0; tap t 0,20"
   expect supplied_taps(sketch) == "far t"
   expect supplied_taps(sketch, closed: "d") == "far"
 }
@@ -139,7 +133,7 @@ test "drawing a branch short never changes what a valve near its tee shuts off" 
 ) {
   main = each("pipe main -20,0 20,0", "pipe west -20,0 0,0; pipe east 0,0 20,0")
   for (x, y) in valves {
-    rest = "{main}; tank k -20,0; tap far 20,0; tap t 0,20; valve d {meters(x)},{meters(y)}"
+    rest = "{main}; tank k -20,0; tap far 20,0; tap t 0,20; valve d {at_cm(x, y)}"
     exact = effect_of_device("pipe b 0,0 0,20; {rest}") else continue
     short = effect_of_device("pipe b 0,{meters(gap)} 0,20; {rest}")
     is_plainly_in_main = x.abs() > y.abs() + 1
@@ -170,7 +164,7 @@ test "however far two pieces overlap, a valve that's accepted shuts off what's b
   (a, b) = ("{meters(overlap)},0", "0,{meters(apart)}")
   pipes = each("pipe a -30,0 {a}; pipe b {b} 30,0.5", "pipe b 30,0.5 {b}; pipe a {a} -30,0")
   rest = "{pipes}; tank k -30,0; tap t 30,0.5"
-  inside = "{meters(overlap * valve.0 / 100)},{meters(apart * valve.1 / 100)}"
+  inside = at_cm(overlap * valve.0 / 100, apart * valve.1 / 100)
   if effect_of_device("{rest}; valve d {inside}") is some(effect) { expect effect == ("t", "") }
   expect effect_of_device("{rest}; valve d -1.5,0") == ("t", "")
 }
@@ -236,7 +230,7 @@ test "a tap or a tank in a corner is accepted just if it doesn't matter which pi
   does_cross: Bool,
   has_fitting: Bool,
 ) {
-  (corner, station) = ("{meters(aside)},{meters(aside)}", meters(along) + 0.005)
+  (corner, station) = (at_cm(aside, aside), meters(along) + 0.005)
   var rest = each("tap x {corner}; tank k -20,0", "tank x {corner}; tap m -20,0") + "; tap t 0,20"
   rest.add(if is_device_in_branch { "; valve d 0,{station} b" } else { "; valve d {station},0 a" })
   if has_fitting { rest.add("; fitting f 0,0") }

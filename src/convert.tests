@@ -1,5 +1,5 @@
 import ./circuit { Peak }
-import ./fixtures/drawings { survey_of }
+import ./fixtures/drawings { at_cm, survey_of }
 import ./fixtures/networks { hazen_williams }
 import ./fixtures/streets { Link, Streets, Truth }
 import ./fixtures/written { Written }
@@ -58,14 +58,12 @@ fn dry_tap_count(sketch: Str) -> Int {
 type Centimeters = Int where -35 <= it <= 35
 data Miss { x: Centimeters, y: Centimeters }
 
-fn Miss.written(self) -> Text { "{F64(@x) / 100.0},{F64(@y) / 100.0}" }
-
 const far_ends = ["20,20", "-20,20", "-20,-20", "20,-20"]
 
 test "three ends that meet roughly are all joined" (misses: [Miss; 3]) {
   var sketch = "tank k {far_ends[0]}"
   for at, miss in misses {
-    sketch.add("; pipe {at} {miss.written()} {far_ends[at]}; tap {at} {far_ends[at]}")
+    sketch.add("; pipe {at} {at_cm(miss.x, miss.y)} {far_ends[at]}; tap {at} {far_ends[at]}")
   }
 
   expect dry_tap_count(sketch) == 0
@@ -74,7 +72,9 @@ test "three ends that meet roughly are all joined" (misses: [Miss; 3]) {
 test "whatever ends near a crossing, water gets across only by a fitting" (misses: [Miss?; 4]) {
   var sketch = "pipe a -30,0 30,0; pipe b 0,-30 0,30; tank k 30,0; tap t 0,30"
   for at, branch in misses {
-    if branch is some(miss) { sketch.add("; pipe {at} {miss.written()} {far_ends[at]}") }
+    if branch is some(miss) {
+      sketch.add("; pipe {at} {at_cm(miss.x, miss.y)} {far_ends[at]}")
+    }
   }
 
   expect dry_tap_count(sketch) == 1
@@ -294,5 +294,3 @@ test "drawing pipes in pieces doesn't join one to another that it passes" (
   expect dry_tap_count(sketch) == 1
   expect dry_tap_count("{sketch}; fitting f 0.2,0.2") == 0
 }
-
-fn at_cm(x: Int, y: Int) -> Text { "{F64(x) / 100.0},{F64(y) / 100.0}" }

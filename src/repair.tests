@@ -1,5 +1,5 @@
 import ./fixtures/blocks { Blocks, Corner, crossings }
-import ./fixtures/drawings { survey_of }
+import ./fixtures/drawings { at_cm, survey_of }
 
 fn repaired(sketch: Str) -> Repaired {
   survey = survey_of(sketch)
@@ -165,7 +165,7 @@ test "only a fitting or a tank within reach of a junction confirms it" {
 type Miss = Int where -35 <= it <= 35
 
 test "four ends that meet roughly are reported once if they're joined" (misses: [(Miss, Miss); 4]) {
-  [w, s, e, n] = misses.map(((x, y)) => "{F64(x) / 100.0},{F64(y) / 100.0}") else panic("four")
+  [w, s, e, n] = misses.map(((x, y)) => at_cm(x, y)) else panic("four")
   sketch = "pipe w -20,0 {w}; pipe s 0,-20 {s}; pipe e {e} 20,0; pipe n {n} 0,20"
   joints = repaired(sketch).joints
   starts = List.filled_by(4, line => Spot { line, station: 0.0 })
