@@ -55,7 +55,7 @@ claim never uses files except [files.read, save]
 data BadFile { message: Text }
 data SaveFailed { message: Text }
 
-fn main() -> u8 {
+pub fn main() -> u8 {
   options = cli.read<Options>("pipemodel") catch e { return cli.report(e) }
   run(options) catch failure {
     return match failure {

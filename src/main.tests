@@ -1,17 +1,8 @@
 // These tests run the real main on a simulated machine.
-import csv
 import server/scenarios { CommandResult, read_file, run_command, write_file }
-
-const camp: Str = embed "../examples/camp.geojson"
-const hazen_williams: Str = embed "../formulas/hazen-williams.json"
-const usual = "camp --formula hw --out out"
-
-fn with_tool(scene: fn()) {
-  scenarios.run(main, autostart: false, files: [("camp", camp), ("hw", hazen_williams)], scene)
-}
-
-fn refusal(exit_code: u8, message: Str) -> CommandResult {
-  CommandResult { exit_code, stderr: "pipemodel: {message}\n" }
+import ./fixtures/features { closed_valve, collection, fitting, pipe, point, tank, tap }
+import ./fixtures/tool {
+  camp, hazen_williams, refusal, run_in_meters, saved_rows, usual, with_tool,
 }
 
 test "the example camp" with scenarios {
@@ -72,40 +63,10 @@ test "a damaged map is refused or converted, and never crashes" (position: u16, 
   }
 }
 
-fn feature(id: Str, shape: Str, coordinates: Str, properties: Str) -> Text {
-  geometry = "\{\"type\": \"{shape}\", \"coordinates\": [{coordinates}]}"
-  "\{\"id\": \"{id}\", \"geometry\": {geometry}, \"properties\": \{{properties}}}"
-}
-
-fn pipe(id: Str, from: Str, to: Str) -> Text {
-  feature(id, "LineString", "[{from}], [{to}]", `"diameter_mm": 50, "roughness": 140`)
-}
-
-fn tank(id: Str, at: Str, elevation_m: Int = 30) -> Text {
-  size = `"diameter_m": 5, "height_m": 3`
-  feature(id, "Point", at, "\"kind\": \"tank\", \"elevation_m\": {elevation_m}, {size}")
-}
-
-fn tap(id: Str, at: Str, elevation_m: Str = "2") -> Text {
-  demand = `"kind": "tap", "liters_per_day": 1000`
-  feature(id, "Point", at, "{demand}, \"elevation_m\": {elevation_m}")
-}
-
-fn closed_valve(id: Str, at: Str, line_id: Str = "null") -> Text {
-  feature(id, "Point", at, "\"kind\": \"valve\", \"closed\": true, \"pipe\": {line_id}")
-}
-
-fn collection(features: [Text]) -> Text { "\{\"features\": [{features.join(", ")}]}" }
-
-fn run_in_meters(features: [Text], options: Str = "") -> CommandResult {
-  write_file("camp", collection(features))
-  run_command("{usual} --meters {options}")
-}
-
 test "a valve that's off its pipe is refused, until the snap distance reaches it" with scenarios {
   with_tool(() => {
     map = [
-      pipe("main", "0,0", "100,0"),
+      pipe("main", "0,0 100,0"),
       tank("K", "0,0"),
       closed_valve("gate7", "50,1.2"),
       tap("t", "100,0"),
@@ -128,12 +89,12 @@ test "a valve that's off its pipe is refused, until the snap distance reaches it
 test "a third coordinate of 0 is unknown, but an elevation_m of 0 is sea level" with scenarios {
   with_tool(() => {
     map = [
-      pipe("main", "0,0,0", "100,0,0"),
+      pipe("main", "0,0,0 100,0,0"),
       tank("K", "0,0,0", elevation_m: 1230),
-      tap("t", "100,0,0", elevation_m: "null"),
-      pipe("shore", "0,500,0", "100,500,0"),
+      tap("t", "100,0,0", elevation_m: none),
+      pipe("shore", "0,500,0 100,500,0"),
       tank("L", "0,500,0", elevation_m: 10),
-      tap("u", "100,500,0", elevation_m: "0"),
+      tap("u", "100,500,0", elevation_m: 0),
     ]
     stdout = """
       Mapped:  2 junctions, 2 pipes, 2,000 liters a day
@@ -164,10 +125,10 @@ test "every elevation in the network comes from heights that were measured" (
   zero = each("0", "0.0", "-0.0")
   (start, middle) = (position_at(0, vertices[0], zero), position_at(50, vertices[1], zero))
   features = [
-    pipe("a", start, middle),
-    pipe("b", middle, position_at(100, vertices[2], zero)),
+    pipe("a", "{start} {middle}"),
+    pipe("b", "{middle} {position_at(100, vertices[2], zero)}"),
     closed_valve("v", position_at(20, points[0], zero)),
-    tap("t", position_at(70, points[1], zero), property.map(meters => "{meters}") else "null"),
+    tap("t", position_at(70, points[1], zero), elevation_m: property),
   ]
   var drawing = Drawing {}
   geojson.read_into(edit drawing, collection(features), :meters)
@@ -189,13 +150,13 @@ test "every elevation in the network comes from heights that were measured" (
   }
 }
 
-fn tie_refusal(point: Str, a: Str, b: Str) -> CommandResult {
-  refusal(2, "{point} is equally near pipe {a} and pipe {b}. Move it toward its own pipe")
+fn tie_refusal(label: Str, a: Str, b: Str) -> CommandResult {
+  refusal(2, "{label} is equally near pipe {a} and pipe {b}. Move it toward its own pipe")
 }
 
 test "a tap that's midway between a live main and a dead one is refused" with scenarios {
   with_tool(() => {
-    (live, dead) = (pipe("main", "0,0", "100,0"), pipe("old", "0,1.6", "100,1.6"))
+    (live, dead) = (pipe("main", "0,0 100,0"), pipe("old", "0,1.6 100,1.6"))
     points = [tank("K", "0,0"), tap("stand9", "50,0.8")]
     expect run_in_meters([live, dead] + points) == tie_refusal("tap stand9", "main", "old")
     expect run_in_meters([dead, live] + points) == tie_refusal("tap stand9", "old", "main")
@@ -206,10 +167,10 @@ test "a tap that's midway between a live main and a dead one is refused" with sc
 test "a tap that's equally near a main and a branch past its valve is refused" with scenarios {
   with_tool(() => {
     map = [
-      pipe("main", "0,0", "100,0"),
-      pipe("b", "50,0", "50,30"),
+      pipe("main", "0,0 100,0"),
+      pipe("b", "50,0 50,30"),
       tank("K", "0,0"),
-      closed_valve("v", "50,0.25", line_id: `"b"`),
+      closed_valve("v", "50,0.25", line_id: "b"),
       tap("stand9", "50.75,0.75"),
       tap("u", "100,0"),
     ]
@@ -217,18 +178,13 @@ test "a tap that's equally near a main and a branch past its valve is refused" w
   })
 }
 
-fn saved_repairs() -> List<Text> {
-  table = read_file("out/repairs.csv") else panic("the table was saved")
-  csv.rows(table, ',')[1..].map(row => row.join(","))
-}
-
 test "four ends that meet are listed, unless there's a fitting" with scenarios {
   with_tool(() => {
     map = [
-      pipe("w", "0,0", "50,0"),
-      pipe("e", "50,0", "100,0"),
-      pipe("s", "50,-30", "50,0"),
-      pipe("n", "50,0", "50,30"),
+      pipe("w", "0,0 50,0"),
+      pipe("e", "50,0 100,0"),
+      pipe("s", "50,-30 50,0"),
+      pipe("n", "50,0 50,30"),
       tank("K", "0,0"),
       tap("a", "100,0"),
       tap("b", "50,30"),
@@ -242,24 +198,24 @@ test "four ends that meet are listed, unless there's a fitting" with scenarios {
       Places to check in repairs.csv:
       """
     expect run_in_meters(map) == CommandResult { stdout: "{summary} 1\n" }
-    expect saved_repairs()
+    expect saved_rows("repairs.csv")
       == ["joined with no fitting,pipe w + pipe e + pipe s + pipe n,,50.000,0.000"]
 
-    fitting = feature("cross", "Point", "50,0", `"kind": "fitting"`)
-    expect run_in_meters(map + [fitting]) == CommandResult { stdout: "{summary} 0\n" }
+    expect run_in_meters(map + [fitting("cross", "50,0")])
+      == CommandResult { stdout: "{summary} 0\n" }
   })
 }
 
 test "each part with no tank is listed, with its gap if that's near" with scenarios {
   with_tool(() => {
     map = [
-      pipe("main", "0,0", "100,0"),
+      pipe("main", "0,0 100,0"),
       tank("K", "0,0"),
       tap("a", "100,0"),
-      pipe("b", "50,4", "50,40"),
-      pipe("b2", "50,40", "90,40"),
+      pipe("b", "50,4 50,40"),
+      pipe("b2", "50,40 90,40"),
       tap("t", "90,40"),
-      pipe("far", "300,0", "340,0"),
+      pipe("far", "300,0 340,0"),
       tap("f", "340,0"),
     ]
     stdout = """
@@ -271,34 +227,20 @@ test "each part with no tank is listed, with its gap if that's near" with scenar
 
       """
     expect run_in_meters(map) == CommandResult { stdout }
-    expect saved_repairs() == [
+    expect saved_rows("repairs.csv") == [
       "cut off from every tank,pipe b + pipe main,4.00,50.000,4.000",
       "cut off from every tank,pipe far,,300.000,0.000",
     ]
   })
 }
 
-fn sized_pipe(id: Str, diameter_mm: Int, coordinates: Str) -> Text {
-  feature(id, "LineString", coordinates, "\"diameter_mm\": {diameter_mm}, \"roughness\": 140")
-}
-
-fn busy_tap(id: Str, at: Str, liters: Int, elevation_m: Int) -> Text {
-  demand = "\"kind\": \"tap\", \"liters_per_day\": {liters}"
-  feature(id, "Point", at, "{demand}, \"elevation_m\": {elevation_m}")
-}
-
-fn saved_taps() -> List<Text> {
-  table = read_file("out/tap-map.csv") else panic("the table was saved")
-  csv.rows(table, ',').map(row => row.join(","))
-}
-
 fn stand_and_hut() -> List<Text> {
   [
-    sized_pipe("main", 90, "[0,0], [300,0]"),
-    sized_pipe("spur", 20, "[300,0], [300,20]"),
+    pipe("main", "0,0 300,0", diameter_mm: 90),
+    pipe("spur", "300,0 300,20", diameter_mm: 20),
     tank("K", "0,0"),
-    busy_tap("stand", "300,0", 41_500, 1),
-    busy_tap("hut", "300,20", 200, 2),
+    tap("stand", "300,0", liters: 41_500, elevation_m: 1),
+    tap("hut", "300,20", liters: 200, elevation_m: 2),
   ]
 }
 
@@ -314,8 +256,9 @@ test "--peak shows what moving a busy tap down a thin spur does" with scenarios 
 
       """
     expect run_in_meters(stand_and_hut(), "--peak 2 --max-junctions 1") == CommandResult { stdout }
-    expect saved_taps() == [
-      "tap,liters_per_day,junction,mapped_pressure_m,model_pressure_m,shift_m",
+    expect read_file("out/tap-map.csv")?.lines()[0]
+      == "tap,liters_per_day,junction,mapped_pressure_m,model_pressure_m,shift_m"
+    expect saved_rows("tap-map.csv") == [
       "stand,41500,J1,31.89,19.78,-12.11",
       "hut,200,J1,30.89,19.78,-11.11",
     ]
@@ -326,18 +269,18 @@ test "--peak solves a loop between two tanks, with a valve in it" with scenarios
   with_tool(() => {
     low_tank = `"kind": "tank", "elevation_m": 30, "diameter_m": 5, "height_m": 3, "level_m": 1`
     map = [
-      sized_pipe("west", 63, "[0,0], [100,0]"),
-      sized_pipe("north", 40, "[100,0], [100,80], [300,80], [300,0]"),
-      sized_pipe("south", 50, "[100,0], [300,0]"),
-      sized_pipe("east", 40, "[300,0], [400,0]"),
-      sized_pipe("shut", 32, "[200,0], [200,-60]"),
+      pipe("west", "0,0 100,0", diameter_mm: 63),
+      pipe("north", "100,0 100,80 300,80 300,0", diameter_mm: 40),
+      pipe("south", "100,0 300,0"),
+      pipe("east", "300,0 400,0", diameter_mm: 40),
+      pipe("shut", "200,0 200,-60", diameter_mm: 32),
       tank("K", "0,0"),
-      feature("L", "Point", "400,0", low_tank),
-      feature("v", "Point", "150,0", `"kind": "valve", "loss_coefficient": 40`),
+      point("L", "400,0", low_tank),
+      point("v", "150,0", `"kind": "valve", "loss_coefficient": 40`),
       closed_valve("gate", "200,-30"),
-      busy_tap("off", "200,-60", 50_000, 25),
-      busy_tap("a", "200,80", 29_000, 6),
-      busy_tap("b", "250,0", 20_000, 3),
+      tap("off", "200,-60", liters: 50_000, elevation_m: 25),
+      tap("a", "200,80", liters: 29_000, elevation_m: 6),
+      tap("b", "250,0", liters: 20_000, elevation_m: 3),
     ]
     stdout = """
       Mapped:  10 junctions, 10 pipes, 99,000 liters a day
@@ -349,20 +292,21 @@ test "--peak solves a loop between two tanks, with a valve in it" with scenarios
 
       """
     expect run_in_meters(map, "--peak 4") == CommandResult { stdout }
-    expect saved_taps()[1].starts_with("off,50000,") and saved_taps()[1].ends_with(",,,")
+    dry = saved_rows("tap-map.csv")[0]
+    expect dry.starts_with("off,50000,") and dry.ends_with(",,,")
   })
 }
 
 test "--peak doesn't let a strong pump drive a weak one backward" with scenarios {
   with_tool(() => {
     map = [
-      pipe("rise", "0,0", "200,0"),
-      sized_pipe("feed", 50, "[0,100], [200,100], [200,0]"),
+      pipe("rise", "0,0 200,0"),
+      pipe("feed", "0,100 200,100 200,0"),
       tank("K", "0,0", elevation_m: 10),
       tank("L", "0,100", elevation_m: 5),
-      feature("strong", "Point", "20,0", `"kind": "pump", "flow_lps": 2, "head_m": 30`),
-      feature("weak", "Point", "20,100", `"kind": "pump", "flow_lps": 2, "head_m": 9`),
-      busy_tap("top", "200,0", 32_000, 25),
+      point("strong", "20,0", `"kind": "pump", "flow_lps": 2, "head_m": 30`),
+      point("weak", "20,100", `"kind": "pump", "flow_lps": 2, "head_m": 9`),
+      tap("top", "200,0", liters: 32_000, elevation_m: 25),
     ]
     stdout = """
       Mapped:  5 junctions, 4 pipes, 32,000 liters a day
@@ -433,13 +377,13 @@ test "a limit that would break --max-shift is refused, with one that can be met"
 test "--max-shift keeps a spur that climbs, and trims a level one" with scenarios {
   with_tool(() => {
     map = [
-      sized_pipe("main", 63, "[0,0,2], [200,0,2]"),
-      sized_pipe("up", 25, "[60,0], [60,8]"),
-      sized_pipe("flat", 25, "[140,0], [140,8]"),
+      pipe("main", "0,0,2 200,0,2", diameter_mm: 63),
+      pipe("up", "60,0 60,8", diameter_mm: 25),
+      pipe("flat", "140,0 140,8", diameter_mm: 25),
       tank("K", "0,0"),
-      busy_tap("clinic", "60,8", 3000, 5),
-      busy_tap("school", "140,8", 6000, 2),
-      busy_tap("market", "200,0", 20_000, 2),
+      tap("clinic", "60,8", liters: 3000, elevation_m: 5),
+      tap("school", "140,8", liters: 6000, elevation_m: 2),
+      tap("market", "200,0", liters: 20_000, elevation_m: 2),
     ]
     stdout = """
       Mapped:  5 junctions, 5 pipes, 29,000 liters a day
@@ -457,12 +401,12 @@ test "--max-shift keeps a spur that climbs, and trims a level one" with scenario
 test "--max-shift meets a limit by a move to the farther neighbor" with scenarios {
   with_tool(() => {
     map = [
-      sized_pipe("main", 63, "[0,0], [300,0]"),
+      pipe("main", "0,0 300,0", diameter_mm: 63),
       tank("K", "0,0"),
-      busy_tap("low", "100,0", 9000, 2),
-      busy_tap("ridge", "120,0", 1000, 8),
-      busy_tap("bank", "140,0", 5000, 4),
-      busy_tap("far", "300,0", 8000, 4),
+      tap("low", "100,0", liters: 9000, elevation_m: 2),
+      tap("ridge", "120,0", liters: 1000, elevation_m: 8),
+      tap("bank", "140,0", liters: 5000, elevation_m: 4),
+      tap("far", "300,0", liters: 8000, elevation_m: 4),
     ]
     stdout = """
       Mapped:  4 junctions, 4 pipes, 23,000 liters a day
@@ -493,15 +437,14 @@ test "--max-shift needs --peak, and a bound of at least a centimeter" with scena
 }
 
 fn fed_stand(main_end: Str = "200,0", stand_at: Str = "200,0") -> List<Text> {
-  [tank("K", "0,0"), pipe("main", "0,0", main_end), busy_tap("stand", stand_at, 5000, 2)]
+  [
+    tank("K", "0,0"),
+    pipe("main", "0,0 {main_end}"),
+    tap("stand", stand_at, liters: 5000, elevation_m: 2),
+  ]
 }
 
-fn old_line() -> Text { pipe("old", "50,20", "155,20") }
-
-fn saved_pipes() -> List<Text> {
-  table = read_file("out/pipe-map.csv") else panic("the table was saved")
-  csv.rows(table, ',')[1..].map(row => row.join(","))
-}
+fn old_line() -> Text { pipe("old", "50,20 155,20") }
 
 test "--drop-cut-off leaves out an old line, and the warnings about it" with scenarios {
   with_tool(() => {
@@ -515,7 +458,7 @@ test "--drop-cut-off leaves out an old line, and the warnings about it" with sce
 
       """
     expect run_in_meters(fed_stand() + [old_line()]) == CommandResult { stdout: usual_stdout }
-    repairs = saved_repairs()
+    repairs = saved_rows("repairs.csv")
 
     stdout = """
       Mapped:  3 junctions, 2 pipes, 5,000 liters a day
@@ -526,7 +469,7 @@ test "--drop-cut-off leaves out an old line, and the warnings about it" with sce
 
       """
     expect run_in_meters(fed_stand() + [old_line()], "--drop-cut-off") == CommandResult { stdout }
-    expect saved_repairs() == repairs
+    expect saved_rows("repairs.csv") == repairs
 
     model = read_file("out/model.inp")
     expect run_in_meters(fed_stand()).exit_code == 0
@@ -551,9 +494,9 @@ test "--drop-cut-off says so if there's nothing to leave out" with scenarios {
 test "--drop-cut-off traces every stretch, even of a scrap that would be trimmed" with scenarios {
   with_tool(() => {
     old_layout = [
-      pipe("old-main", "100,-500", "100,500"),
-      pipe("old-branch", "100.4,200", "330.4,200"),
-      pipe("scrap", "20,30", "24.7,30"),
+      pipe("old-main", "100,-500 100,500"),
+      pipe("old-branch", "100.4,200 330.4,200"),
+      pipe("scrap", "20,30 24.7,30"),
     ]
     stdout = """
       Mapped:  7 junctions, 5 pipes, 5,000 liters a day
@@ -564,7 +507,7 @@ test "--drop-cut-off traces every stretch, even of a scrap that would be trimmed
 
       """
     expect run_in_meters(fed_stand() + old_layout, "--drop-cut-off") == CommandResult { stdout }
-    expect saved_pipes() == [
+    expect saved_rows("pipe-map.csv") == [
       "main,0.00,200.00,P1,kept",
       "old-branch,0.00,230.00,,cut off from every tank",
       "old-main,0.00,700.00,,cut off from every tank",
@@ -579,9 +522,9 @@ test "--drop-cut-off makes room before a tap is moved, and reports before pressu
   with_tool(() => {
     map = [
       tank("K", "0,0"),
-      pipe("main", "0,0", "300,0"),
-      busy_tap("school", "100,0", 20_000, 2),
-      busy_tap("clinic", "300,0", 20_000, 5),
+      pipe("main", "0,0 300,0"),
+      tap("school", "100,0", liters: 20_000, elevation_m: 2),
+      tap("clinic", "300,0", liters: 20_000, elevation_m: 5),
       old_line(),
     ]
     stdout = """
@@ -618,8 +561,11 @@ test "--drop-cut-off keeps a pipe that's only behind a closed valve" with scenar
 
 test "a refusal doesn't count what --drop-cut-off leaves out" with scenarios {
   with_tool(() => {
-    map = fed_stand()
-      + [pipe("side", "100,0", "100,-80"), busy_tap("hut", "100,-80", 400, 1), old_line()]
+    map = fed_stand() + [
+      pipe("side", "100,0 100,-80"),
+      tap("hut", "100,-80", liters: 400, elevation_m: 1),
+      old_line(),
+    ]
     expect run_in_meters(map, "--max-junctions 2 --drop-cut-off")
       == refusal(1, "the model still has 3 junctions, and the limit is 2. A larger --trim may help")
     expect run_in_meters(map, "--max-junctions 3 --drop-cut-off").exit_code == 0
@@ -630,18 +576,21 @@ test "--drop-cut-off keeps a cut-off part for its tap or valve, but not its fitt
     with scenarios {
   with_tool(() => {
     map = fed_stand() + [old_line()]
-    for point in [tap("t", "155,20"), busy_tap("t", "155,20", 0, 2), closed_valve("v", "99,20")] {
-      before = run_in_meters(map + [point]).stdout
+    for kept in [
+      tap("t", "155,20"),
+      tap("t", "155,20", liters: 0, elevation_m: 2),
+      closed_valve("v", "99,20"),
+    ] {
+      before = run_in_meters(map + [kept]).stdout
       model = read_file("out/model.inp")
       added = "Cut-off parts left out: 0, with 0 m of pipe\nWarning: no tank"
       expect before.contains("Warning: no tank")
-      expect run_in_meters(map + [point], "--drop-cut-off").stdout
+      expect run_in_meters(map + [kept], "--drop-cut-off").stdout
         == before.replace("Warning: no tank", added)
       expect read_file("out/model.inp") == model
     }
 
-    fitting = feature("tee", "Point", "99,20", `"kind": "fitting"`)
-    expect run_in_meters(map + [fitting], "--drop-cut-off").stdout
+    expect run_in_meters(map + [fitting("tee", "99,20")], "--drop-cut-off").stdout
       .ends_with("Cut-off parts left out: 1, with 105 m of pipe\n")
   })
 }
@@ -663,20 +612,18 @@ test "--drop-cut-off may leave a model with no pipes" with scenarios {
 }
 
 // A tank with a head of 623 m, and a tap 100 m away and 23 m below that.
-fn tank_and_stand() -> List<Text> { [tank("K", "0,0", 620), tap("stand", "100,0", "600")] }
+fn tank_and_stand() -> List<Text> {
+  [tank("K", "0,0", 620), tap("stand", "100,0", elevation_m: 600)]
+}
 
 fn small_bypass() -> List<Text> {
-  [
-    pipe("up", "49.5,0", "49.5,0.8"),
-    pipe("by", "49.5,0.8", "50.5,0.8"),
-    pipe("down", "50.5,0.8", "50.5,0"),
-  ]
+  [pipe("up", "49.5,0 49.5,0.8"), pipe("by", "49.5,0.8 50.5,0.8"), pipe("down", "50.5,0.8 50.5,0")]
 }
 
 test "a small bypass supplies the tap past a closed valve" with scenarios {
   with_tool(() => {
     map = tank_and_stand()
-      + [pipe("main", "0,0", "100,0"), closed_valve("gate7", "50,0")]
+      + [pipe("main", "0,0 100,0"), closed_valve("gate7", "50,0")]
       + small_bypass()
     stdout = """
       Mapped:  7 junctions, 7 pipes, 1,000 liters a day
@@ -696,9 +643,9 @@ test "a small bypass supplies the tap past a closed valve" with scenarios {
 test "a small bypass works whether it's read before its main's pieces or after" with scenarios {
   with_tool(() => {
     pieces: List<Text> = [
-      pipe("m1", "0,0", "49.5,0"),
-      pipe("m2", "49.5,0", "50.5,0"),
-      pipe("m3", "50.5,0", "100,0"),
+      pipe("m1", "0,0 49.5,0"),
+      pipe("m2", "49.5,0 50.5,0"),
+      pipe("m3", "50.5,0 100,0"),
     ]
     stdout = """
       Mapped:  7 junctions, 7 pipes, 1,000 liters a day
@@ -717,9 +664,9 @@ test "a small bypass works whether it's read before its main's pieces or after" 
 test "a small open bypass takes away a pump's lift" with scenarios {
   with_tool(() => {
     map = tank_and_stand() + small_bypass() + [
-      pipe("main", "0,0", "100,0"),
-      feature("booster", "Point", "50,0", `"kind": "pump", "flow_lps": 1, "head_m": 30`),
-      feature("gate7", "Point", "50,0.8", `"kind": "valve"`),
+      pipe("main", "0,0 100,0"),
+      point("booster", "50,0", `"kind": "pump", "flow_lps": 1, "head_m": 30`),
+      point("gate7", "50,0.8", `"kind": "valve"`),
     ]
     stdout = """
       Mapped:  9 junctions, 8 pipes, 1,000 liters a day
@@ -737,7 +684,7 @@ test "a small open bypass takes away a pump's lift" with scenarios {
 // A main in two pieces, with a third drawn roughly beside their joint.
 fn pieces_with_a_stub() -> List<Text> {
   tank_and_stand()
-    + [pipe("a", "0,0", "49.8,0"), pipe("b", "50,0", "100,0"), pipe("s", "49.7,0.3", "50.3,0.3")]
+    + [pipe("a", "0,0 49.8,0"), pipe("b", "50,0 100,0"), pipe("s", "49.7,0.3 50.3,0.3")]
 }
 
 test "a closed valve that the pipes lead past is refused" with scenarios {
@@ -760,9 +707,9 @@ test "a valve that names its pipe and shuts off nothing is listed" with scenario
       Places to check in repairs.csv: 3
 
       """
-    valve = closed_valve("gate7", "49.9,0.35", line_id: `"s"`)
+    valve = closed_valve("gate7", "49.9,0.35", line_id: "s")
     expect run_in_meters(pieces_with_a_stub() + [valve]) == CommandResult { stdout }
-    expect saved_repairs()[2] == "shuts off nothing,valve gate7,,49.900,0.350"
+    expect saved_rows("repairs.csv")[2] == "shuts off nothing,valve gate7,,49.900,0.350"
   })
 }
 
@@ -778,11 +725,15 @@ test "a tap takes the nearest height along its pipe, even part way along a line"
 
       """
     for vertices in [
-      "[0,0,600], [499,0,619], [500,0,0]",
-      "[0,0,600], [500,0,0], [500,0,619]",
-      "[0,0,0], [1,0,600], [499,0,619], [500,0,0]",
+      "0,0,600 499,0,619 500,0,0",
+      "0,0,600 500,0,0 500,0,619",
+      "0,0,0 1,0,600 499,0,619 500,0,0",
     ] {
-      map = [tank("K", "0,0", 620), sized_pipe("main", 50, vertices), tap("stand", "500,0", "null")]
+      map = [
+        tank("K", "0,0", 620),
+        pipe("main", vertices),
+        tap("stand", "500,0", elevation_m: none),
+      ]
       expect run_in_meters(map, "--peak 4") == CommandResult { stdout }
     }
   })
@@ -790,7 +741,8 @@ test "a tap takes the nearest height along its pipe, even part way along a line"
 
 test "taps that share a junction have the pressure of the highest" with scenarios {
   with_tool(() => {
-    (high, low) = (tap("high", "100.5,0.5", "622"), tap("low", "100.5,-0.5", "616"))
+    (high, low) =
+      (tap("high", "100.5,0.5", elevation_m: 622), tap("low", "100.5,-0.5", elevation_m: 616))
     for (taps, first) in [([high, low], "high"), ([low, high], "low")] {
       stdout = """
         Mapped:  1 junction, 1 pipe, 2,000 liters a day
@@ -801,7 +753,7 @@ test "taps that share a junction have the pressure of the highest" with scenario
         Largest shift in pressure: 0.00 m, at tap {first}
 
         """
-      map = [tank("K", "0,0", 620), pipe("main", "0,0", "100,0"), taps[0], taps[1]]
+      map = [tank("K", "0,0", 620), pipe("main", "0,0 100,0"), taps[0], taps[1]]
       expect run_in_meters(map, "--peak 4") == CommandResult { stdout }
     }
   })
@@ -810,12 +762,12 @@ test "taps that share a junction have the pressure of the highest" with scenario
 test "a long dead end with a ring in it keeps its stem" with scenarios {
   with_tool(() => {
     map = tank_and_stand() + [
-      pipe("main", "0,0", "100,0"),
-      pipe("stem", "50,0", "50,3"),
-      pipe("r1", "50,3", "50,6"),
-      pipe("r2", "50,6", "53,6"),
-      pipe("r3", "53,6", "50,3"),
-      pipe("spur", "50,6", "50,15"),
+      pipe("main", "0,0 100,0"),
+      pipe("stem", "50,0 50,3"),
+      pipe("r1", "50,3 50,6"),
+      pipe("r2", "50,6 53,6"),
+      pipe("r3", "53,6 50,3"),
+      pipe("spur", "50,6 50,15"),
     ]
     stdout = """
       Mapped:  6 junctions, 7 pipes, 1,000 liters a day
@@ -826,7 +778,7 @@ test "a long dead end with a ring in it keeps its stem" with scenarios {
       """
     for trim in ["", "--trim 14.9"] {
       expect run_in_meters(map, trim) == CommandResult { stdout }
-      expect saved_pipes().any(row => row.starts_with("stem,0.00,3.00,P"))
+      expect saved_rows("pipe-map.csv").any(row => row.starts_with("stem,0.00,3.00,P"))
     }
 
     expect run_in_meters(map, "--trim 15").stdout.contains("Reduced: 1 junction, 1 pipe")
