@@ -1,7 +1,8 @@
 // The command as a whole: its example, its exit codes and bad input. end_to_end/ has the other
 // tests that run it, by subject.
 import server/scenarios { CommandResult, read_file, run_command, write_file }
-import ./fixtures/tool { camp, hazen_williams, refusal, usual, with_tool }
+import ./fixtures/features { pipe, tank, tank_and_stand, tap }
+import ./fixtures/tool { camp, hazen_williams, refusal, run_in_meters, usual, with_tool }
 
 test "the example camp" with scenarios {
   with_tool(() => {
@@ -46,6 +47,23 @@ test "bad input exits with 2, and a failed save with 3" with scenarios {
     write_file("camp", camp.replace(`"diameter_mm": 75`, `"diameter_mm": 0`))
     expect run_command(usual)
       == refusal(2, `camp: "features[1].properties.diameter_mm": must be from 1 to 100000`)
+  })
+}
+
+test "two taps with one id are refused" with scenarios {
+  with_tool(() => {
+    taps: List<Text> = ["50,0", "100,0"].map(at => tap("stand9", at, elevation_m: none))
+    expect run_in_meters(taps + [tank("K", "0,0", 620), pipe("main", "0,0 100,0")])
+      == refusal(2, "there's more than one tap stand9")
+  })
+}
+
+test "a file in the output folder's place is left alone, and no summary is printed" with scenarios {
+  with_tool(() => {
+    write_file("out", "a file, not a folder")
+    failed = run_in_meters(tank_and_stand() + [pipe("main", "0,0 100,0")])
+    expect failed.exit_code == 3 and failed.stdout == ""
+    expect read_file("out") == "a file, not a folder"
   })
 }
 

@@ -2,7 +2,7 @@
 import server/scenarios { CommandResult, read_file }
 import ../convert { convert }
 import ../fixtures/features { closed_valve, collection, pipe, tank, tap }
-import ../fixtures/tool { hazen_williams, run_in_meters, with_tool }
+import ../fixtures/tool { hazen_williams, run_in_meters, saved_rows, with_tool }
 import ../geojson
 import ../resistance { read_formula }
 import ../simplify { Goal }
@@ -95,6 +95,29 @@ test "a tap takes the nearest height along its pipe, even part way along a line"
       ]
       expect run_in_meters(map, "--peak 4") == CommandResult { stdout }
     }
+  })
+}
+
+test "a repeated vertex has its highest height, and the slope beside it its first" with scenarios {
+  with_tool(() => {
+    map = [
+      tank("K", "0,0", 620),
+      pipe("main", "0,0,600 50,0,600 50,0,610 100,0,622"),
+      tap("step", "50,0", liters: 10_000, elevation_m: none),
+      tap("slope", "75,0", liters: 10_000, elevation_m: none),
+    ]
+    stdout = """
+      Mapped:  3 junctions, 3 pipes, 20,000 liters a day
+      Reduced: 3 junctions, 3 pipes, 20,000 liters a day
+      Taps without a source: 0 of 2
+      Places to check in repairs.csv: 0
+      Lowest pressure at peak: 11.66 m, at tap slope
+      Largest shift in pressure: 0.00 m, at tap step
+
+      """
+    expect run_in_meters(map, "--peak 4") == CommandResult { stdout }
+    expect saved_rows("tap-map.csv")
+      == ["step,10000,J1,12.70,12.70,0.00", "slope,10000,J2,11.66,11.66,0.00"]
   })
 }
 

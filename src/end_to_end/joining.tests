@@ -7,6 +7,28 @@ fn small_bypass() -> List<Text> {
   [pipe("up", "49.5,0 49.5,0.8"), pipe("by", "49.5,0.8 50.5,0.8"), pipe("down", "50.5,0.8 50.5,0")]
 }
 
+test "of two lines that cross a main, only the one with a fitting is joined" with scenarios {
+  with_tool(() => {
+    map = tank_and_stand() + [
+      pipe("main", "0,0 100,0"),
+      pipe("a", "30,-20 30,20"),
+      pipe("b", "60,-20 60,20"),
+      fitting("cross", "30,0"),
+      tap("ta", "30,20", elevation_m: 600),
+      tap("tb", "60,20", elevation_m: 600),
+    ]
+    stdout = """
+      Mapped:  6 junctions, 5 pipes, 3,000 liters a day
+      Reduced: 4 junctions, 3 pipes, 3,000 liters a day
+      Taps without a source: 1 of 3
+      Places to check in repairs.csv: 3
+      Warning: no tank is connected to 2 junctions, so the simulator may refuse the model
+
+      """
+    expect run_in_meters(map, "--trim 25") == CommandResult { stdout }
+  })
+}
+
 test "four ends that meet are listed, unless there's a fitting" with scenarios {
   with_tool(() => {
     map = [

@@ -90,6 +90,34 @@ test "--peak doesn't let a strong pump drive a weak one backward" with scenarios
   })
 }
 
+test "--peak passes over the taps that are behind a pump or on no pipe" with scenarios {
+  with_tool(() => {
+    map = [
+      tank("K", "0,0", 620),
+      pipe("main", "0,0 100,0"),
+      tap("near", "30,0", liters: 10_000, elevation_m: 600),
+      point("booster", "60,0", `"kind": "pump", "flow_lps": 2, "head_m": 15, "reversed": true`),
+      tap("far", "100,0", liters: 2000, elevation_m: 600),
+      tap("lost", "80,5", liters: 500, elevation_m: 600),
+    ]
+    stdout = """
+      Mapped:  5 junctions, 3 pipes, 12,500 liters a day
+      Reduced: 5 junctions, 3 pipes, 12,500 liters a day
+      Taps without a source: 2 of 3
+      Places to check in repairs.csv: 1
+      Lowest pressure at peak: 22.95 m, at tap near
+      Largest shift in pressure: 0.00 m, at tap near
+      Warning: no tank is connected to 1 junction, so the simulator may refuse the model
+
+      """
+    expect run_in_meters(map, "--peak 4") == CommandResult { stdout }
+    expect saved_rows("unsupplied-taps.csv") == [
+      "far,2000,behind a closed valve or pump, or a pump that faces away,100.000,0.000",
+      "lost,500,no pipe within reach,80.000,5.000",
+    ]
+  })
+}
+
 test "--peak adds its lines before the warnings, and changes no other file" with scenarios {
   with_tool(() => {
     others = ["model.inp", "pipe-map.csv", "unsupplied-taps.csv", "repairs.csv"]

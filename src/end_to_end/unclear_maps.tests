@@ -71,6 +71,20 @@ test "a closed valve that the pipes lead past is refused" with scenarios {
   })
 }
 
+test "a valve where two pieces overlap is refused" with scenarios {
+  with_tool(() => {
+    map = [
+      tank("K", "0,0", 620),
+      pipe("a", "0,0 50,0"),
+      pipe("b", "47,0.2 90,0.2"),
+      closed_valve("gate7", "49.25,0.2"),
+      tap("stand", "90,0.2", elevation_m: 600),
+    ]
+    expect run_in_meters(map)
+      == refusal(2, "valve gate7 is where two pipes overlap. Shorten one, or set its `pipe`")
+  })
+}
+
 test "a valve that names its pipe and shuts off nothing is listed" with scenarios {
   with_tool(() => {
     stdout = """
