@@ -1,41 +1,20 @@
 #!/usr/bin/env python3
 """Runs the built program on maps with thousands of parts that have no tank, crowded so that each has
 thousands of pipes within 50 m, and checks every row of repairs.csv. Then it leaves them out."""
-import csv
-import json
-import os
-import subprocess
-import time
+from harness import pipe, point, read_table, run, save_map
 
 SIDE = 140  # The scraps are in a square of this many rows and columns.
-FORMULA = os.path.join(os.path.dirname(__file__), "../formulas/hazen-williams.json")
-TANK = {"geometry": {"type": "Point", "coordinates": [0, 0]},
-        "properties": {"id": "tank", "kind": "tank", "elevation_m": 9, "diameter_m": 4, "height_m": 2}}
+TANK = point("tank", "tank", (0, 0), elevation_m=9, diameter_m=4, height_m=2)
 
 
-def pipe(name, start, end):
-    return {"geometry": {"type": "LineString", "coordinates": [start, end]},
-            "properties": {"id": name, "diameter_mm": 50, "roughness": 140}}
-
-
-def run(spacing, *options):
-    started = time.time()
-    done = subprocess.run([os.environ["PROGRAM"], "camp.json", "--meters", "--snap", str(spacing / 4),
-                           "--formula", FORMULA, "-o", "out", *options],
-                          check=True, timeout=30, stdout=subprocess.PIPE, text=True)
-    print(f"{SIDE * SIDE} parts took {time.time() - started:.1f} s")
-    return done.stdout
-
-
-def read_table(name):
-    with open(f"out/{name}.csv") as file:
-        return list(csv.DictReader(file))
+def convert(spacing, *options):
+    return run("--snap", spacing / 4, *options, timeout=30).stdout
 
 
 def check_left_out(spacing):
     """With no trimming, the scraps would be far over the limit if they stayed."""
     repairs = read_table("repairs")
-    summary = run(spacing, "--drop-cut-off", "--trim", "0", "--max-junctions", str(2 * SIDE))
+    summary = convert(spacing, "--drop-cut-off", "--trim", 0, "--max-junctions", 2 * SIDE)
     assert f"Cut-off parts left out: {SIDE * SIDE}, with {SIDE * SIDE * spacing / 2:,.0f} m of pipe" in summary
     assert "no tank is connected" not in summary
     assert read_table("repairs") == repairs
@@ -57,10 +36,8 @@ def check(spacing):
             features.append(pipe(f"{row}-{column}", (x, y), (x + spacing / 2, y)))
             gaps[f"pipe {row}-{column}"] = (f"pipe fed-{row}-0", x, y)
 
-    with open("camp.json", "w") as file:
-        json.dump({"features": features}, file)
-
-    run(spacing)
+    save_map(features)
+    convert(spacing)
     rows = [row for row in read_table("repairs") if row["outcome"] == "cut off from every tank"]
     for row in rows:
         own, *others = row["features"].split(" + ")

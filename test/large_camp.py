@@ -2,17 +2,13 @@
 """Draws a very large camp with near misses, runs the built program on it, and checks the files that
 it writes against what is known from drawing it."""
 import collections
-import csv
-import json
-import os
 import random
-import subprocess
-import time
+
+from harness import pipe, point, read_model, read_table, run, save_map
 
 STREETS = 500
 PIECES = 100  # Each street is drawn in this many lines of 20 m.
 TRUNK_MM = 900
-FORMULA = os.path.join(os.path.dirname(__file__), "../formulas/hazen-williams.json")
 
 Tap = collections.namedtuple("Tap", "liters valve head_loss")
 Model = collections.namedtuple("Model", "liters head_loss valve_above valves")
@@ -61,30 +57,15 @@ class Camp:
 
     def pipe(self, name, diameter_mm, start, end):
         self.lengths[name] = abs(end[0] - start[0]) + abs(end[1] - start[1])
-        self.add("LineString", [start, end], id=name, diameter_mm=diameter_mm, roughness=140)
+        self.features.append(pipe(name, start, end, diameter_mm=diameter_mm))
 
     def point(self, kind, name, x, y, **properties):
-        self.add("Point", [x, y], id=name, kind=kind, **properties)
-
-    def add(self, shape, coordinates, **properties):
-        self.features.append({"geometry": {"type": shape, "coordinates": coordinates}, "properties": properties})
-
-
-def read_table(name):
-    with open(f"out/{name}.csv") as file:
-        return list(csv.DictReader(file))
+        self.features.append(point(kind, name, (x, y), **properties))
 
 
 def solve_model():
     """Reads the model, which should be a tree, and works out the head lost on the way to each node."""
-    sections = collections.defaultdict(list)
-    with open("out/model.inp") as file:
-        for line in file:
-            if line.startswith("["):
-                rows = sections[line.strip()]
-            elif cells := line.split(";")[0].split():
-                rows.append(cells)
-
+    sections = read_model()
     liters = {row[0]: int(row[2].replace(".", "")) for row in sections["[JUNCTIONS]"]}
     links = collections.defaultdict(list)
     for row in sections["[PIPES]"] + sections["[VALVES]"]:
@@ -112,11 +93,7 @@ def solve_model():
 
 def run_and_check(camp, *options):
     """Checks the rules that always hold, and returns the model and the worst error in a tap's head."""
-    started = time.time()
-    subprocess.run([os.environ["PROGRAM"], "camp.json", "--meters", "--formula", FORMULA, "-o", "out", *options],
-                   check=True)
-    print(f"{len(camp.lengths)} lines took {time.time() - started:.1f} s")
-
+    run(*options)
     model = solve_model()
     assert sum(model.liters.values()) == sum(tap.liters for tap in camp.taps.values())
     assert model.valves == {f"s{street}" for street in range(STREETS)}
@@ -140,8 +117,7 @@ def run_and_check(camp, *options):
 
 def main():
     camp = Camp()
-    with open("camp.json", "w") as file:
-        json.dump({"features": camp.features}, file)
+    save_map(camp.features)
 
     _, worst_error = run_and_check(camp)
     assert worst_error < 1e-4, worst_error

@@ -2,17 +2,13 @@
 """Runs the built program with --peak and --max-shift on looped camps of 5,000 pipes, and checks the
 pressures that it reports by solving model.inp here."""
 import collections
-import csv
 import heapq
-import json
 import math
-import os
 import random
 import re
-import subprocess
-import time
 
-FORMULA = os.path.join(os.path.dirname(__file__), "../formulas/hazen-williams.json")
+from harness import pipe, point, read_model, read_table, run, save_map
+
 PEAK = 4
 
 # It loses resistance * flow^exponent, less its lift.
@@ -23,9 +19,11 @@ def draw_camp(side, pieces, relief_m):
     """A grid of streets, each block's side drawn in pieces with a tap or a spur between them."""
     draw, features = random.Random(side), []
 
-    def add(shape, coordinates, **properties):
-        features.append({"geometry": {"type": shape, "coordinates": coordinates},
-                         "properties": {"id": f"f{len(features)}", **properties}})
+    def add_pipe(start, end, diameter_mm):
+        features.append(pipe(f"f{len(features)}", start, end, diameter_mm=diameter_mm))
+
+    def add_point(kind, position, **properties):
+        features.append(point(kind, f"f{len(features)}", position, **properties))
 
     def at(x, y):
         return [x, y, 600 + relief_m * (math.sin(x / 170) + math.cos(y / 230))]
@@ -36,26 +34,25 @@ def draw_camp(side, pieces, relief_m):
             for turn in (lambda along, across: at(along, across)), (lambda along, across: at(across, along)):
                 along, across = 20 * piece, block * street
                 diameter = 160 if street % 6 == 0 else draw.choice([50, 63, 75])
-                add("LineString", [turn(along, across), turn(along + 20, across)], diameter_mm=diameter, roughness=140)
+                add_pipe(turn(along, across), turn(along + 20, across), diameter_mm=diameter)
                 if piece % pieces == 0:
                     if draw.random() < 0.02:
-                        add("Point", turn(along + 10, across), kind="valve", loss_coefficient=draw.choice([0, 5]))
+                        add_point("valve", turn(along + 10, across), loss_coefficient=draw.choice([0, 5]))
                     continue
                 place = turn(along, across)
                 if draw.random() < 0.1:
                     base, place = place, turn(along, across + 6)
                     place[2] += draw.uniform(-1, 1)
-                    add("LineString", [base, place], diameter_mm=25, roughness=140)
-                add("Point", place, kind="tap", liters_per_day=draw.randrange(100, 1500))
+                    add_pipe(base, place, diameter_mm=25)
+                add_point("tap", place, liters_per_day=draw.randrange(100, 1500))
 
     far = block * (side - 1)
     for x, y, elevation_m in (0, 0, 650), (far, far, 647), (far, 0, 625):
         out = -40 if x == 0 else x + 40
-        add("LineString", [at(out, y), at(x, y)], diameter_mm=250, roughness=140)
-        add("Point", at(out, y), kind="tank", elevation_m=elevation_m, diameter_m=9, height_m=3)
-    add("Point", at(far + 20, 0), kind="pump", flow_lps=20, head_m=24)
-    with open("camp.json", "w") as file:
-        json.dump({"features": features}, file)
+        add_pipe(at(out, y), at(x, y), diameter_mm=250)
+        add_point("tank", at(out, y), elevation_m=elevation_m, diameter_m=9, height_m=3)
+    add_point("pump", at(far + 20, 0), flow_lps=20, head_m=24)
+    save_map(features)
 
 
 def solve_linear(rows, sums):
@@ -85,14 +82,7 @@ def solve_linear(rows, sums):
 
 def solve_model():
     """Each junction's pressure in model.inp, where all taps are supplied and the pump runs."""
-    sections = collections.defaultdict(list)
-    with open("out/model.inp") as file:
-        for line in file:
-            if line.startswith("["):
-                rows = sections[line.strip()]
-            elif cells := line.split(";")[0].split():
-                rows.append(cells)
-
+    sections = read_model()
     links = [Link(a, b, 10.667 * float(m) / float(c) ** 1.852 / (float(mm) / 1000) ** 4.871, 1.852, 0)
              for _, a, b, m, mm, c in sections["[PIPES]"]]
     links += [Link(a, b, float(k) / 19.62 / (math.pi * float(mm) ** 2 / 4e6) ** 2, 2, 0)
@@ -127,20 +117,11 @@ def solve_model():
     raise AssertionError("the model's flows didn't settle")
 
 
-def run(*options):
-    started = time.time()
-    command = [os.environ["PROGRAM"], "camp.json", "--meters", "--formula", FORMULA, "-o", "out", "--peak", str(PEAK)]
-    done = subprocess.run(command + list(map(str, options)), capture_output=True, text=True)
-    print(f"{options} took {time.time() - started:.1f} s\n{done.stdout}{done.stderr}")
-    return done
-
-
 def tap_pressures(*options):
     """The taps' rows, and their pressures in the model, which the rows must agree with."""
-    assert run(*options).returncode == 0
+    run("--peak", PEAK, *options)
     pressures = solve_model()
-    with open("out/tap-map.csv") as file:
-        rows = list(csv.DictReader(file))
+    rows = read_table("tap-map")
     assert all(abs(float(row["model_pressure_m"]) - pressures[row["junction"]]) < 0.0051 for row in rows)
     return rows, [pressures[row["junction"]] for row in rows]
 
@@ -148,8 +129,7 @@ def tap_pressures(*options):
 def check_camp(side, pieces, relief_m, max_shift_m):
     draw_camp(side, pieces, relief_m)
     _, mapped = tap_pressures("--trim", 0)  # No tap moves.
-    refused = run("--max-shift", max_shift_m, "--max-junctions", 1)
-    assert refused.returncode == 1
+    refused = run("--peak", PEAK, "--max-shift", max_shift_m, "--max-junctions", 1, exit_code=1)
     reached = int(re.search(r"has (\d+) junctions within --max-shift", refused.stderr)[1])
 
     rows, model = tap_pressures("--max-shift", max_shift_m, "--max-junctions", reached)
