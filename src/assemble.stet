@@ -3,10 +3,11 @@ import ./cut_off
 import ./doubts { Inspector }
 import ./elevation
 import ./equipment { Device, Tank }
+import ./finding { Finding }
 import ./joints { Joints, Piece }
 import ./network { Network, Node, Pipe, PlacedDevice, PlacedTank, PlacedTap, Stretch }
 import ./plan { Plan, Site }
-import ./repair { Finding, fittings_are_mapped, repair }
+import ./repair { fittings_are_mapped, repair }
 import ./resistance { Dimensions }
 import ./rules
 import ./seating { Seat, Seated, are_marked, is_well_seated, seat_points }

@@ -1,8 +1,8 @@
 // Finds the parts of the network that have no tank, and where each is probably broken off.
 import graph
+import ./finding { Finding }
 import ./joints { Joints }
 import ./line_index { Gap, LineIndex, Spot }
-import ./repair { Finding }
 import ./seating { Seated }
 import ./survey { Line }
 

@@ -2,10 +2,11 @@
 // or which pipe a tap or a tank is on.
 import vectors { Vec2 }
 import ./dead_ends { DeadEnds }
+import ./finding { Finding }
 import ./joints { Joints, Mark, nearer_end }
 import ./line_index { LineIndex, Pass, Spot }
 import ./polyline { touching_m }
-import ./repair { Finding, detour_limit }
+import ./repair { detour_limit }
 import ./seating { Seat, Seated }
 import ./survey { Point, Survey }
 
@@ -75,12 +76,7 @@ pub fn Inspector.problems_among(self, seated: [Seated]) -> List<Text> {
 
 // The valves and pumps that are accepted only because they name their pipes.
 pub fn Inspector.findings(self, seated: [Seated]) -> List<Finding> {
-  @idle_devices(seated, names_pipe: true).map(((point, _)) => Finding {
-    outcome: :idle_device,
-    position: point.position,
-    features: [point.label()],
-    gap_m: none,
-  })
+  @idle_devices(seated, names_pipe: true).map(((point, _)) => Finding.at_point(:idle_device, point))
 }
 
 type DevicesByJoint = Map<Size, List<(Point, Seat)>>

@@ -1,6 +1,7 @@
 // Decides where the mapped lines are connected, mending near misses.
 import graph
 import vectors { Vec2 }
+import ./finding { Finding, Outcome }
 import ./joints { Joint, Joints, nearer_end }
 import ./line_index { LineIndex, Pass, Spot }
 import ./polyline { touching_m }
@@ -9,21 +10,6 @@ import ./survey { Point, Survey }
 // A gap isn't closed if the pipes already lead round it within this many snap distances. That would
 // only make a tiny loop, which could bypass a valve.
 pub const detour_limit = 4.0
-
-pub table Outcome     | text: Str {
-  ends_joined         | "ends joined"
-  branch_joined       | "branch joined"
-  joined_at_point     | "joined at a mapped point"
-  bare_junction       | "joined with no fitting"
-  end_left_apart      | "nearby end not joined"
-  crossing_left_apart | "crossing not joined"
-  stray_point         | "no pipe within reach"
-  idle_device         | "shuts off nothing"
-  cut_off             | "cut off from every tank"
-}
-
-// Something that an engineer may want to check against the ground.
-pub data Finding { outcome: Outcome, position: Vec2<F64>, features: List<Text>, gap_m: F64? }
 
 pub data Repaired { joints: Joints, findings: List<Finding> }
 
@@ -242,13 +228,7 @@ fn Repairer.join_at(edit self, point: Point) {
 
   passes = @passes_near(point.position)
   if passes.is_empty() {
-    @findings.push(Finding {
-      outcome: :stray_point,
-      position: point.position,
-      features: [point.label()],
-      gap_m: none,
-    })
-
+    @findings.push(Finding.at_point(:stray_point, point))
     return
   }
 

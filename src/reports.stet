@@ -1,10 +1,10 @@
 // The tables that tie the model back to the map.
 import csv
+import ./finding { Finding }
 import ./frame { Frame }
 import ./names { Names }
 import ./network { Network, Stretch }
 import ./pressure { Reading }
-import ./repair { Finding }
 import ./rules
 import ./simplify { Model }
 import ./supply
