@@ -1,6 +1,6 @@
 // Builds the full network: places every point, and cuts the lines into pipes at their joints.
 import ./cut_off
-import ./doubts { Inspector }
+import ./doubts
 import ./elevation
 import ./equipment { Device, Tank }
 import ./finding { Finding }
@@ -72,15 +72,13 @@ pub fn assemble(survey: Survey, snap_m: F64) -> Assembled {
   // No tap's pressure is worked out from below its own elevation.
   claim if succeeds { result.plan.keeps_taps_up(result.network) }
 
-  index = survey.index()
-  var repaired = repair(survey, index, snap_m)
-  seated = seat_points(survey, index, edit repaired.joints, snap_m)
-  proof joints.crossings_have_fittings(repaired.joints)
-  var built = build(survey.lines, repaired.joints, seated)
+  var repaired = repair(survey, snap_m)
+  seated = seat_points(edit repaired.chart)
+  chart = repaired.chart
+  proof joints.crossings_have_fittings(chart.joints)
+  var built = build(survey.lines, chart.joints, seated)
   elevation.estimate_missing(edit built.network, survey.lines)
-  findings = repaired.findings
-    + Inspector { survey, index, joints: repaired.joints, snap_m }.findings(seated)
-    + cut_off.findings(survey.lines, index, repaired.joints, seated)
+  findings = repaired.findings + doubts.findings(chart, seated) + cut_off.findings(chart, seated)
   Assembled { network: built.network, findings, plan: built.plan }
 }
 

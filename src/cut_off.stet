@@ -1,5 +1,6 @@
 // Finds the parts of the network that have no tank, and where each is probably broken off.
 import graph
+import ./chart { Chart }
 import ./finding { Finding }
 import ./joints { Joints }
 import ./line_index { Gap, LineIndex, Spot }
@@ -13,15 +14,12 @@ const widest_gap_m = 50.0
 data Break { line: Size, gap: Gap? }
 
 // One finding for each part that has pipes and no tank.
-pub fn findings(
-  lines: [Line],
-  index: LineIndex,
-  joints: Joints,
-  seated: [Seated],
-) -> List<Finding> {
+pub fn findings(chart: Chart, seated: [Seated]) -> List<Finding> {
+  lines = chart.survey.lines
   tank_lines =
     seated.filter_map(entry => if entry.point.item is :tank(_) { entry.seat?.line } else { none })
-  breaks_by_part(lines, index, parts_of(joints), tank_lines).map((_, found) => found.finding(lines))
+  breaks_by_part(lines, chart.index, parts_of(chart.joints), tank_lines)
+    .map((_, found) => found.finding(lines))
 }
 
 // The number of each line's part. A valve or a pump is inside a line, so it never divides a part.

@@ -2,7 +2,7 @@ import vectors { Vec2, vec2 }
 import ./assemble { Assembled, assemble }
 import ./fixtures/drawings { survey_of }
 import ./network { Network }
-import ./survey { InvalidMap }
+import ./survey { InvalidMap, Survey }
 
 type Decimeters = Int where -12 <= it <= 12
 data Place { x: Decimeters, y: Decimeters }

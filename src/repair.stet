@@ -1,32 +1,26 @@
 // Decides where the mapped lines are connected, mending near misses.
 import graph
 import vectors { Vec2 }
+import ./chart { Chart, EndKey, key_of }
 import ./finding { Finding, Outcome }
 import ./joints { Joint, Joints, nearer_end }
 import ./line_index { LineIndex, Pass, Spot }
 import ./polyline { touching_m }
 import ./survey { Point, Survey }
 
-// A gap isn't closed if the pipes already lead round it within this many snap distances. That would
-// only make a tiny loop, which could bypass a valve.
-pub const detour_limit = 4.0
-
-pub data Repaired { joints: Joints, findings: List<Finding> }
+pub data Repaired { chart: Chart, findings: List<Finding> }
 
 // A line that an end could be joined to.
 data Candidate { end: Spot, target: Pass }
 
 type Repairer {
-  survey: read Survey,
-  index: read LineIndex,
-  snap_m: F64,
-  joints: Joints,
+  chart: Chart,
   // For each end that leads to a tap or a tank, the distance to it.
   terminals: Map<EndKey, F64> = Map(),
   capped_ends: Set<EndKey> = Set(),  // Those whose tap or tank sits on the end itself.
   findings: List<Finding> = [],
 }
-  claim fittings_are_mapped(@joints, @survey.points, @index, @snap_m)
+  claim fittings_are_mapped(@chart.joints, @chart.survey.points, @chart.index, @chart.snap_m)
 
 // Each spot where lines were joined by a fitting has one of the map's fittings within reach.
 pub spec fn fittings_are_mapped(
@@ -42,16 +36,11 @@ pub spec fn fittings_are_mapped(
   }
 }
 
-data EndKey { line: Size, is_start: Bool }
+pub fn repair(survey: Survey, snap_m: F64) -> Repaired {
+  claim result.chart.is_of(survey, snap_m)
+  claim fittings_are_mapped(result.chart.joints, survey.points, survey.index(), snap_m)
 
-fn key_of(end: Spot) -> EndKey { EndKey { line: end.line, is_start: end.station == 0.0 } }
-
-pub fn repair(survey: Survey, index: LineIndex, snap_m: F64) -> Repaired {
-  claim identical(result.joints.lengths, survey.lines.map(line => line.shape.length()))
-  claim fittings_are_mapped(result.joints, survey.points, index, snap_m)
-
-  joints = Joints(survey.lines.map(line => line.shape.length()))
-  var repairer = Repairer { survey, index, snap_m, joints }
+  var repairer = Repairer { chart: Chart(survey, snap_m) }
   repairer.find_terminals()
   repairer.join_ends()
   for point in survey.points { repairer.join_crossing_at(point) }
@@ -60,26 +49,26 @@ pub fn repair(survey: Survey, index: LineIndex, snap_m: F64) -> Repaired {
   repairer.note_bare_junctions()
   repairer.note_ends_left_apart()
   repairer.note_crossings()
-  Repaired { joints: repairer.joints, findings: repairer.findings }
+  Repaired { chart: repairer.chart, findings: repairer.findings }
 }
 
 fn Repairer.find_terminals(edit self) {
-  for point in @survey.points {
+  for point in @chart.survey.points {
     if point.item is not :tap(_) | :tank(_) { continue }
-    seat = @passes_near(point.position).first() else continue
-    end = @end_near(seat, point.position) else continue
-    distance = (@position(end) - point.position).length()
+    seat = @chart.passes_near(point.position).first() else continue
+    end = @chart.end_near(seat, point.position) else continue
+    distance = (@chart.position(end) - point.position).length()
     edit nearest = @terminals.get_or_insert(key_of(end), distance)
     nearest = min(nearest, distance)
-    if @is_end(seat.spot) { @capped_ends.add(key_of(end)) }
+    if @chart.is_end(seat.spot) { @capped_ends.add(key_of(end)) }
   }
 }
 
 fn Repairer.join_ends(edit self) {
-  @join_touching(@candidates(@all_ends(), touching_m))
+  @join_touching(@candidates(@chart.all_ends(), touching_m))
 
   // An end that was drawn touching another line isn't a near miss.
-  candidates = @candidates(@all_ends().filter(end => @is_loose(end)), @snap_m)
+  candidates = @candidates(@chart.all_ends().filter(end => @chart.is_loose(end)), @chart.snap_m)
   @join_nearest(candidates)
   @join_clusters(candidates)
 }
@@ -88,7 +77,7 @@ fn Repairer.join_ends(edit self) {
 fn Repairer.candidates(self, ends: [Spot], reach_m: F64) -> List<Candidate> {
   var candidates = List<Candidate>()
   for end in ends {
-    for target in @index.passes_near(@position(end), reach_m) {
+    for target in @chart.index.passes_near(@chart.position(end), reach_m) {
       candidates.push(Candidate { end, target })
     }
   }
@@ -112,7 +101,7 @@ fn Repairer.join_nearest(edit self, candidates: [Candidate]) {
   for candidate in candidates {
     is_finished = @terminals.get(key_of(candidate.end)) is some(distance)
       and distance + touching_m < candidate.target.gap_m
-    if not @is_loose(candidate.end) or is_finished { continue }
+    if not @chart.is_loose(candidate.end) or is_finished { continue }
     landing = @landing(candidate)
     if @is_needless(candidate.end, landing, candidate.target.gap_m) { continue }
     @connect(candidate.end, landing)
@@ -125,29 +114,31 @@ fn Repairer.join_nearest(edit self, candidates: [Candidate]) {
 fn Repairer.join_clusters(edit self, candidates: [Candidate]) {
   var missed = Set<EndKey>()
   for candidate in candidates {
-    if not @is_loose(candidate.end) and not @is_plainly_one_pipe(candidate.end) {
+    if not @chart.is_loose(candidate.end) and not @is_plainly_one_pipe(candidate.end) {
       missed.add(key_of(candidate.end))
     }
   }
 
   for candidate in candidates {
     if not missed.has(key_of(candidate.end)) { continue }
-    other = @end_near(candidate.target, @position(candidate.end)) else continue
-    joint = @joints.at(candidate.end)
+    other = @chart.end_near(candidate.target, @chart.position(candidate.end)) else continue
+    joint = @chart.joints.at(candidate.end)
     is_only_misses = joint.sides.is_empty() and joint.ends.all(end => missed.has(key_of(end)))
-    is_cluster = (is_only_misses and not @is_loose(other)) or missed.has(key_of(other))
-    if is_cluster and not @is_joined(candidate.end, other) { @connect(candidate.end, other) }
+    is_cluster = (is_only_misses and not @chart.is_loose(other)) or missed.has(key_of(other))
+    if is_cluster and not @chart.has_short_way(candidate.end, other) {
+      @connect(candidate.end, other)
+    }
   }
 }
 
 // Whether an end is joined to just one other, which carries on within 60 degrees of straight, and
 // the two are less than half as far from each other as from any other line.
 fn Repairer.is_plainly_one_pipe(self, end: Spot) -> Bool {
-  joint = @joints.at(end)
+  joint = @chart.joints.at(end)
   [a, b] = joint.ends else return false
   is_straight = @outward(a).dot(@outward(b)) < -0.5
   joint.sides.is_empty() and is_straight and joint.ends.all(own => {
-    @index.passes_near(@position(own), 2.0 * @gap(a, b))
+    @chart.index.passes_near(@chart.position(own), 2.0 * @chart.gap(a, b))
       .all(pass => pass.spot.line == a.line or pass.spot.line == b.line)
   })
 }
@@ -156,9 +147,9 @@ fn Repairer.is_plainly_one_pipe(self, end: Spot) -> Bool {
 // past each other. Those are joined end to end, so that a valve between them isn't left on a stub.
 fn Repairer.landing(self, candidate: Candidate) -> Spot {
   target = candidate.target
-  other = @end_near(target, @position(candidate.end)) else return target.spot
-  if not @is_loose(other) or @terminals.has(key_of(other)) { return target.spot }
-  back = @passes_near(@position(other))
+  other = @chart.end_near(target, @chart.position(candidate.end)) else return target.spot
+  if not @chart.is_loose(other) or @terminals.has(key_of(other)) { return target.spot }
+  back = @chart.passes_near(@chart.position(other))
       .first_where(pass => not @is_needless(other, pass.spot, pass.gap_m))
     else return target.spot
   is_drawn_as_loop =
@@ -175,29 +166,29 @@ fn is_drawn_as_tee(gap_m: F64, other_gap_m: F64) -> Bool {
 // Whether an end that's this far from a line is as good as joined to it. Any short way round will
 // do for a gap, but not for an end that's drawn on the line.
 fn Repairer.is_needless(self, end: Spot, target: Spot, gap_m: F64) -> Bool {
-  if gap_m > touching_m { @is_joined(end, target) } else { @is_one_place(end, target) }
+  if gap_m > touching_m { @chart.has_short_way(end, target) } else { @is_one_place(end, target) }
 }
 
 // Whether two spots are already joined, right there or nearby along pieces that overlap.
 fn Repairer.is_one_place(self, a: Spot, b: Spot) -> Bool {
-  @joints.has_route(a, b, detour_limit * @snap_m, (from, to) => @is_overlapped(from, to))
+  @chart.joints.has_route(a, b, @chart.detour_m(), (from, to) => @is_overlapped(from, to))
 }
 
 // Whether a line is drawn over, all the way from a spot to a station. A part that's too short to
 // tell counts as drawn over.
 fn Repairer.is_overlapped(self, from: Spot, to: F64) -> Bool {
-  shape = @survey.lines[from.line].shape
+  shape = @chart.shape(from.line)
   shape.straight_parts(min(from.station, to), max(from.station, to)).all(((start, end)) => {
     end - start <= 2.0 * touching_m
-      or @index.passes_near(shape.at((start + end) / 2.0).position, touching_m).size > 1
+      or @chart.index.passes_near(shape.at((start + end) / 2.0).position, touching_m).size > 1
   })
 }
 
 fn Repairer.connect(edit self, end: Spot, target: Spot) {
-  if not @joints.join(end, target) { return }
-  if not @is_end(target) {
+  if not @chart.joints.join(end, target) { return }
+  if not @chart.is_end(target) {
     @note(:branch_joined, end, target)
-  } else if @gap(end, target) > touching_m {
+  } else if @chart.gap(end, target) > touching_m {
     @note(:ends_joined, end, target)
   }
 }
@@ -205,44 +196,46 @@ fn Repairer.connect(edit self, end: Spot, target: Spot) {
 // A fitting that's drawn on a crossing joins it there, however small a loop that makes. But a
 // branch that only overshoots has already been joined by its end.
 fn Repairer.join_crossing_at(edit self, point: Point) {
-  proved require any mapped in @survey.points { identical(mapped, point) }
+  proved require any mapped in @chart.survey.points { identical(mapped, point) }
 
   if point.item is not :fitting(_) { return }
-  seat = (@passes_near(point.position).first() else return).spot
-  for pass in @index.passes_near(point.position, touching_m) {
+  seat = (@chart.passes_near(point.position).first() else return).spot
+  for pass in @chart.index.passes_near(point.position, touching_m) {
     if @is_one_place(seat, pass.spot) or @is_joined_only_by_a_gap(seat, pass.spot) { continue }
-    @joints.join_by_fitting(pass.spot, seat)
+    @chart.joints.join_by_fitting(pass.spot, seat)
     @note(:joined_at_point, seat, pass.spot, [point.label()])
   }
 }
 
 fn Repairer.is_joined_only_by_a_gap(self, a: Spot, b: Spot) -> Bool {
-  @is_joined(a, b) and not @joints.has_route(a, b, detour_limit * @snap_m, (from, _) => {
-    @joints.at(from).spots().all(spot => @gap(from, spot) <= touching_m)
+  @chart.has_short_way(a, b) and not @chart.joints.has_route(a, b, @chart.detour_m(), (from, _) => {
+    @chart.joints.at(from).spots().all(spot => @chart.gap(from, spot) <= touching_m)
   })
 }
 
 // A point sits on the nearest line that it can, and some kinds join others in their reach to it.
 fn Repairer.join_at(edit self, point: Point) {
-  proved require any mapped in @survey.points { identical(mapped, point) }
+  proved require any mapped in @chart.survey.points { identical(mapped, point) }
 
-  passes = @passes_near(point.position)
+  passes = @chart.passes_near(point.position)
   if passes.is_empty() {
     @findings.push(Finding.at_point(:stray_point, point))
     return
   }
 
-  own = passes.first_where(pass => point.can_sit_on(@survey.lines[pass.spot.line])) else return
+  own = passes.first_where(pass => point.can_sit_on(@chart.survey.lines[pass.spot.line]))
+    else return
   seat = own.spot
   for pass in passes {
-    if @is_joined(seat, pass.spot) { continue }
+    if @chart.has_short_way(seat, pass.spot) { continue }
     did_join = match point.item {
       :fitting(_) => {
-        @joints.join_by_fitting(pass.spot, seat)
+        @chart.joints.join_by_fitting(pass.spot, seat)
         true
       }
-      :tank(_) => @end_near(pass, point.position) is some(end) and @joints.join(end, seat)
-      :device(_, _) => @can_bridge(seat, pass.spot) and @joints.join(pass.spot, seat)
+      :tank(_) =>
+        @chart.end_near(pass, point.position) is some(end) and @chart.joints.join(end, seat)
+      :device(_, _) => @can_bridge(seat, pass.spot) and @chart.joints.join(pass.spot, seat)
       :tap(_) => false
     }
 
@@ -253,18 +246,18 @@ fn Repairer.join_at(edit self, point: Point) {
 // The mapper may have stopped short of a valve or a pump on both sides. But one that leads to its
 // pipe's own tap or tank has nothing to do with a line that runs by.
 fn Repairer.can_bridge(self, seat: Spot, target: Spot) -> Bool {
-  if not @is_loose(seat) { return false }
-  end = @joints.at(seat).ends[0]
-  @is_loose(target) or not @capped_ends.has(key_of(end))
+  if not @chart.is_loose(seat) { return false }
+  end = @chart.joints.at(seat).ends[0]
+  @chart.is_loose(target) or not @capped_ends.has(key_of(end))
 }
 
 // Four ends that meet may really be two pipes that were both cut where they cross.
 fn Repairer.note_bare_junctions(edit self) {
   var confirmed = Set<EndKey>()
-  for point in @survey.points {
+  for point in @chart.survey.points {
     if point.item is not :fitting(_) | :tank(_) { continue }
-    for pass in @passes_near(point.position) {
-      if @end_near(pass, point.position) is some(end) { confirmed.add(key_of(end)) }
+    for pass in @chart.passes_near(point.position) {
+      if @chart.end_near(pass, point.position) is some(end) { confirmed.add(key_of(end)) }
     }
   }
 
@@ -278,8 +271,8 @@ fn Repairer.note_bare_junctions(edit self) {
     lines.dedup()
     @findings.push(Finding {
       outcome: :bare_junction,
-      position: @position(ends[0]),
-      features: lines.map(line => @survey.lines[line].label()),
+      position: @chart.position(ends[0]),
+      features: lines.map(line => @chart.survey.lines[line].label()),
       gap_m: none,
     })
   }
@@ -289,76 +282,39 @@ fn Repairer.note_bare_junctions(edit self) {
 // to another's side, just short of its end.
 fn Repairer.junctions(self) -> List<List<Joint>> {
   var groups = graph.UnionFind()
-  for marks in @joints.marks {
+  for marks in @chart.joints.marks {
     for mark in marks {
       end = nearer_end(marks, mark.station)
-      if (end.station - mark.station).abs() <= @snap_m { _ = groups.union(mark.joint, end.joint) }
+      if (end.station - mark.station).abs() <= @chart.snap_m {
+        _ = groups.union(mark.joint, end.joint)
+      }
     }
   }
 
-  var junctions = List.filled(@joints.all.size, List<Joint>())
-  for number, joint in @joints.all { junctions[groups.find(number)].push(joint) }
+  var junctions = List.filled(@chart.joints.all.size, List<Joint>())
+  for number, joint in @chart.joints.all { junctions[groups.find(number)].push(joint) }
   junctions
 }
 
 fn Repairer.note_ends_left_apart(edit self) {
-  for end in @all_ends() {
-    for pass in @passes_near(@position(end)) {
-      was_noted = @is_end(pass.spot) and pass.spot.line < end.line
-      if not was_noted and not @is_joined(end, pass.spot) { @note(:end_left_apart, end, pass.spot) }
+  for end in @chart.all_ends() {
+    for pass in @chart.passes_near(@chart.position(end)) {
+      was_noted = @chart.is_end(pass.spot) and pass.spot.line < end.line
+      if not was_noted and not @chart.has_short_way(end, pass.spot) {
+        @note(:end_left_apart, end, pass.spot)
+      }
     }
   }
 }
 
 fn Repairer.note_crossings(edit self) {
-  var crossings = @index.intersections().filter(((a, b)) => not @is_joined(a, b))
+  var crossings = @chart.index.intersections().filter(((a, b)) => not @chart.has_short_way(a, b))
   crossings.dedup_by(((a, b)) => (a.line, b.line, a.station.round_to(2)))
   for (a, b) in crossings { @note(:crossing_left_apart, a, b) }
 }
 
 fn Repairer.note(edit self, outcome: Outcome, a: Spot, b: Spot, points: [Text] = []) {
-  features = [a, b].map(spot => @survey.lines[spot.line].label()) + points
-  @findings.push(Finding { outcome, position: @position(a), features, gap_m: @gap(a, b) })
+  @findings.push(@chart.finding(outcome, a, b, points))
 }
 
-fn Repairer.is_joined(self, a: Spot, b: Spot) -> Bool {
-  @joints.is_within(a, b, detour_limit * @snap_m)
-}
-
-fn Repairer.is_loose(self, end: Spot) -> Bool { @joints.at(end).is_loose_end() }
-
-fn Repairer.is_end(self, spot: Spot) -> Bool {
-  @ends_of(spot.line).any(end => (end.station - spot.station).abs() <= touching_m)
-}
-
-// The end at which a pass stops, if that's within reach of the position.
-fn Repairer.end_near(self, pass: Pass, position: Vec2<F64>) -> Spot? {
-  end = try @ends_of(pass.spot.line)
-    .min_by(each_end => (each_end.station - pass.spot.station).abs())
-  is_same_pass = (end.station - pass.spot.station).abs() <= detour_limit * @snap_m
-  if is_same_pass and (@position(end) - position).length() <= @snap_m { end } else { none }
-}
-
-fn Repairer.ends_of(self, line: Size) -> List<Spot> {
-  [Spot { line, station: 0.0 }, Spot { line, station: @survey.lines[line].shape.length() }]
-}
-
-fn Repairer.all_ends(self) -> List<Spot> {
-  var ends = List<Spot>()
-  for line in 0..@survey.lines.size { ends.append(@ends_of(line)) }
-  ends
-}
-
-fn Repairer.passes_near(self, position: Vec2<F64>) -> List<Pass> {
-  @index.passes_near(position, @snap_m)
-}
-
-fn Repairer.position(self, spot: Spot) -> Vec2<F64> {
-  @survey.lines[spot.line].shape.at(spot.station).position
-}
-
-fn Repairer.outward(self, end: Spot) -> Vec2<F64> {
-  @survey.lines[end.line].shape.outward(end.station)
-}
-
-fn Repairer.gap(self, a: Spot, b: Spot) -> F64 { (@position(a) - @position(b)).length() }
+fn Repairer.outward(self, end: Spot) -> Vec2<F64> { @chart.shape(end.line).outward(end.station) }

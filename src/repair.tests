@@ -1,20 +1,19 @@
 import ./fixtures/blocks { Blocks, Corner, crossings }
 import ./fixtures/drawings { at_cm, survey_of }
 
-fn repaired(sketch: Str) -> Repaired {
-  survey = survey_of(sketch)
-  repair(survey, survey.index(), 1.0)
-}
+fn findings_of(sketch: Str) -> List<Finding> { repair(survey_of(sketch), 1.0).findings }
+
+fn joints_of(sketch: Str) -> Joints { repair(survey_of(sketch), 1.0).chart.joints }
 
 fn findings_in(sketch: Str) -> Text {
-  repaired(sketch).findings
+  findings_of(sketch)
     .map(found => "{found.outcome} {found.features.join(" ")}".replace("pipe ", ""))
     .join(", ")
 }
 
 // Whether the first line is connected to the last, by any route.
 fn is_connected(sketch: Str) -> Bool {
-  joints = repaired(sketch).joints
+  joints = joints_of(sketch)
   joints.is_within(
     Spot { line: 0, station: 0.0 },
     Spot { line: joints.marks.size - 1, station: 0.0 },
@@ -36,7 +35,7 @@ test "a branch is joined whether it falls short, touches or overshoots" {
 
 test "ends that have slid past each other are joined once, end to end" {
   other = each("49.7,0 90,0", "49.8,0.2 90,0", "49.8,-0.2 49.8,40")
-  expect repaired("pipe a 0,0 50,0; pipe b {other}").findings.map(found => found.outcome)
+  expect findings_of("pipe a 0,0 50,0; pipe b {other}").map(found => found.outcome)
     == [:ends_joined]
 }
 
@@ -129,7 +128,7 @@ test "pieces that overlap about a centimeter apart leave no stub to join a line 
 
 // The features of each junction that's reported as having no fitting.
 fn bare_junctions(sketch: Str) -> List<Text> {
-  repaired(sketch).findings
+  findings_of(sketch)
     .filter(found => found.outcome is :bare_junction)
     .map(found => found.features.join(" ").replace("pipe ", ""))
 }
@@ -167,7 +166,7 @@ type Miss = Int where -35 <= it <= 35
 test "four ends that meet roughly are reported once if they're joined" (misses: [(Miss, Miss); 4]) {
   [w, s, e, n] = misses.map(((x, y)) => at_cm(x, y)) else panic("four")
   sketch = "pipe w -20,0 {w}; pipe s 0,-20 {s}; pipe e {e} 20,0; pipe n {n} 0,20"
-  joints = repaired(sketch).joints
+  joints = joints_of(sketch)
   starts = List.filled_by(4, line => Spot { line, station: 0.0 })
   are_all_joined = starts.all(start => joints.is_within(starts[0], start, 1e9))
   expect bare_junctions(sketch) == if are_all_joined { ["w s e n"] } else { [] }
@@ -178,7 +177,7 @@ test "exactly drawn loops are joined just where they meet, however they're drawn
   lines = blocks.lines()
   if lines.is_empty() { return }
   survey = survey_of(blocks.sketch())
-  var joints = repair(survey, survey.index(), each(0.5, 1.0, 3.0)).joints
+  var joints = repair(survey, each(0.5, 1.0, 3.0)).chart.joints
 
   var joint_at = Map<Corner, Size>()
   for line, corners in lines {
@@ -198,7 +197,7 @@ test "pieces that overlap exactly are joined once, and make no loop" (
 ) {
   a = each("pipe a -20,0 {overlap}e-2,0", "pipe a {overlap}e-2,0 -20,0")
   b = each("pipe b 0,0 20,0", "pipe b 20,0 0.01,0 0,0", "pipe b 0,0 20,0.05")
-  joints = repaired(if is_first { "{a}; {b}" } else { "{b}; {a}" }).joints
+  joints = joints_of(if is_first { "{a}; {b}" } else { "{b}; {a}" })
   expect joints.all.count(joint => joint.spot_count() > 1) == 1
 }
 

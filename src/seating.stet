@@ -1,9 +1,10 @@
 // Finds the place of each mapped point on the lines. Where the map doesn't say what a valve shuts
 // off, it's refused, since a guess could put demand on the wrong side.
-import ./doubts { Inspector }
+import ./chart { Chart }
+import ./doubts
 import ./joints { Joints, Mark, has_mark, touches }
 import ./line_index { LineIndex, Spot }
-import ./survey { InvalidMap, Line, Point, Survey }
+import ./survey { InvalidMap, Line, Point }
 
 pub data Seat { line: Size, mark: Mark }
 
@@ -33,37 +34,39 @@ pub spec fn are_marked(seated: [Seated], joints: Joints) -> Bool {
   }
 }
 
-pub fn seat_points(
-  survey: Survey,
-  index: LineIndex,
-  edit joints: Joints,
-  snap_m: F64,
-) -> List<Seated> {
-  claim if succeeds { identical(result.map(entry => entry.point), survey.points) }
-  claim if succeeds { are_marked(result, joints) }
+pub fn seat_points(edit chart: Chart) -> List<Seated> {
   claim if succeeds {
-    every entry in result { is_well_seated(entry, survey.lines, index, snap_m) }
+    identical(result.map(entry => entry.point), chart.survey.points)
+  }
+
+  claim if succeeds { are_marked(result, chart.joints) }
+  claim if succeeds {
+    every entry in result {
+      is_well_seated(entry, chart.survey.lines, chart.index, chart.snap_m)
+    }
   }
 
   var seated = List<Seated>(), problems = List<Text>()
-  for point in survey.points {
+  for point in chart.survey.points {
     invariant if problems.is_empty() {
-      every entry in seated { is_well_seated(entry, survey.lines, index, snap_m) }
+      every entry in seated {
+        is_well_seated(entry, chart.survey.lines, chart.index, chart.snap_m)
+      }
     }
 
-    var passes = index.passes_near(point.position, snap_m)
-    passes.retain(pass => point.can_sit_on(survey.lines[pass.spot.line]))
+    var passes = chart.passes_near(point.position)
+    passes.retain(pass => point.can_sit_on(chart.survey.lines[pass.spot.line]))
     if passes.is_empty() and point.item is :device(_, line_id) {
       pipe = line_id.map(id => "pipe {id}") else "pipe"
       problems.push("{point.label()} has no {pipe} within reach. Move it, or raise --snap")
     }
 
-    if Inspector { survey, index, joints, snap_m }.device_problem(point, passes) is some(problem) {
+    if doubts.device_problem(chart, point, passes) is some(problem) {
       problems.push("{point.label()} {problem.text}")
     }
 
     seat: Seat? = if passes.first() is some(nearest) {
-      Seat { line: nearest.spot.line, mark: joints.mark(nearest.spot) }
+      Seat { line: nearest.spot.line, mark: chart.joints.mark(nearest.spot) }
     } else {
       none
     }
@@ -71,7 +74,7 @@ pub fn seat_points(
     seated.push(Seated { point, seat })
   }
 
-  problems.append(Inspector { survey, index, joints, snap_m }.problems_among(seated))
+  problems.append(doubts.problems_among(chart, seated))
   if not problems.is_empty() { fail InvalidMap { problems } }
   seated
 }

@@ -4,9 +4,8 @@ import ./repair { repair }
 // Each point's line and station, or else the problems.
 fn seats_in(sketch: Str) -> Text {
   survey = survey_of(sketch)
-  index = survey.index()
-  var joints = repair(survey, index, 1.0).joints
-  seated = seat_points(survey, index, edit joints, 1.0) catch e { return e.problems.join("; ") }
+  var chart = repair(survey, 1.0).chart
+  seated = seat_points(edit chart) catch e { return e.problems.join("; ") }
   seated
     .map(entry => match entry.seat {
       some(seat) => "{survey.lines[seat.line].id} {seat.mark.station.round_to(2)}"
