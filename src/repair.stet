@@ -1,12 +1,12 @@
 // Decides where the mapped lines are connected, mending near misses.
-import graph
 import vectors { Vec2 }
 import ./chart { Chart, EndKey, key_of }
 import ./finding { Finding, Outcome }
-import ./joints { Joint, Joints, nearer_end }
+import ./joints { Joints }
 import ./line_index { LineIndex, Pass, Spot }
 import ./polyline { touching_m }
 import ./survey { Point, Survey }
+import ./suspect_places
 
 pub data Repaired { chart: Chart, findings: List<Finding> }
 
@@ -46,10 +46,8 @@ pub fn repair(survey: Survey, snap_m: F64) -> Repaired {
   for point in survey.points { repairer.join_crossing_at(point) }
   for point in survey.points { repairer.join_at(point) }
 
-  repairer.note_bare_junctions()
-  repairer.note_ends_left_apart()
-  repairer.note_crossings()
-  Repaired { chart: repairer.chart, findings: repairer.findings }
+  findings = repairer.findings + suspect_places.findings(repairer.chart)
+  Repaired { chart: repairer.chart, findings }
 }
 
 fn Repairer.find_terminals(edit self) {
@@ -249,68 +247,6 @@ fn Repairer.can_bridge(self, seat: Spot, target: Spot) -> Bool {
   if not @chart.is_loose(seat) { return false }
   end = @chart.joints.at(seat).ends[0]
   @chart.is_loose(target) or not @capped_ends.has(key_of(end))
-}
-
-// Four ends that meet may really be two pipes that were both cut where they cross.
-fn Repairer.note_bare_junctions(edit self) {
-  var confirmed = Set<EndKey>()
-  for point in @chart.survey.points {
-    if point.item is not :fitting(_) | :tank(_) { continue }
-    for pass in @chart.passes_near(point.position) {
-      if @chart.end_near(pass, point.position) is some(end) { confirmed.add(key_of(end)) }
-    }
-  }
-
-  for junction in @junctions() {
-    ends = junction.flat_map(joint => joint.ends)
-    is_confirmed =
-      junction.any(joint => joint.has_fitting) or ends.any(end => confirmed.has(key_of(end)))
-    if ends.size < 4 or is_confirmed { continue }
-
-    var lines = junction.flat_map(joint => joint.spots()).map(spot => spot.line).sorted()
-    lines.dedup()
-    @findings.push(Finding {
-      outcome: :bare_junction,
-      position: @chart.position(ends[0]),
-      features: lines.map(line => @chart.survey.lines[line].label()),
-      gap_m: none,
-    })
-  }
-}
-
-// The joints, grouped as they'd be seen on the ground. Where ends meet roughly, one is often joined
-// to another's side, just short of its end.
-fn Repairer.junctions(self) -> List<List<Joint>> {
-  var groups = graph.UnionFind()
-  for marks in @chart.joints.marks {
-    for mark in marks {
-      end = nearer_end(marks, mark.station)
-      if (end.station - mark.station).abs() <= @chart.snap_m {
-        _ = groups.union(mark.joint, end.joint)
-      }
-    }
-  }
-
-  var junctions = List.filled(@chart.joints.all.size, List<Joint>())
-  for number, joint in @chart.joints.all { junctions[groups.find(number)].push(joint) }
-  junctions
-}
-
-fn Repairer.note_ends_left_apart(edit self) {
-  for end in @chart.all_ends() {
-    for pass in @chart.passes_near(@chart.position(end)) {
-      was_noted = @chart.is_end(pass.spot) and pass.spot.line < end.line
-      if not was_noted and not @chart.has_short_way(end, pass.spot) {
-        @note(:end_left_apart, end, pass.spot)
-      }
-    }
-  }
-}
-
-fn Repairer.note_crossings(edit self) {
-  var crossings = @chart.index.intersections().filter(((a, b)) => not @chart.has_short_way(a, b))
-  crossings.dedup_by(((a, b)) => (a.line, b.line, a.station.round_to(2)))
-  for (a, b) in crossings { @note(:crossing_left_apart, a, b) }
 }
 
 fn Repairer.note(edit self, outcome: Outcome, a: Spot, b: Spot, points: [Text] = []) {
