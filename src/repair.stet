@@ -7,6 +7,7 @@ import ./line_index { LineIndex, Pass, Spot }
 import ./polyline { touching_m }
 import ./survey { Point, Survey }
 import ./suspect_places
+import ./tiny_loops { crossing_needs_joining, end_needs_joining, is_overlapped }
 
 pub data Repaired { chart: Chart, findings: List<Finding> }
 
@@ -43,8 +44,11 @@ pub fn repair(survey: Survey, snap_m: F64) -> Repaired {
   var repairer = Repairer { chart: Chart(survey, snap_m) }
   repairer.find_terminals()
   repairer.join_ends()
-  for point in survey.points { repairer.join_crossing_at(point) }
-  for point in survey.points { repairer.join_at(point) }
+
+  // As with ends, all that was drawn exactly is joined before any near miss. Otherwise a gap that
+  // one point closed could lead round another's crossing, which would then pass for an overshoot.
+  for point in survey.points { repairer.join_crossing_under(point) }
+  for point in survey.points { repairer.join_lines_near(point) }
 
   findings = repairer.findings + suspect_places.findings(repairer.chart)
   Repaired { chart: repairer.chart, findings }
@@ -84,13 +88,14 @@ fn Repairer.candidates(self, ends: [Spot], reach_m: F64) -> List<Candidate> {
   candidates
 }
 
+// Each end that's drawn on a line is joined right there. One that would land elsewhere has slid
+// past the line's own end, and waits its turn as a near miss.
 fn Repairer.join_touching(edit self, candidates: [Candidate]) {
   for candidate in candidates {
-    if @is_one_place(candidate.end, candidate.target.spot) { continue }
+    (end, target) = (candidate.end, candidate.target)
+    if not end_needs_joining(@chart, end, target.spot, target.gap_m) { continue }
     landing = @landing(candidate)
-    if (landing.station - candidate.target.spot.station).abs() <= touching_m {
-      @connect(candidate.end, landing)
-    }
+    if (landing.station - target.spot.station).abs() <= touching_m { @connect(end, landing) }
   }
 }
 
@@ -101,8 +106,9 @@ fn Repairer.join_nearest(edit self, candidates: [Candidate]) {
       and distance + touching_m < candidate.target.gap_m
     if not @chart.is_loose(candidate.end) or is_finished { continue }
     landing = @landing(candidate)
-    if @is_needless(candidate.end, landing, candidate.target.gap_m) { continue }
-    @connect(candidate.end, landing)
+    if end_needs_joining(@chart, candidate.end, landing, candidate.target.gap_m) {
+      @connect(candidate.end, landing)
+    }
   }
 }
 
@@ -144,42 +150,37 @@ fn Repairer.is_plainly_one_pipe(self, end: Spot) -> Bool {
 // Where on the target line an end is joined. That's the nearest spot, unless two ends have slid
 // past each other. Those are joined end to end, so that a valve between them isn't left on a stub.
 fn Repairer.landing(self, candidate: Candidate) -> Spot {
+  @end_slid_past(candidate) else candidate.target.spot
+}
+
+// The target line's own end, if it and the candidate's end were meant to meet.
+fn Repairer.end_slid_past(self, candidate: Candidate) -> Spot? {
   target = candidate.target
-  other = @chart.end_near(target, @chart.position(candidate.end)) else return target.spot
-  if not @chart.is_loose(other) or @terminals.has(key_of(other)) { return target.spot }
-  back = @chart.passes_near(@chart.position(other))
-      .first_where(pass => not @is_needless(other, pass.spot, pass.gap_m))
-    else return target.spot
-  is_drawn_as_loop =
-    max(target.gap_m, back.gap_m) <= touching_m and not @is_overlapped(target.spot, other.station)
-  is_mutual = back.spot.line == candidate.end.line and not is_drawn_as_tee(target.gap_m, back.gap_m)
-  if is_mutual and not is_drawn_as_loop { other } else { target.spot }
+  other = try @chart.end_near(target, @chart.position(candidate.end))
+  is_free = @chart.is_loose(other) and not @terminals.has(key_of(other))
+  if not is_free { return none }
+
+  // Each end has to be nearest to the other's line.
+  back = try @nearest_to_join(other)
+  if back.spot.line != candidate.end.line { return none }
+
+  // Two lines that end right on each other make a loop, unless they overlap.
+  if max(target.gap_m, back.gap_m) <= touching_m {
+    return if is_overlapped(@chart, target.spot, other.station) { other } else { none }
+  }
+
+  if is_drawn_as_tee(target.gap_m, back.gap_m) { none } else { other }
+}
+
+// The nearest line that's within an end's reach and that it still needs joining to.
+fn Repairer.nearest_to_join(self, end: Spot) -> Pass? {
+  @chart.passes_near(@chart.position(end))
+    .first_where(pass => end_needs_joining(@chart, end, pass.spot, pass.gap_m))
 }
 
 // Of two ends that are near each other's lines, one touches and the other is plainly farther off.
 fn is_drawn_as_tee(gap_m: F64, other_gap_m: F64) -> Bool {
   min(gap_m, other_gap_m) <= touching_m and (gap_m - other_gap_m).abs() > touching_m
-}
-
-// Whether an end that's this far from a line is as good as joined to it. Any short way round will
-// do for a gap, but not for an end that's drawn on the line.
-fn Repairer.is_needless(self, end: Spot, target: Spot, gap_m: F64) -> Bool {
-  if gap_m > touching_m { @chart.has_short_way(end, target) } else { @is_one_place(end, target) }
-}
-
-// Whether two spots are already joined, right there or nearby along pieces that overlap.
-fn Repairer.is_one_place(self, a: Spot, b: Spot) -> Bool {
-  @chart.joints.has_route(a, b, @chart.detour_m(), (from, to) => @is_overlapped(from, to))
-}
-
-// Whether a line is drawn over, all the way from a spot to a station. A part that's too short to
-// tell counts as drawn over.
-fn Repairer.is_overlapped(self, from: Spot, to: F64) -> Bool {
-  shape = @chart.shape(from.line)
-  shape.straight_parts(min(from.station, to), max(from.station, to)).all(((start, end)) => {
-    end - start <= 2.0 * touching_m
-      or @chart.index.passes_near(shape.at((start + end) / 2.0).position, touching_m).size > 1
-  })
 }
 
 fn Repairer.connect(edit self, end: Spot, target: Spot) {
@@ -191,28 +192,22 @@ fn Repairer.connect(edit self, end: Spot, target: Spot) {
   }
 }
 
-// A fitting that's drawn on a crossing joins it there, however small a loop that makes. But a
-// branch that only overshoots has already been joined by its end.
-fn Repairer.join_crossing_at(edit self, point: Point) {
+// A fitting joins the lines that are drawn right through it, even if that makes a tiny loop.
+fn Repairer.join_crossing_under(edit self, point: Point) {
   proved require any mapped in @chart.survey.points { identical(mapped, point) }
 
   if point.item is not :fitting(_) { return }
   seat = (@chart.passes_near(point.position).first() else return).spot
   for pass in @chart.index.passes_near(point.position, touching_m) {
-    if @is_one_place(seat, pass.spot) or @is_joined_only_by_a_gap(seat, pass.spot) { continue }
+    if not crossing_needs_joining(@chart, seat, pass.spot) { continue }
     @chart.joints.join_by_fitting(pass.spot, seat)
     @note(:joined_at_point, seat, pass.spot, [point.label()])
   }
 }
 
-fn Repairer.is_joined_only_by_a_gap(self, a: Spot, b: Spot) -> Bool {
-  @chart.has_short_way(a, b) and not @chart.joints.has_route(a, b, @chart.detour_m(), (from, _) => {
-    @chart.joints.at(from).spots().all(spot => @chart.gap(from, spot) <= touching_m)
-  })
-}
-
 // A point sits on the nearest line that it can, and some kinds join others in their reach to it.
-fn Repairer.join_at(edit self, point: Point) {
+// These are near misses, so none is joined if that would make a tiny loop.
+fn Repairer.join_lines_near(edit self, point: Point) {
   proved require any mapped in @chart.survey.points { identical(mapped, point) }
 
   passes = @chart.passes_near(point.position)

@@ -151,6 +151,14 @@ test "a branch that overshoots a fitting is joined once, by its end" {
   expect findings_in("pipe a -9,0 9,0; pipe b {tip}; fitting f 0,0") == "branch_joined b a"
 }
 
+test "a fitting joins its crossing before any point closes a gap beside it" {
+  points = each("tank k 0.5,0.7; fitting f 0,0", "fitting f 0,0; tank k 0.5,0.7")
+  expect findings_in("pipe a -9,0 1.2,0; pipe b 0,-9 0,9; {points}")
+    == "joined_at_point a b fitting f"
+  expect findings_in("pipe a -9,0 1.2,0; pipe b 0,-9 0,9; tank k 0.5,0.7")
+    == "joined_at_point b a tank k"
+}
+
 test "two lines that end on each other make a loop, unless they overlap" {
   expect findings_in("pipe a -9,0 0.8,0; pipe b 0,0 0.4,0.5 0.8,0 9,0")
     == "branch_joined a b, branch_joined b a"
