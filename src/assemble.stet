@@ -1,6 +1,5 @@
 // Builds the full network: places every point, and cuts the lines into pipes at their joints.
 import ./cut_off
-import ./doubts
 import ./elevation
 import ./equipment { Device, Tank }
 import ./finding { Finding }
@@ -73,12 +72,12 @@ pub fn assemble(survey: Survey, snap_m: F64) -> Assembled {
   claim if succeeds { result.plan.keeps_taps_up(result.network) }
 
   var repaired = repair(survey, snap_m)
-  seated = seat_points(edit repaired.chart)
-  chart = repaired.chart
+  seating = seat_points(edit repaired.chart)
+  (chart, seated) = (repaired.chart, seating.seated)
   proof joints.crossings_have_fittings(chart.joints)
   var built = build(survey.lines, chart.joints, seated)
   elevation.estimate_missing(edit built.network, survey.lines)
-  findings = repaired.findings + doubts.findings(chart, seated) + cut_off.findings(chart, seated)
+  findings = repaired.findings + seating.findings + cut_off.findings(chart, seated)
   Assembled { network: built.network, findings, plan: built.plan }
 }
 

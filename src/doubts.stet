@@ -2,9 +2,7 @@
 // or which pipe a tap or a tank is on.
 import vectors { Vec2 }
 import ./chart { Chart }
-import ./dead_ends
-import ./finding { Finding }
-import ./joints { Mark, nearer_end }
+import ./joints { is_between, marks_between, marks_near, nearer_end }
 import ./line_index { Pass, Spot }
 import ./polyline { touching_m }
 import ./seating { Seat, Seated }
@@ -71,14 +69,6 @@ pub fn problems_among(chart: Chart, seated: [Seated]) -> List<Text> {
   unclear_sides(chart, seated, devices_at)
     + unclear_pipes(chart, seated, devices_at)
     + unclear_branches(chart, seated)
-    + idle_devices(chart, seated, names_pipe: false)
-      .map(((point, why)) => "{point.label()} {why.text}")
-}
-
-// The valves and pumps that are accepted only because they name their pipes.
-pub fn findings(chart: Chart, seated: [Seated]) -> List<Finding> {
-  idle_devices(chart, seated, names_pipe: true)
-    .map(((point, _)) => Finding.at_point(:idle_device, point))
 }
 
 type DevicesByJoint = Map<Size, List<(Point, Seat)>>
@@ -148,11 +138,11 @@ fn rival_spots(chart: Chart, point: Point, devices_at: DevicesByJoint) -> (Spot,
     for b in tied[at + 1..] {
       // A line that doubles back is still one pipe, so any distance along it will do.
       along_m = if a.line == b.line { (a.station - b.station).abs() } else { 0.0 }
-      is_one_place = chart.joints.has_route(a, b, chart.detour_m() + along_m, (from, to) => {
+      has_plain_way = chart.joints.has_route(a, b, chart.detour_m() + along_m, (from, to) => {
         not meets_device(chart, from, to, devices_at)
       })
 
-      if not is_one_place { return (a, b) }
+      if not has_plain_way { return (a, b) }
     }
   }
 
@@ -196,102 +186,3 @@ fn splits_a_crossing(chart: Chart, seat: Seat) -> Bool {
     })
   })
 }
-
-table Idleness | text: Str {
-  past_branch  | "is on a stub just past a branch. Move it, or set its `pipe`"
-  in_overlap   | "is where two pipes overlap. Shorten one, or set its `pipe`"
-  on_dead_end  | "is on an empty stub that ends near another pipe. Move it, or set its `pipe`"
-}
-
-// Of the valves and pumps that name their pipes, or of the rest, those that would shut off nothing.
-// One may be a washout, or it may belong between two pipes, one of which was drawn too long.
-fn idle_devices(chart: Chart, seated: [Seated], names_pipe: Bool) -> List<(Point, Idleness)> {
-  served_joints = Set.of(seated.filter_map(entry => {
-    if entry.point.item is :tap(_) | :tank(_) { entry.seat?.mark.joint } else { none }
-  }))
-
-  var idle = List<(Point, Idleness)>()
-  for entry in seated {
-    :device(_, line_id) = entry.point.item else continue
-    if (line_id is not none) != names_pipe { continue }
-    seat = entry.seat else continue
-    stub = stub_near(chart, seat)
-    if stub.has(seat.mark) and leads_nowhere(chart, stub, served_joints) {
-      idle.push((entry.point, :past_branch))
-    } else if overlaps_at(chart, seat)
-        .any(overlap => overlap.is_bypassed or leads_nowhere(chart, overlap.marks, served_joints)) {
-      idle.push((entry.point, :in_overlap))
-    } else if dead_ends.is_beside(chart, seat, served_joints) {
-      idle.push((entry.point, :on_dead_end))
-    }
-  }
-
-  idle
-}
-
-fn leads_nowhere(chart: Chart, marks: [Mark], served_joints: Set<Size>) -> Bool {
-  marks.all(
-    mark => chart.joints.all[mark.joint].spot_count() == 1 and not served_joints.has(mark.joint)
-  )
-}
-
-// The tail of a line, past the place where another one starts from it and runs alongside.
-data Overlap {
-  marks: List<Mark>,
-  is_bypassed: Bool,  // The tail's end is joined to the other line too.
-}
-
-// The overlaps that a seat is in.
-fn overlaps_at(chart: Chart, seat: Seat) -> List<Overlap> {
-  (shape, marks) = (chart.shape(seat.line), chart.joints.marks[seat.line])
-  var overlaps = List<Overlap>()
-  for end in ends_of(marks) {
-    for beside in chart.passes_near(shape.at(end.station).position) {
-      other = beside.spot.line
-      for start in ends_of(chart.joints.marks[other])
-          .flat_map(mark => chart.joints.all[mark.joint].sides) {
-        is_in_tail =
-          start.line == seat.line and is_between(seat.mark.station, start.station, end.station)
-        if other == seat.line or not is_in_tail { continue }
-
-        middle = shape.at((start.station + end.station) / 2.0).position
-        if not chart.passes_near(middle).any(pass => pass.spot.line == other) { continue }
-        overlaps.push(Overlap {
-          marks: marks.filter(mark => is_between(mark.station, start.station, end.station)),
-          is_bypassed: chart.joints.all[end.joint].sides.any(side => side.line == other),
-        })
-      }
-    }
-  }
-
-  overlaps
-}
-
-// Whether a station is past `from`, and no farther than `to`, which may be the lower one.
-fn is_between(station: F64, from: F64, to: F64) -> Bool {
-  from < station <= to or to <= station < from
-}
-
-// The marks from the nearer end of a seat's line up to a branch, if that end is loose and the
-// branch is within reach of it.
-fn stub_near(chart: Chart, seat: Seat) -> List<Mark> {
-  marks = chart.joints.marks[seat.line]
-  end = nearer_end(marks, seat.mark.station)
-  if not chart.joints.all[end.joint].is_loose_end() { return [] }
-  nearby = marks_near(marks, end.station, chart.snap_m)
-    .sorted_by(mark => (mark.station - end.station).abs())
-  branch = nearby.find_where(mark => chart.joints.all[mark.joint].spot_count() > 1) else return []
-  copy nearby[..branch]
-}
-
-fn marks_near(marks: [Mark], station: F64, reach_m: F64) -> [Mark] {
-  marks_between(marks, station - reach_m, station + reach_m)
-}
-
-fn marks_between(marks: [Mark], low: F64, high: F64) -> [Mark] {
-  first = marks.partition_point(mark => mark.station < low)
-  last = marks.partition_point(mark => mark.station <= high)
-  marks[first..last]
-}
-
-fn ends_of(marks: [Mark]) -> List<Mark> { [marks[0], marks[marks.size - 1]] }

@@ -1,103 +1,86 @@
-import vectors { Vec2, vec2 }
-import ./assemble { Assembled, assemble }
-import ./fixtures/drawings { survey_of }
-import ./network { Network }
-import ./survey { InvalidMap, Survey }
+import ./fixtures/drawings { tee }
+import ./fixtures/repairs { seats_in }
 
-type Decimeters = Int where -12 <= it <= 12
-data Place { x: Decimeters, y: Decimeters }
-type Percent = Int where 0 <= it <= 100
-type Kind = valve | pump
+test "a valve on a tee or a crossing has to say which pipe it's in" {
+  expect seats_in("{tee}; valve v 10,0").starts_with("valve v could be in more than one pipe")
+  expect seats_in("{tee}; valve v 10,0 branch") == "branch 0"
+  expect seats_in("{tee}; valve v 10,0 main").starts_with("valve v is exactly at a branch")
 
-fn Place.position(self) -> Vec2<F64> { vec2(F64(@x), F64(@y)).scale(0.1) }
-
-fn written(position: Vec2<F64>) -> Text { "{position.x},{position.y}" }
-
-// A main with a break in it, and short pieces about the break. Each piece may carry on from the one
-// before it, and may have a valve or a pump in it.
-data Repair { gap: Decimeters, pieces: [Piece; 3], tap: Place?, is_in_use: Bool }
-data Piece { from: Place?, to: Place, device: (Kind, Percent)? }
-
-// Each device has the same id as its piece, and names it unless it's the one that's `unnamed`.
-fn Repair.sketch(self, unnamed: Str = "") -> Text {
-  var sketch = "pipe a -20,0 0,0; pipe b {F64(@gap) / 20.0},0 20,0"
-  var last = Place { x: 0, y: 3 }.position()
-  if @is_in_use { sketch.add("; tank k -20,0; tap t 20,0") }
-  if @tap is some(place) { sketch.add("; tap u {written(place.position())}") }
-  for at, piece in @pieces {
-    (from, to) = (piece.from?.position() else last, piece.to.position())
-    if from == to { continue }
-    sketch.add("; pipe {at} {written(from)} {written(to)}")
-    last = to
-    (kind, share) = piece.device else continue
-    name = if "{at}" == unnamed { "" } else { "{at}" }
-    sketch.add("; {kind} {at} {written(from.mix(to, F64(share) / 100.0))} {name}")
-  }
-
-  sketch
+  crossing = "pipe a -9,0 9,0; pipe b 0,-9 0,9"
+  expect seats_in("{crossing}; valve v 0,0").starts_with("valve v could be in more than one pipe")
+  expect seats_in("{crossing}; valve v 0,0 b") == "b 9"
 }
 
-fn links_of(network: Network) -> List<(Size, Size)> {
-  network.devices.map(link => (link.from, link.to))
-    + network.pipes.map(pipe => (pipe.from, pipe.to))
+test "a device can be between two pipes, but a pump needs a direction" {
+  expect seats_in("pipe a 0,0 9,0; pipe b 9,0 20,0; pump p 9,0") == "a 9"
+  opposed = "pipe a 0,0 9,0; pipe b 20,0 9,0"
+  expect seats_in("{opposed}; valve v 9,0") == "a 9"
+  expect seats_in("{opposed}; pump p 9,0").contains("opposite directions")
+  expect seats_in("{opposed}; pump p 9,0 b") == "b 11"
 }
 
-// The rule, worked out slowly from the finished network.
-fn has_empty_side_near_a_line(survey: Survey, network: Network, device: Size) -> Bool {
-  var others = links_of(network)
-  (inlet, outlet) = others.remove(device)
-  [inlet, outlet].any(start => {
-    var side = Set.of([start])
-    for _ in network.nodes {
-      for (from, to) in others {
-        if side.has(from) or side.has(to) { side.extend([from, to]) }
-      }
-    }
-
-    is_empty = not side.has_all(Set.of([inlet, outlet]))
-      and not network.taps.any(placed => side.has(placed.node))
-      and not network.tanks.any(placed => side.has(placed.node))
-    own_lines = [network.devices[device].device.id]
-      + network.pipes
-        .filter(pipe => side.has(pipe.from))
-        .flat_map(pipe => { pipe.stretches.map(stretch => stretch.line_id) })
-    is_empty and side.any(node => {
-      is_tip = links_of(network).sum(link => [link.0, link.1].count(end => end == node)) == 1
-      is_tip and survey.index()
-        .passes_near(network.nodes[node].position, 1.0)
-        .any(pass => { not own_lines.has(survey.lines[pass.spot.line].id) })
-    })
-  })
+test "a tap has to be plainly on one side of a valve" {
+  unclear = "tap t could be on either side of valve v"
+  expect seats_in("pipe a 0,0 9,0; valve v 5,0; tap t 5,0.5").starts_with(unclear)
+  expect seats_in("pipe a 0,0 9,0; pipe b 9,0 20,0; valve v 9,0; tap t 9,0").starts_with(unclear)
+  expect seats_in("pipe a 0,0 9,0; valve v 9.5,0; tap t 9.2,0").starts_with(unclear)
+  expect seats_in("pipe a 0,0 9,0; valve v 9,0; tap t 9,0") == "a 9, a 9"
+  expect seats_in("pipe a 0,0 9,0; pipe b 9.9,0 20,0; valve v 9.1,0; tap t 9.3,0") == "a 9, a 9"
 }
 
-fn problems_in(sketch: Str) -> List<Text> {
-  _ = assemble(survey_of(sketch), 1.0) catch InvalidMap(refusal) { return refusal.problems }
-  []
+test "a valve in the gap between a branch and its main has to say which pipe it's in" {
+  short_tee = "pipe main 0,0 20,0; pipe branch 10,{each("0.8", "1.2")} 10,9"
+  expect seats_in("{short_tee}; valve v 10.05,0.3").starts_with("valve v could be in more than one")
+  expect seats_in("{short_tee}; valve v 10.05,0.3 branch") == "branch 0"
+  expect seats_in("{short_tee}; valve v 10.3,0.05") == "main 10.3"
 }
 
-fn Assembled.idle_rows(self) -> List<Text> {
-  @findings
-    .filter(found => found.outcome.text == "shuts off nothing")
-    .map(found => found.features.join(" + "))
+test "a pump anywhere in the gap between two opposed pipes needs a direction" {
+  opposed = "pipe a 0,0 9,0; pipe b 20,0 9.5,0"
+  expect seats_in("{opposed}; pump p {each("9.2", "9.3")},0").contains("opposite directions")
+  expect seats_in("{opposed}; pump p 8.9,0") == "a 8.9"
 }
 
-test "a device on an empty dead end near a line is refused, or listed if it names its pipe" (
-  repair: Repair,
-) {
-  survey = survey_of(repair.sketch())
-  built = assemble(survey, 1.0) catch InvalidMap(_) { return }
-  for device, point in survey.points.filter(point => point.item is :device(_, _)) {
-    is_idle = has_empty_side_near_a_line(survey, built.network, device)
-    rows = built.idle_rows().count(row => row == point.label())
-    if is_idle { expect rows == 1 }
+test "a branch isn't joined on the far side of a valve from where it crosses" {
+  branch = each("pipe b 0,-20 0,20; fitting f 0.5,0.2", "pipe b -20,20 0.7,-0.7")
+  expect seats_in("pipe a -20,0 20,0; {branch}; valve v 0.3,0")
+    .starts_with("valve v could be on either side of a branch")
+}
 
-    // Without its name, one that touches a second line might sit on that.
-    if survey.index().passes_near(point.position, 0.02).size > 1 { continue }
-    problems = problems_in(repair.sketch(unnamed: built.network.devices[device].device.id))
-      .filter(problem => problem.starts_with("{point.label()} "))
-    if is_idle { expect not problems.is_empty() }
-    if problems.any(problem => problem.contains("empty stub")) { expect is_idle }
-    expect rows
-      == problems.count(problem => problem.contains("stub") or problem.contains("overlap"))
-  }
+const tied = "tap t is equally near pipe a and pipe b. Move it toward its own pipe"
+
+test "a tap between two pipes is accepted if they lead round within four snap distances" {
+  loop_end = "pipe a 0,0 20,0; pipe rung 0,0 0,1.5; pipe b 0,1.5 20,1.5"
+  expect seats_in("{loop_end}; tap t 1.25,0.75") == "a 1.25"
+  expect seats_in("{loop_end}; tap t 1.27,0.75") == tied
+  expect seats_in("{loop_end}; tap t 1.25,0.75; {each("valve", "pump")} d 0,0.75") == tied
+}
+
+test "a tie counts if the nearer pipe is within reach" {
+  expect seats_in("pipe a 0,0 9,0; pipe b 0,2 9,2; tap t 5,0.998") == tied
+  expect seats_in("pipe a 0,0 9,0; pipe b 0,3 9,3; tap t 5,1.5") == "none"
+}
+
+test "a tap on a junction is accepted, unless a valve is between its nearest spots" {
+  expect seats_in("{tee}; tap t 10,0") == "main 10"
+  expect seats_in("{tee}; valve v 10,0.1; tap t 10,-0.5") == "branch 0.1, main 10"
+  corner = "pipe a 0,0 20,0; pipe b 10,0.8 10,9"
+  expect seats_in("{corner}; tap t 10.75,0.78") == "b 0"
+  expect seats_in("{corner}; valve v 10,0.8; tap t 10.8,0.8") == tied
+}
+
+test "a tap between two parts of one pipe is refused only if a valve or a pump parts them" {
+  hairpin = "pipe a 0,0 20,0 20,1.5 0,1.5; tap t 5,0.75"
+  expect seats_in(hairpin) == "a 5"
+  expect seats_in("{hairpin}; valve v 20,0.75")
+    == "tap t is equally near two parts of pipe a. Move it toward its own pipe"
+}
+
+test "tied taps and tanks are listed with the other unclear places" {
+  expect seats_in("pipe a -9,0 9,0; pipe b 0,-9 0,9; tank k 0,0; tap t 0.5,0.5; pump p 5,5")
+    == [
+      "pump p has no pipe within reach. Move it, or raise --snap",
+      tied.replace("tap t", "tank k"),
+      tied,
+    ].join("; ")
 }

@@ -160,7 +160,8 @@ pub fn Joints.piece_from(self, spot: Spot) -> Piece {
   Piece { line: spot.line, end: min(count_before(marks, spot.station) + 1, marks.size - 1) }
 }
 
-pub fn Joints.ends_of(self, piece: Piece) -> (Mark, Mark) {
+// The marks at which a piece starts and stops.
+pub fn Joints.marks_of(self, piece: Piece) -> (Mark, Mark) {
   (@marks[piece.line][piece.end - 1], @marks[piece.line][piece.end])
 }
 
@@ -246,9 +247,27 @@ fn Joints.around(self, spot: Spot) -> [Mark] {
   @marks[spot.line][max(count_before(@marks[spot.line], spot.station) - 1, 0)..].first_items(3)
 }
 
+// The marks at a line's two ends.
+pub fn end_marks(marks: [Mark]) -> List<Mark> { [marks[0], marks[marks.size - 1]] }
+
 pub fn nearer_end(marks: [Mark], station: F64) -> Mark {
   last = marks[marks.size - 1]
   if station <= last.station / 2.0 { marks[0] } else { last }
+}
+
+pub fn marks_near(marks: [Mark], station: F64, reach_m: F64) -> [Mark] {
+  marks_between(marks, station - reach_m, station + reach_m)
+}
+
+pub fn marks_between(marks: [Mark], low: F64, high: F64) -> [Mark] {
+  first = marks.partition_point(mark => mark.station < low)
+  last = marks.partition_point(mark => mark.station <= high)
+  marks[first..last]
+}
+
+// Whether a station is past `from`, and no farther than `to`, which may be the lower one.
+pub fn is_between(station: F64, from: F64, to: F64) -> Bool {
+  from < station <= to or to <= station < from
 }
 
 fn count_before(marks: [Mark], station: F64) -> Int {

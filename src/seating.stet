@@ -2,6 +2,8 @@
 // off, it's refused, since a guess could put demand on the wrong side.
 import ./chart { Chart }
 import ./doubts
+import ./finding { Finding }
+import ./idle_devices
 import ./joints { Joints, Mark, has_mark, touches }
 import ./line_index { LineIndex, Spot }
 import ./survey { InvalidMap, Line, Point }
@@ -10,6 +12,11 @@ pub data Seat { line: Size, mark: Mark }
 
 // A tap, a tank or a fitting that has no pipe within reach has no seat.
 pub data Seated { point: Point, seat: Seat? }
+
+pub data Seating {
+  seated: List<Seated>,
+  findings: List<Finding>,  // The valves and pumps that are accepted but shut off nothing.
+}
 
 // The point is at a mark on a line within its reach, unless there's no such line and it isn't a
 // valve or a pump. If it names its line, it's on that one.
@@ -34,14 +41,14 @@ pub spec fn are_marked(seated: [Seated], joints: Joints) -> Bool {
   }
 }
 
-pub fn seat_points(edit chart: Chart) -> List<Seated> {
+pub fn seat_points(edit chart: Chart) -> Seating {
   claim if succeeds {
-    identical(result.map(entry => entry.point), chart.survey.points)
+    identical(result.seated.map(entry => entry.point), chart.survey.points)
   }
 
-  claim if succeeds { are_marked(result, chart.joints) }
+  claim if succeeds { are_marked(result.seated, chart.joints) }
   claim if succeeds {
-    every entry in result {
+    every entry in result.seated {
       is_well_seated(entry, chart.survey.lines, chart.index, chart.snap_m)
     }
   }
@@ -74,7 +81,8 @@ pub fn seat_points(edit chart: Chart) -> List<Seated> {
     seated.push(Seated { point, seat })
   }
 
-  problems.append(doubts.problems_among(chart, seated))
+  idle = idle_devices.find(chart, seated)
+  problems.append(doubts.problems_among(chart, seated) + idle.problems)
   if not problems.is_empty() { fail InvalidMap { problems } }
-  seated
+  Seating { seated, findings: idle.findings }
 }
