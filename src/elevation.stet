@@ -5,6 +5,7 @@ import ./joints { Joints }
 import ./network { Network }
 import ./plan
 import ./seating { Seated }
+import ./shortest { Search, Way }
 import ./survey { Line }
 
 // Each joint has the highest elevation of its taps, so that none seems to have more pressure than
@@ -68,17 +69,17 @@ pub fn estimate_missing(edit network: Network, lines: [Line]) {
     neighbors[to].push((from, length))
   }
 
-  var queue = Heap<Offer>(), is_settled = List.filled(network.nodes.size, false)
+  // The search starts from every elevation at once, and each way carries its own along.
+  var search = Search<Offer>()
   for node, known in network.nodes {
     if known.elevation_m is some(elevation_m) {
-      queue.push(Offer { node, elevation_m, distance: 0.0 }, is_nearer)
+      search.offer(Offer { node, elevation_m, distance: 0.0 })
     }
   }
 
-  for offer in offers_from_vertices(network, lines) { queue.push(offer, is_nearer) }
+  for offer in offers_from_vertices(network, lines) { search.offer(offer) }
 
-  while queue.pop(is_nearer) is some(offer) {
-    if replace(edit is_settled[offer.node], true) { continue }
+  while search.next() is some(offer) {
     edit settled = network.nodes[offer.node]
     if settled.elevation_m is none {
       settled.elevation_m = offer.elevation_m
@@ -86,7 +87,7 @@ pub fn estimate_missing(edit network: Network, lines: [Line]) {
     }
 
     for (node, length) in neighbors[offer.node] {
-      queue.push(Offer { ..offer, node, distance: offer.distance + length }, is_nearer)
+      search.offer(Offer { ..offer, node, distance: offer.distance + length })
     }
   }
 }
@@ -94,10 +95,13 @@ pub fn estimate_missing(edit network: Network, lines: [Line]) {
 // An elevation that was mapped at this distance from a node.
 data Offer { node: Size, elevation_m: F64, distance: F64 }
 
-// Of two that are equally near, to the millimeter, the higher comes first.
-fn is_nearer(a: Offer, b: Offer) -> Bool {
-  ((a.distance * 1000.0).round(), -a.elevation_m) < ((b.distance * 1000.0).round(), -b.elevation_m)
+Offer is Way {
+  fn end(self) -> Size { @node }
+  fn is_shorter(self, other: Offer) -> Bool { @rank() < other.rank() }
 }
+
+// Of two that are equally near, to the millimeter, the higher comes first.
+fn Offer.rank(self) -> (F64, F64) { ((@distance * 1000.0).round(), -@elevation_m) }
 
 // For each end of each pipe, the nearest height that was drawn along it.
 fn offers_from_vertices(network: Network, lines: [Line]) -> List<Offer> {

@@ -6,6 +6,7 @@ import ./finding { Finding }
 import ./joints { Mark, Piece, end_marks, is_between, marks_near, nearer_end }
 import ./line_index { Spot }
 import ./seating { Seat, Seated }
+import ./shortest { Search, Walk }
 
 pub data IdleDevices {
   problems: List<Text> = [],     // For those that don't name their pipes.
@@ -140,19 +141,18 @@ fn lines_near_tip(chart: Chart, joint: Size) -> List<Size> {
 
 // The joints that a short way leads to from this one, without passing the cut.
 fn close_by(chart: Chart, start: Size, cut: Piece) -> List<Size> {
-  var queue = Heap<(F64, Size)>(), reached = Set<Size>()
-  queue.push((0.0, start), (a, b) => a < b)
-  while queue.pop((a, b) => a < b) is some((traveled, joint)) and traveled <= chart.detour_m() {
-    if not reached.add(joint) { continue }
-    for (piece, next) in chart.joints.exits(joint) {
-      (from, to) = chart.joints.marks_of(piece)
-      if piece != cut {
-        queue.push((traveled + (to.station - from.station), next), (a, b) => a < b)
-      }
+  var search = Search<Walk>(), joints = List<Size>()
+  search.offer(Walk { to: start, length_m: 0.0 })
+  while search.next() is some(walk) and walk.length_m <= chart.detour_m() {
+    joints.push(walk.to)
+    for (piece, to) in chart.joints.exits(walk.to) {
+      if piece == cut { continue }
+      (first, last) = chart.joints.marks_of(piece)
+      search.offer(Walk { to, length_m: walk.length_m + (last.station - first.station) })
     }
   }
 
-  reached.keys()
+  joints
 }
 
 fn neighbors(chart: Chart, joint: Size, cut: Piece) -> List<Size> {

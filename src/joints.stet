@@ -1,6 +1,7 @@
 // Keeps track of which spots on the mapped lines are connected to each other.
 import ./line_index { Spot }
 import ./polyline { touching_m }
+import ./shortest { Search, Walk }
 
 // Spots that have become one node. At a side, the line runs on in both directions.
 pub type Joint {
@@ -193,24 +194,24 @@ pub fn Joints.has_route(
   limit_m: F64,
   is_clear: fn(Spot, F64) -> Bool,
 ) -> Bool {
-  var queue = Heap<(F64, Size)>(), visited = Set<Size>()
-  var spots: List<Spot> = [from], traveled = 0.0
+  // Neither spot need be at a joint, so the search looks along each line that it comes to.
+  var search = Search<Walk>(), spots: List<Spot> = [from], traveled = 0.0
   loop {
     for spot in spots {
       is_in_range = spot.line == to.line and traveled + (spot.station - to.station).abs() <= limit_m
       if is_in_range and is_clear(spot, to.station) { return true }
 
       for mark in @around(spot) {
-        distance = traveled + (mark.station - spot.station).abs()
-        if distance <= limit_m and is_clear(spot, mark.station) {
-          queue.push((distance, mark.joint), (a, b) => a < b)
+        length_m = traveled + (mark.station - spot.station).abs()
+        if length_m <= limit_m and is_clear(spot, mark.station) {
+          search.offer(Walk { to: mark.joint, length_m })
         }
       }
     }
 
-    (distance, joint) = queue.pop((a, b) => a < b) else return false
-    traveled = distance
-    spots = if visited.add(joint) { @all[joint].spots() } else { [] }
+    walk = search.next() else return false
+    traveled = walk.length_m
+    spots = @all[walk.to].spots()
   }
 }
 

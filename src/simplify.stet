@@ -4,6 +4,7 @@ import ./gauge { Gauge }
 import ./network { Network, Pipe, Stretch }
 import ./resistance { Dimensions, Formula }
 import ./rules
+import ./shortest { Search, Walk }
 import ./skeleton { Skeleton }
 
 pub data Goal { trim_m: F64, max_junctions: Size? = none, drop_cut_off: Bool = false }
@@ -270,13 +271,12 @@ fn distances_along(pipes: [Pipe], start: Size) -> Map<Size, F64> {
     neighbors.get_or_insert(pipe.to, []).push((pipe.from, pipe.dimensions.length_m))
   }
 
-  var queue = Heap<(F64, Size)>(), distances = Map<Size, F64>()
-  queue.push((0.0, start), (a, b) => a < b)
-  while queue.pop((a, b) => a < b) is some((distance, node)) {
-    if distances.has(node) { continue }
-    distances[node] = distance
-    for (next, length_m) in neighbors.get(node) else panic("the node is an end of a pipe") {
-      queue.push((distance + length_m, next), (a, b) => a < b)
+  var search = Search<Walk>(), distances = Map<Size, F64>()
+  search.offer(Walk { to: start, length_m: 0.0 })
+  while search.next() is some(walk) {
+    distances[walk.to] = walk.length_m
+    for (to, length_m) in neighbors.get(walk.to) else panic("the node is an end of a pipe") {
+      search.offer(Walk { to, length_m: walk.length_m + length_m })
     }
   }
 
