@@ -309,7 +309,7 @@ fn Layout.joint_node(edit self, seat: Seat) -> Size {
 
   joint = seat.mark.joint
   if @joint_nodes.get(joint) is some(node) { return node }
-  position = @lines[seat.line].shape.at(seat.mark.station).position
+  position = @lines[seat.line].shape.position_at(seat.mark.station)
   node = @add(Node { position, elevation_m: @elevations[joint] }, proof_only(:joint(joint)))
   @joint_nodes[joint] = node
   node

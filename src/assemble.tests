@@ -34,8 +34,8 @@ type Jitter = Int where -30 <= it <= 30
 
 fn has_touching_lines(survey: Survey) -> Bool {
   index = survey.index()
-  vertices = survey.lines.flat_map(line => line.shape.vertices)
-  vertices.any(vertex => index.passes_near(vertex.position, 0.01).size > 1)
+  vertices = survey.lines.flat_map(line => line.shape.positions)
+  vertices.any(vertex => index.passes_near(vertex, 0.01).size > 1)
 }
 
 test "however two ends miss at a valve, it shuts off what's beyond" (

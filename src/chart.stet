@@ -46,7 +46,7 @@ pub fn Chart.passes_near(self, position: Vec2<F64>) -> List<Pass> {
 
 pub fn Chart.shape(self, line: Size) -> read Polyline { @survey.lines[line].shape }
 
-pub fn Chart.position(self, spot: Spot) -> Vec2<F64> { @shape(spot.line).at(spot.station).position }
+pub fn Chart.position(self, spot: Spot) -> Vec2<F64> { @shape(spot.line).position_at(spot.station) }
 
 pub fn Chart.gap(self, a: Spot, b: Spot) -> F64 { (@position(a) - @position(b)).length() }
 

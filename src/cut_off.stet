@@ -77,7 +77,7 @@ fn Break.finding(self, lines: [Line]) -> Finding {
   if @gap is some(gap) { features.push(lines[gap.to.line].label()) }
   Finding {
     outcome: :cut_off,
-    position: lines[@line].shape.at(@gap?.from.station else 0.0).position,
+    position: lines[@line].shape.position_at(@gap?.from.station else 0.0),
     features,
     gap_m: @gap?.width_m,
   }

@@ -56,11 +56,11 @@ fn parts_in(built: Network) -> List<(Set<Text>, Bool)> {
 }
 
 // These are for straight lines.
-fn Line.ends(self) -> List<Vec2<F64>> { @shape.vertices.map(vertex => vertex.position) }
+fn Line.ends(self) -> List<Vec2<F64>> { @shape.positions }
 
 fn Line.distance_to(self, position: Vec2<F64>) -> F64 {
   along = (position - @ends()[0]).dot(@shape.heading(0.0))
-  (@shape.at(along).position - position).length()
+  (@shape.position_at(along) - position).length()
 }
 
 fn Line.gap_to(self, other: Line) -> F64 {

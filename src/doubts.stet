@@ -55,7 +55,7 @@ fn distance_with_gap_closed(chart: Chart, position: Vec2<F64>, pass: Pass, neare
   if not (is_past_end and stops_short) { return pass.gap_m }
 
   shape = chart.shape(pass.spot.line)
-  (tip, outward) = (shape.at(pass.spot.station).position, shape.outward(end.station))
+  (tip, outward) = (shape.position_at(pass.spot.station), shape.outward(end.station))
   around_tip = chart.index.passes_near(tip, pass.gap_m + nearest.gap_m + touching_m)
   across = around_tip.first_where(other => other.spot.line == nearest.spot.line)
     else panic("two lines that are near one position are near each other")
@@ -174,7 +174,7 @@ fn unclear_branches(chart: Chart, seated: [Seated]) -> List<Text> {
 fn splits_a_crossing(chart: Chart, seat: Seat) -> Bool {
   reach_m = slant_limit * chart.snap_m
   (marks, station) = (chart.joints.marks[seat.line], seat.mark.station)
-  position = chart.shape(seat.line).at(station).position
+  position = chart.shape(seat.line).position_at(station)
   chart.index.crossings_near(seat.line, position, reach_m).any(((own, other)) => {
     is_at_crossing = (own.station - station).abs() <= touching_m
     marks_near(marks[1..marks.size - 1], own.station, reach_m).any(mark => {

@@ -80,14 +80,14 @@ fn overlaps_at(chart: Chart, seat: Seat) -> List<Overlap> {
   marks = joints.marks[seat.line]
   var overlaps = List<Overlap>()
   for end in end_marks(marks) {
-    for beside in chart.passes_near(shape.at(end.station).position) {
+    for beside in chart.passes_near(shape.position_at(end.station)) {
       other = beside.spot.line
       for start in end_marks(joints.marks[other]).flat_map(mark => joints.all[mark.joint].sides) {
         is_in_tail =
           start.line == seat.line and is_between(seat.mark.station, start.station, end.station)
         if other == seat.line or not is_in_tail { continue }
 
-        middle = shape.at((start.station + end.station) / 2.0).position
+        middle = shape.position_at((start.station + end.station) / 2.0)
         if not chart.passes_near(middle).any(pass => pass.spot.line == other) { continue }
         overlaps.push(Overlap {
           marks: marks.filter(mark => is_between(mark.station, start.station, end.station)),

@@ -115,13 +115,13 @@ fn GapSearch.visit(edit self, own: Segment, segments: [Segment], bounds: [Bounds
 }
 
 fn segments_of(line: Size, shape: Polyline) -> List<Segment> {
-  List.filled_by(shape.vertices.size - 1, at => Segment {
+  List.filled_by(shape.positions.size - 1, at => Segment {
     line,
-    from: shape.vertices[at].position,
-    to: shape.vertices[at + 1].position,
+    from: shape.positions[at],
+    to: shape.positions[at + 1],
     from_station: shape.stations[at],
     to_station: shape.stations[at + 1],
-    is_last: at == shape.vertices.size - 2,
+    is_last: at == shape.positions.size - 2,
   })
 }
 

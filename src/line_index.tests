@@ -20,13 +20,13 @@ test "finds what walking along every line finds" (drawn: List<[Corner; 3]>, cent
   position = position_of(center)
   passes = LineIndex(lines).passes_near(position, 3.0)
   for pass in passes {
-    distance = (lines[pass.spot.line].at(pass.spot.station).position - position).length()
+    distance = (lines[pass.spot.line].position_at(pass.spot.station) - position).length()
     expect pass.gap_m <= 3.0 and (distance - pass.gap_m).abs() < 1e-9
   }
 
   for line, shape in lines {
     for step in 0..=50 {
-      distance = (shape.at(shape.length() * F64(step) / 50.0).position - position).length()
+      distance = (shape.position_at(shape.length() * F64(step) / 50.0) - position).length()
       if distance < 2.999 {
         expect passes.any(pass => pass.spot.line == line and pass.gap_m <= distance + 1e-9)
       }
@@ -37,7 +37,7 @@ test "finds what walking along every line finds" (drawn: List<[Corner; 3]>, cent
 // The distance from the nearer end of one line to another line.
 fn distance_from_ends(from: Polyline, to: Polyline) -> F64 {
   passes =
-    [0.0, from.length()].flat_map(end => LineIndex([to]).passes_near(from.at(end).position, 100.0))
+    [0.0, from.length()].flat_map(end => LineIndex([to]).passes_near(from.position_at(end), 100.0))
   passes.map(pass => pass.gap_m).min() else panic("every line is within 100 m")
 }
 
@@ -57,6 +57,6 @@ test "finds the narrowest gap that measuring from every end finds" (
 
   expect gap.width_m <= 2.9 and widths.min() == gap.width_m
   expect gap.from.line == 0 and gap.to.line > 0
-  across = own.at(gap.from.station).position - lines[gap.to.line].at(gap.to.station).position
+  across = own.position_at(gap.from.station) - lines[gap.to.line].position_at(gap.to.station)
   expect (across.length() - gap.width_m).abs() < 1e-9
 }

@@ -25,7 +25,7 @@ pub fn is_overlapped(chart: Chart, from: Spot, to: F64) -> Bool {
   shape = chart.shape(from.line)
   shape.straight_parts(min(from.station, to), max(from.station, to)).all(((start, end)) => {
     end - start <= 2.0 * touching_m
-      or chart.index.passes_near(shape.at((start + end) / 2.0).position, touching_m).size > 1
+      or chart.index.passes_near(shape.position_at((start + end) / 2.0), touching_m).size > 1
   })
 }
 
