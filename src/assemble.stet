@@ -16,7 +16,12 @@ import ./survey { Line, Survey }
 const tank_connector_m = 0.1
 
 pub data Assembled { network: Network, findings: List<Finding>, plan: ProofOnly<Plan> }
-data Built { network: Network, plan: ProofOnly<Plan> }
+
+data Built {
+  network: Network,
+  pieces: List<Piece?>,  // For each pipe. A tank's connector has none.
+  plan: ProofOnly<Plan>,
+}
 
 type Layout {
   lines: [Line],
@@ -76,7 +81,8 @@ pub fn assemble(survey: Survey, snap_m: F64) -> Assembled {
   (chart, seated) = (repaired.chart, seating.seated)
   proof joints.crossings_have_fittings(chart.joints)
   var built = build(survey.lines, chart.joints, seated)
-  elevation.estimate_missing(edit built.network, survey.lines)
+  offers = elevation.offers_from_vertices(chart, built.network.pipes, built.pieces)
+  elevation.estimate_missing(edit built.network, offers)
   findings = repaired.findings + seating.findings + cut_off.findings(chart, seated)
   Assembled { network: built.network, findings, plan: built.plan }
 }
@@ -143,6 +149,7 @@ fn build(lines: [Line], joints: Joints, seated: [Seated]) -> Built {
   Built {
     plan: proof_only(Plan { joints, seated, sites: layout.sites, pieces }),
     network: Network { nodes: layout.nodes, pipes: layout.pipes, tanks, taps, devices },
+    pieces,
   }
 }
 
@@ -240,13 +247,14 @@ fn Layout.place_device(edit self, entry: Seated, device: Device) -> PlacedDevice
   PlacedDevice { from, to, diameter_mm: line.diameter_mm, device }
 }
 
-fn Layout.cut_lines(edit self, joints: Joints) -> ProofOnly<List<Piece?>> {
+// Returns the piece of line that each pipe is made of.
+fn Layout.cut_lines(edit self, joints: Joints) -> List<Piece?> {
   proved require @has_only_connectors()
   claim @adds_to(old self)
   claim @has_laid(joints, result)
   claim every line, marks in joints.marks { has_pieces(result, line, marks.size) }
 
-  spec var pieces: List<Piece?> = @pipes.map(_ => none)
+  var pieces: List<Piece?> = @pipes.map(_ => none)
   for line, marks in joints.marks {
     invariant @adds_to(old self) and @has_laid(joints, pieces)
 
@@ -257,11 +265,11 @@ fn Layout.cut_lines(edit self, joints: Joints) -> ProofOnly<List<Piece?>> {
       piece = Piece { line, end }
       pipe = @pipe_for(joints, piece)
       @pipes.push(pipe)
-      spec pieces = pieces + [some(piece)]
+      pieces.push(piece)
     }
   }
 
-  proof_only(pieces)
+  pieces
 }
 
 fn Layout.pipe_for(edit self, joints: Joints, piece: Piece) -> Pipe {

@@ -1,8 +1,9 @@
 // Decides each junction's elevation, and fills in those that the map doesn't give. Lines are often
 // drawn without any, and a tap that was moved to a junction at sea level would seem to have a huge
 // pressure.
-import ./joints { Joints }
-import ./network { Network }
+import ./chart { Chart }
+import ./joints { Joints, Piece }
+import ./network { Network, Pipe }
 import ./plan
 import ./seating { Seated }
 import ./shortest { Search, Way }
@@ -55,7 +56,7 @@ fn raise(edit highest_m: F64?, elevation_m: F64?) {
 
 // Gives each node that has none the nearest elevation along the pipes, which is another node's or a
 // vertex's.
-pub fn estimate_missing(edit network: Network, lines: [Line]) {
+pub fn estimate_missing(edit network: Network, from_vertices: [Offer]) {
   claim identical(network, Network { ..old network, nodes: network.nodes })
   claim network.nodes.size == (old network).nodes.size
   claim every at, node in (old network).nodes {
@@ -77,7 +78,7 @@ pub fn estimate_missing(edit network: Network, lines: [Line]) {
     }
   }
 
-  for offer in offers_from_vertices(network, lines) { search.offer(offer) }
+  for offer in from_vertices { search.offer(offer) }
 
   while search.next() is some(offer) {
     edit settled = network.nodes[offer.node]
@@ -93,7 +94,7 @@ pub fn estimate_missing(edit network: Network, lines: [Line]) {
 }
 
 // An elevation that was mapped at this distance from a node.
-data Offer { node: Size, elevation_m: F64, distance: F64 }
+pub data Offer { node: Size, elevation_m: F64, distance: F64 }
 
 Offer is Way {
   fn end(self) -> Size { @node }
@@ -103,16 +104,15 @@ Offer is Way {
 // Of two that are equally near, to the millimeter, the higher comes first.
 fn Offer.rank(self) -> (F64, F64) { ((@distance * 1000.0).round(), -@elevation_m) }
 
-// For each end of each pipe, the nearest height that was drawn along it.
-fn offers_from_vertices(network: Network, lines: [Line]) -> List<Offer> {
-  var numbers = Map<Text, Size>(), offers = List<Offer>()
-  for number, line in lines { numbers[line.id] = number }
-
-  for pipe in network.pipes {
-    [stretch] = pipe.stretches else continue
-    line = lines[numbers.get(stretch.line_id) else panic("a stretch is of a mapped line")]
-    heights = line.shape.heights_between(stretch.from_m, stretch.to_m)
-    for (node, station) in [(pipe.from, stretch.from_m), (pipe.to, stretch.to_m)] {
+// For each end of each pipe, the nearest height that was drawn along it. `pieces` has the part of a
+// line that each pipe was made of, if any.
+pub fn offers_from_vertices(chart: Chart, pipes: [Pipe], pieces: [Piece?]) -> List<Offer> {
+  var offers = List<Offer>()
+  for at, pipe in pipes {
+    piece = pieces[at] else continue
+    (start, end) = chart.joints.marks_of(piece)
+    heights = chart.shape(piece.line).heights_between(start.station, end.station)
+    for (node, station) in [(pipe.from, start.station), (pipe.to, end.station)] {
       nearest = heights.min_by(height => ((height.station - station).abs(), -height.elevation_m))
         else continue
       distance = (nearest.station - station).abs()
