@@ -1,5 +1,4 @@
 // Builds the full network: places every point, and cuts the lines into pipes at their joints.
-import ./cut_off
 import ./elevation
 import ./equipment { Device, Tank }
 import ./finding { Finding }
@@ -11,6 +10,7 @@ import ./resistance { Dimensions }
 import ./rules
 import ./seating { Seat, Seated, are_marked, is_well_seated, seat_points }
 import ./survey { Line, Survey }
+import ./tankless
 
 // The length of the pipe that's added where a tank can't have its node to itself.
 const tank_connector_m = 0.1
@@ -83,7 +83,7 @@ pub fn assemble(survey: Survey, snap_m: F64) -> Assembled {
   var built = build(survey.lines, chart.joints, seated)
   offers = elevation.offers_from_vertices(chart, built.network.pipes, built.pieces)
   elevation.estimate_missing(edit built.network, offers)
-  findings = repaired.findings + seating.findings + cut_off.findings(chart, seated)
+  findings = repaired.findings + seating.findings + tankless.findings(chart, seated)
   Assembled { network: built.network, findings, plan: built.plan }
 }
 

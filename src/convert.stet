@@ -155,11 +155,11 @@ fn describe_left_out(model: Model) -> Text {
 
 fn warnings(reduced: Network) -> List<Text> {
   supplies = supply.of_nodes(reduced)
-  cut_off = reduced.junctions().count((node, _) => supplies[node] is :cut_off | :no_pipe)
+  tankless = reduced.junctions().count((node, _) => supplies[node] is :tankless | :no_pipe)
   var lines = List<Text>()
-  if cut_off > 0 {
+  if tankless > 0 {
     lines.push(
-      "Warning: no tank is connected to {junction_count(cut_off)}, so the simulator may refuse the model"
+      "Warning: no tank is connected to {junction_count(tankless)}, so the simulator may refuse the model"
     )
   }
 

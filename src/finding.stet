@@ -11,7 +11,7 @@ pub table Outcome     | text: Str {
   crossing_left_apart | "crossing not joined"
   stray_point         | "no pipe within reach"
   idle_device         | "shuts off nothing"
-  cut_off             | "cut off from every tank"
+  tankless            | "cut off from every tank"
 }
 
 // Something that an engineer may want to check against the ground.

@@ -6,7 +6,7 @@ import ./rules
 pub table Supply | explanation: Str {
   supplied       | "supplied"
   blocked        | "behind a closed valve or pump, or a pump that faces away"
-  cut_off        | "its pipes don't lead to a tank"
+  tankless       | "its pipes don't lead to a tank"
   no_pipe        | "no pipe within reach"
 }
 
@@ -31,7 +31,7 @@ pub fn of_nodes(network: Network) -> List<Supply> {
 table classify(has_water: Bool, is_connected: Bool, has_link: Bool) -> Supply {
   true  | _     | _     => :supplied
   false | true  | _     => :blocked
-  false | false | true  => :cut_off
+  false | false | true  => :tankless
   false | false | false => :no_pipe
 }
 

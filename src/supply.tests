@@ -7,7 +7,7 @@ test "water passes pipes and open valves either way, and pumps forward" {
 
 test "a dry node has its reason" {
   supply = of_nodes(network_of([:tank(0), :closed_valve(0, 1), :pump(2, 0), :pipe(3, 4, 5)]))
-  expect supply[1..6] == [:blocked, :blocked, :cut_off, :cut_off, :no_pipe]
+  expect supply[1..6] == [:blocked, :blocked, :tankless, :tankless, :no_pipe]
 }
 
-test "a pump isn't a source" { expect of_nodes(network_of([:pump(0, 1)]))[1] == :cut_off }
+test "a pump isn't a source" { expect of_nodes(network_of([:pump(0, 1)]))[1] == :tankless }

@@ -6,7 +6,7 @@ import ./reports
 import ./survey { InvalidMap }
 
 fn rows_for(sketch: Str) -> List<Text> {
-  found = assemble(survey_of(sketch), 1.0).findings.filter(row => row.outcome is :cut_off)
+  found = assemble(survey_of(sketch), 1.0).findings.filter(row => row.outcome is :tankless)
   reports.repairs(found, :meters).rows.map(row => row[1..].join(","))
 }
 
@@ -35,7 +35,7 @@ test "a closed valve or a pump that faces away cuts nothing off" {
     if edit point.item is :device(device, _) { device.is_closed = true }
   }
 
-  expect assemble(survey, 1.0).findings.all(row => row.outcome is not :cut_off)
+  expect assemble(survey, 1.0).findings.all(row => row.outcome is not :tankless)
 }
 
 // The ids of the lines in each part of a network, and whether it has a tank.
@@ -89,7 +89,7 @@ test "just the parts with no tank have a row each, which gives the narrowest gap
 
   survey = survey_of(sketch)
   full = assemble(survey, 1.0) catch InvalidMap(_) { return }
-  rows = full.findings.filter(row => row.outcome is :cut_off)
+  rows = full.findings.filter(row => row.outcome is :tankless)
   parts = parts_in(full.network)
   expect rows.size == parts.count(((_, has_tank)) => not has_tank)
 

@@ -1,4 +1,6 @@
-// Finds the parts of the network that have no tank, and where each is probably broken off.
+// Finds the tankless parts of the map, which are those with pipes and no tank, and where each is
+// probably broken off. They're only reported here. The ones that have nothing but pipes are also
+// abandoned, and abandoned.stet can take those out of the model.
 import graph
 import ./chart { Chart }
 import ./finding { Finding }
@@ -76,7 +78,7 @@ fn Break.finding(self, lines: [Line]) -> Finding {
   var features: List<Text> = [lines[@line].label()]
   if @gap is some(gap) { features.push(lines[gap.to.line].label()) }
   Finding {
-    outcome: :cut_off,
+    outcome: :tankless,
     position: lines[@line].shape.position_at(@gap?.from.station else 0.0),
     features,
     gap_m: @gap?.width_m,
