@@ -1,19 +1,22 @@
-// Takes the abandoned parts out of a network: those that have nothing but pipes.
+// Takes the abandoned parts out of a network, for --drop-cut-off. Those have nothing but pipes.
 //
-// A part with a tap, a valve or a pump stays even if it's cut off from every tank, since the model
-// has to keep all of the demand and the equipment. The pipes on both sides of a valve or a pump
-// then stay, so there's no need to search through one.
+// So every abandoned part is tankless, but a tankless part with a tap, a valve or a pump isn't
+// abandoned, since the model has to keep all of the demand and the equipment. The pipes on both
+// sides of a valve or a pump then stay, so there's no need to search through one.
 import graph
 import ./network { Network, Pipe, Stretch }
 import ./rules
 
+// The parts that were taken out of a network.
+pub data Abandoned { stretches: List<Stretch> = [], part_count: Size = 0 }
+
 // What's left of a network, and what was taken out.
-pub data Cleared { network: Network, stretches: List<Stretch>, part_count: Size }
+pub data Cleared { network: Network, abandoned: Abandoned = Abandoned {} }
 
 // Nodes keep their positions. One that loses its pipes is no longer a junction.
 pub fn clear(whole: Network) -> Cleared {
   claim is_cleared(whole, result.network)
-  claim identical(result.stretches, rules.abandoned_stretches(whole))
+  claim identical(result.abandoned.stretches, rules.abandoned_stretches(whole))
 
   groups = groups_of(whole)
   parts = groups.labels(whole.nodes.size)
@@ -23,8 +26,10 @@ pub fn clear(whole: Network) -> Cleared {
   proof unused_is_abandoned(whole, groups, in_use)
   Cleared {
     network: Network { ..whole, pipes: kept },
-    stretches: gone.flat_map(pipe => pipe.stretches),
-    part_count: Set.of(gone.map(pipe => parts[pipe.from])).size,
+    abandoned: Abandoned {
+      stretches: gone.flat_map(pipe => pipe.stretches),
+      part_count: Set.of(gone.map(pipe => parts[pipe.from])).size,
+    },
   }
 }
 

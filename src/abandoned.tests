@@ -2,8 +2,8 @@ import ./fixtures/networks { Part, network_of }
 
 // The ids of the pipes that go, and how many parts they make.
 fn taken_from(parts: [Part]) -> (List<Text>, Size) {
-  cleared = clear(network_of(parts))
-  (cleared.stretches.map(stretch => stretch.line_id), cleared.part_count)
+  taken = clear(network_of(parts)).abandoned
+  (taken.stretches.map(stretch => stretch.line_id), taken.part_count)
 }
 
 test "branches, rings and scraps go, and each part counts once" {
@@ -51,5 +51,6 @@ test "just the parts with nothing but pipes go" (parts: [Part?; 10]) {
     }
   }
 
-  expect clear(whole) == Cleared { network: kept, stretches, part_count: gone.size }
+  expect clear(whole)
+    == Cleared { network: kept, abandoned: Abandoned { stretches, part_count: gone.size } }
 }

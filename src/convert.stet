@@ -1,4 +1,5 @@
 // The whole job, from a checked map to the text of the files. It uses no ports.
+import ./abandoned { Abandoned }
 import ./assemble { Assembled, assemble }
 import ./draft { Draft, Study, draft, keeps_bound, readings_of }
 import ./epanet { Places }
@@ -60,7 +61,7 @@ pub fn convert(
       and result.unsupplied.first_column() == rules.dry_taps(result.reduced)
   }
 
-  // What `drop_cut_off` leaves out is just the abandoned parts, and pipe-map.csv has all of it.
+  // What `drop_abandoned` leaves out is just the abandoned parts, and pipe-map.csv has all of it.
   claim if succeeds {
     any model: Model {
       identical(model.network, result.reduced)
@@ -123,7 +124,7 @@ pub fn convert(
     "Places to check in repairs.csv: {full.findings.size}",
   ]
 
-  if goal.drop_cut_off { summary.push(describe_left_out(model)) }
+  if goal.drop_abandoned { summary.push(describe_abandoned(model.abandoned)) }
 
   proof rules.same_taps_are_dry(full.network, model.network, full.network.taps.size)
   Output {
@@ -147,10 +148,9 @@ fn describe(network: Network) -> Text {
   "{junction_count(junctions.size)}, {pipes}, {junctions.values().sum().with_commas()} liters a day"
 }
 
-fn describe_left_out(model: Model) -> Text {
-  left_out = model.omitted.filter(gone => gone.reason is :cut_off)
-  meters = left_out.sum(gone => gone.stretch.to_m - gone.stretch.from_m).to_fixed(0)
-  "Cut-off parts left out: {model.parts_left_out}, with {meters.with_commas()} m of pipe"
+fn describe_abandoned(parts: Abandoned) -> Text {
+  meters = parts.stretches.sum(stretch => stretch.to_m - stretch.from_m).to_fixed(0)
+  "Cut-off parts left out: {parts.part_count}, with {meters.with_commas()} m of pipe"
 }
 
 fn warnings(reduced: Network) -> List<Text> {

@@ -171,12 +171,12 @@ test "the files keep every rule with a bound on the pressures too" (streets: Str
   check_files(streets.draw(), Study { peak, max_shift_m: 0.05 })
 }
 
-test "the files keep every rule when cut-off parts are left out" (
+test "the files keep every rule when abandoned parts are left out" (
   streets: Streets,
   is_disused: [Bool; 6],
 ) {
   set_time_limit(120s)
-  check_files(streets.with_disused(is_disused).draw(), none, drop_cut_off: true)
+  check_files(streets.with_disused(is_disused).draw(), none, drop_abandoned: true)
 }
 
 fn Truth.survey(self) -> Survey {
@@ -186,18 +186,18 @@ fn Truth.survey(self) -> Survey {
 }
 
 // The goal that changes the least, and the one with the lowest limit that can be met.
-fn extreme_goals(survey: Survey, study: Study?, drop_cut_off: Bool) -> List<Goal> {
-  var tightest = Goal { trim_m: 10.0, max_junctions: 0, drop_cut_off }
+fn extreme_goals(survey: Survey, study: Study?, drop_abandoned: Bool) -> List<Goal> {
+  var tightest = Goal { trim_m: 10.0, max_junctions: 0, drop_abandoned }
   _ = convert(survey, hazen_williams, 1.0, tightest, study) catch TooManyJunctions(refusal) {
     tightest.max_junctions = refusal.fewest
   }
 
-  [Goal { trim_m: 0.0, drop_cut_off }, tightest]
+  [Goal { trim_m: 0.0, drop_abandoned }, tightest]
 }
 
-fn check_files(truth: Truth, study: Study?, drop_cut_off: Bool = false) {
+fn check_files(truth: Truth, study: Study?, drop_abandoned: Bool = false) {
   survey = truth.survey()
-  for goal in extreme_goals(survey, study, drop_cut_off) {
+  for goal in extreme_goals(survey, study, drop_abandoned) {
     written = Written.of(convert(survey, hazen_williams, 1.0, goal, study))
     written.check_consistent()
     shown = shown_by(written)
@@ -230,7 +230,7 @@ fn Truth.abandoned_parts(self) -> List<Set<Text>> {
   parts
 }
 
-test "leaving out cut-off parts is like deleting them from the map" (
+test "leaving out abandoned parts is like deleting them from the map" (
   streets: Streets,
   is_disused: [Bool; 6],
 ) {
@@ -246,9 +246,9 @@ test "leaving out cut-off parts is like deleting them from the map" (
   gone_m = survey.lines.filter(line => gone.has(line.id)).sum(line => line.shape.length())
   usual = convert(survey, hazen_williams, 1.0, Goal { trim_m: 10.0 })
 
-  for goal in extreme_goals(tidied, study, drop_cut_off: false) {
+  for goal in extreme_goals(tidied, study, drop_abandoned: false) {
     by_hand = convert(tidied, hazen_williams, 1.0, goal, study)
-    output = convert(survey, hazen_williams, 1.0, Goal { ..goal, drop_cut_off: true }, study)
+    output = convert(survey, hazen_williams, 1.0, Goal { ..goal, drop_abandoned: true }, study)
     expect output.summary
       == [
         usual.summary[0],

@@ -81,7 +81,7 @@ pub fn main() -> u8 {
 fn run(options: Options) {
   claim before convert(survey, _, _, goal, study) {
     goal.max_junctions == options.max_junctions
-      and goal.drop_cut_off == options.drop_cut_off
+      and goal.drop_abandoned == options.drop_cut_off
       and identical(study?.max_shift_m, options.max_shift)
       and last Survey.of returned checked
       and identical(survey, checked)
@@ -103,7 +103,7 @@ fn run(options: Options) {
   goal = Goal {
     trim_m: options.trim,
     max_junctions: options.max_junctions,
-    drop_cut_off: options.drop_cut_off,
+    drop_abandoned: options.drop_cut_off,
   }
 
   study = peak.map(given => Study { peak: given, max_shift_m: options.max_shift })

@@ -1,6 +1,6 @@
 // The tables that tie the model back to the map.
 import csv
-import ./finding { Finding }
+import ./finding { Finding, Outcome }
 import ./frame { Frame }
 import ./names { Names }
 import ./network { Network, Stretch }
@@ -29,7 +29,13 @@ pub fn pipe_map(model: Model, names: Names) -> Table {
     any row in result.rows { is_row_for(row, gone.stretch, "", gone.reason.text) }
   }
 
+  claim every stretch in model.abandoned.stretches {
+    any row in result.rows { is_row_for(row, stretch, "", "cut off from every tank") }
+  }
+
+  // An abandoned part is tankless, so it has the same words here as in repairs.csv.
   var fates = model.omitted.map(gone => Fate { stretch: gone.stretch, how: gone.reason.text })
+    + model.abandoned.stretches.map(stretch => Fate { stretch, how: Outcome.tankless.text })
   for at, pipe in model.network.pipes {
     how = if pipe.stretches.size == 1 { "kept" } else { "combined" }
     for stretch in pipe.stretches { fates.push(Fate { stretch, new_pipe: names.pipes[at], how }) }

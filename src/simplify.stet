@@ -1,5 +1,5 @@
 // Decides which dead ends to trim and which pipes to combine, least harmful step first.
-import ./abandoned { Cleared }
+import ./abandoned { Abandoned, Cleared }
 import ./gauge { Gauge }
 import ./network { Network, Pipe, Stretch }
 import ./resistance { Dimensions, Formula }
@@ -7,16 +7,16 @@ import ./rules
 import ./shortest { Search, Walk }
 import ./skeleton { Skeleton }
 
-pub data Goal { trim_m: F64, max_junctions: Size? = none, drop_cut_off: Bool = false }
+pub data Goal { trim_m: F64, max_junctions: Size? = none, drop_abandoned: Bool = false }
 
+// Why simplifying left a stretch out.
 pub table Omission | text: Str {
   dead_end         | "trimmed dead end"
   idle_loop        | "loop with no flow"
-  cut_off          | "cut off from every tank"
 }
 
 pub data Omitted { stretch: Stretch, reason: Omission }
-pub data Model { network: Network, omitted: List<Omitted>, parts_left_out: Size = 0 }
+pub data Model { network: Network, omitted: List<Omitted>, abandoned: Abandoned }
 pub data TooManyJunctions { fewest: Size, allowed: Size }
 
 // The kinds of step, in the order that they're tried. The first two are always taken. The last
@@ -45,7 +45,6 @@ type Simplifier {
   // The steps that the gauge refused in this round.
   passed_over: Set<(Action, Size, Size)> = Set(),
 }
-  claim every gone in @omitted { gone.reason is not :cut_off }
 
 // With a gauge, only the steps that it allows are taken. They come in the same order whatever the
 // limit, so the count that a refusal gives is a limit that can be met.
@@ -76,12 +75,17 @@ pub fn simplify(
     }
   }
 
-  cleared: Cleared? = if goal.drop_cut_off { abandoned.clear(original) } else { none }
-  if cleared is some(taken) {
-    proof abandoned.sources_stay(original, taken.network)
+  cleared = if goal.drop_abandoned {
+    abandoned.clear(original)
+  } else {
+    Cleared { network: original }
   }
 
-  var simplifier = Simplifier(cleared?.network else original, formula, goal, gauge)
+  if goal.drop_abandoned {
+    proof abandoned.sources_stay(original, cleared.network)
+  }
+
+  var simplifier = Simplifier(cleared.network, formula, goal, gauge)
   simplifier.take_steps()
   reduced = simplifier.skeleton.network(simplifier.combined)
   fewest = reduced.junctions().size
@@ -93,27 +97,20 @@ pub fn simplify(
     fail TooManyJunctions { fewest, allowed }
   }
 
-  var model = Model { network: reduced, omitted: simplifier.omitted }
-  if cleared is some(taken) {
-    model.omitted.append(taken.stretches.map(stretch => Omitted { stretch, reason: :cut_off }))
-    model.parts_left_out = taken.part_count
-  }
-
-  model
+  Model { network: reduced, omitted: simplifier.omitted, abandoned: cleared.abandoned }
 }
 
-// With `drop_cut_off`, no abandoned node is in the model, and just the abandoned stretches are
-// omitted as cut off. Without it, none is.
+// With `drop_abandoned`, no abandoned node is in the model, and just the abandoned stretches are
+// listed as such. Without it, none is.
 pub spec fn Model.leaves_out(self, original: Network, goal: Goal) -> Bool {
-  listed = @omitted.filter(gone => gone.reason is :cut_off).map(gone => gone.stretch)
-  if not goal.drop_cut_off { return listed.is_empty() }
-  identical(listed, rules.abandoned_stretches(original)) and every node: Size {
+  if not goal.drop_abandoned { return @abandoned.stretches.is_empty() }
+  identical(@abandoned.stretches, rules.abandoned_stretches(original)) and every node: Size {
     if rules.is_junction(@network, node) { not rules.is_abandoned(original, node) }
   }
 }
 
 fn Simplifier.new(
-  original: Network,
+  take original: Network,
   formula: Formula,
   goal: Goal,
   take gauge: Gauge?,
@@ -125,17 +122,18 @@ fn Simplifier.new(
     nodes[placed.node].liters_per_day += placed.tap.liters_per_day
   }
 
+  pipe_count = original.pipes.size
   var simplifier = Simplifier {
-    skeleton: Skeleton(original),
     formula,
     goal,
     combined: original.pipes,
-    absorbed: List.filled(original.pipes.size, []),
+    absorbed: List.filled(pipe_count, []),
     nodes,
     gauge,
+    skeleton: Skeleton(original),
   }
 
-  for pipe in 0..original.pipes.size { simplifier.attach(pipe) }
+  for pipe in 0..pipe_count { simplifier.attach(pipe) }
   simplifier
 }
 
@@ -319,8 +317,6 @@ fn pool<T>(edit items: List<T>, take more: List<T>) {
 }
 
 fn Simplifier.omit(edit self, pipe: Size, reason: Omission) {
-  proved require reason is not :cut_off
-
   for stretch in @combined[pipe].stretches { @omitted.push(Omitted { stretch, reason }) }
 }
 

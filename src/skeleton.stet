@@ -77,7 +77,7 @@ spec fn respects(homes: [Size], fixed_nodes: Set<Size>, zone: Set<Size>) -> Bool
   }
 }
 
-pub fn Skeleton.new(original: Network) -> Skeleton {
+pub fn Skeleton.new(take original: Network) -> Skeleton {
   var tank_nodes = Set<Size>()
   for placed in original.tanks { tank_nodes.add(placed.node) }
 
@@ -92,8 +92,8 @@ pub fn Skeleton.new(original: Network) -> Skeleton {
 
   merged_into = List.filled_by(original.nodes.size, node => Size(node))
   Skeleton {
-    original,
     is_live: List.filled(original.pipes.size, true),
+    original,
     fixed_nodes,
     has_taps,
     tank_nodes,
