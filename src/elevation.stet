@@ -74,7 +74,7 @@ pub fn estimate_missing(edit network: Network, from_vertices: [Offer]) {
   var search = Search<Offer>()
   for node, known in network.nodes {
     if known.elevation_m is some(elevation_m) {
-      search.offer(Offer { node, elevation_m, distance: 0.0 })
+      search.offer(Offer(node, elevation_m, distance: 0.0))
     }
   }
 
@@ -88,21 +88,26 @@ pub fn estimate_missing(edit network: Network, from_vertices: [Offer]) {
     }
 
     for (node, length) in neighbors[offer.node] {
-      search.offer(Offer { ..offer, node, distance: offer.distance + length })
+      search.offer(Offer(node, offer.elevation_m, offer.distance + length))
     }
   }
 }
 
 // An elevation that was mapped at this distance from a node.
-pub data Offer { node: Size, elevation_m: F64, distance: F64 }
+pub type Offer { node: Size, elevation_m: F64, distance: F64, rounded_mm: F64 }
+
+fn Offer.new(node: Size, elevation_m: F64, distance: F64) -> Offer {
+  Offer { node, elevation_m, distance, rounded_mm: (distance * 1000.0).round() }
+}
 
 Offer is Way {
   fn end(self) -> Size { @node }
-  fn is_shorter(self, other: Offer) -> Bool { @rank() < other.rank() }
-}
 
-// Of two that are equally near, to the millimeter, the higher comes first.
-fn Offer.rank(self) -> (F64, F64) { ((@distance * 1000.0).round(), -@elevation_m) }
+  // Of two that are equally near, to the millimeter, the higher comes first.
+  fn is_shorter(self, other: Offer) -> Bool {
+    (@rounded_mm, -@elevation_m) < (other.rounded_mm, -other.elevation_m)
+  }
+}
 
 // For each end of each pipe, the nearest height that was drawn along it. `pieces` has the part of a
 // line that each pipe was made of, if any.
@@ -116,7 +121,7 @@ pub fn offers_from_vertices(chart: Chart, pipes: [Pipe], pieces: [Piece?]) -> Li
       nearest = heights.min_by(height => ((height.station - station).abs(), -height.elevation_m))
         else continue
       distance = (nearest.station - station).abs()
-      offers.push(Offer { node, elevation_m: nearest.elevation_m, distance })
+      offers.push(Offer(node, nearest.elevation_m, distance))
     }
   }
 
