@@ -8,11 +8,6 @@ import ./line_index { Spot }
 import ./seating { Seat, Seated }
 import ./shortest { Search, Walk }
 
-pub data IdleDevices {
-  problems: List<Text> = [],     // For those that don't name their pipes.
-  findings: List<Finding> = [],  // For those that do.
-}
-
 table Idleness | text: Str {
   past_branch  | "is on a stub just past a branch. Move it, or set its `pipe`"
   in_overlap   | "is where two pipes overlap. Shorten one, or set its `pipe`"
@@ -22,23 +17,26 @@ table Idleness | text: Str {
 // The joints that have a tap or a tank.
 type Served = Set<Size>
 
-pub fn find(chart: Chart, seated: [Seated]) -> IdleDevices {
+// Adds a problem for each one that doesn't name its pipe, and returns a finding for each that does.
+pub fn check(chart: Chart, seated: [Seated], edit problems: List<Text>) -> List<Finding> {
+  claim problems.size >= old problems.size
+
   served = Set.of(seated.filter_map(entry => {
     if entry.point.item is :tap(_) | :tank(_) { entry.seat?.mark.joint } else { none }
   }))
 
-  var idle = IdleDevices {}
   for entry in seated {
-    :device(_, line_id) = entry.point.item else continue
+    :device(_, none) = entry.point.item else continue
     why = idleness(chart, entry.seat else continue, served) else continue
-    if line_id is none {
-      idle.problems.push("{entry.point.label()} {why.text}")
-    } else {
-      idle.findings.push(Finding.at_point(:idle_device, entry.point))
-    }
+    problems.push("{entry.point.label()} {why.text}")
   }
 
-  idle
+  // A map that's refused has no repairs.csv, so the rest needn't be looked at.
+  if not problems.is_empty() { return [] }
+  seated.filter_map(entry => {
+    :device(_, some(_)) = entry.point.item else return none
+    idleness(chart, try entry.seat, served).map(_ => Finding.at_point(:idle_device, entry.point))
+  })
 }
 
 // Why a device at this seat would shut off nothing, if it would.

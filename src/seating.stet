@@ -81,8 +81,8 @@ pub fn seat_points(edit chart: Chart) -> Seating {
     seated.push(Seated { point, seat })
   }
 
-  idle = idle_devices.find(chart, seated)
-  problems.append(doubts.problems_among(chart, seated) + idle.problems)
+  problems.append(doubts.problems_among(chart, seated))
+  findings = idle_devices.check(chart, seated, edit problems)
   if not problems.is_empty() { fail InvalidMap { problems } }
-  Seating { seated, findings: idle.findings }
+  Seating { seated, findings }
 }
